@@ -1,0 +1,30 @@
+// The rules work in whole numbers, so that arrows add up exactly and claims about them can be
+// proved. An arrow that stands for a velocity counts in tenths of a knot.
+pub data Arrow { east: Int = 0, north: Int = 0 }
+
+pub const tenths_per_knot = 10.0
+
+pub fn Arrow.is_zero(self) -> Bool { @east == 0 and @north == 0 }
+
+pub fn Arrow.plus(self, other: Arrow) -> Arrow {
+  Arrow { east: @east + other.east, north: @north + other.north }
+}
+
+pub fn Arrow.minus(self, other: Arrow) -> Arrow {
+  Arrow { east: @east - other.east, north: @north - other.north }
+}
+
+pub fn Arrow.knots(self) -> F64 { F64(@east).hypot(F64(@north)) / tenths_per_knot }
+
+// The velocity that has this speed, on a bearing in degrees clockwise from north.
+pub fn Arrow.toward(bearing: F64, knots: F64) -> Arrow {
+  length = knots * tenths_per_knot
+  Arrow {
+    east: (length * bearing.to_radians().sin()).round().to_int_clamped(),
+    north: (length * bearing.to_radians().cos()).round().to_int_clamped(),
+  }
+}
+
+expect Arrow.toward(90.0, 12.0) == Arrow { east: 120 }
+expect Arrow.toward(210.0, 10.0) == Arrow { east: -50, north: -87 }
+expect Arrow { east: -30, north: 40 }.knots() == 5.0
