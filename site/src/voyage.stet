@@ -1,0 +1,73 @@
+// A player's progress through the crossings, and their score.
+import ./compass { Point, points_apart, turn_between }
+import ./crossing { Crossing, Passage }
+
+pub const crossing_count = 7
+pub const most_ducks = 3
+
+pub type Seed = Int where 1 <= it <= 999_999
+
+// `calls` has the player's guess for each crossing so far. `reached` counts the crossings that
+// they've left behind, so there's one more call than that while an answer is being explained.
+pub type Voyage {
+  pub readonly seed: Seed,
+  pub readonly calls: List<Point>,
+  pub readonly reached: Int,
+}
+  claim 0 <= @reached <= @calls.size <= crossing_count and @calls.size <= @reached + 1
+
+pub type Phase = guessing | explaining | home
+
+pub fn Voyage.new(seed: Seed) -> Voyage { Voyage { seed, calls: [], reached: 0 } }
+
+pub fn Voyage.phase(self) -> Phase {
+  if @reached == crossing_count { return :home }
+  if @calls.size > @reached { :explaining } else { :guessing }
+}
+
+// The crossing that's under way, or else the last one.
+pub fn Voyage.crossing(self) -> Crossing {
+  Crossing(@seed, Passage.all[min(@reached, crossing_count - 1)])
+}
+
+// A crossing takes one call, which can't be changed once the answer has been seen.
+pub fn Voyage.call(edit self, guess: Point) {
+  claim @seed == old @seed and @reached == old @reached
+  claim @calls == if (old self).phase() == :guessing { old @calls + [guess] } else { old @calls }
+
+  if @phase() == :guessing { @calls.push(guess) }
+}
+
+// No crossing can be skipped.
+pub fn Voyage.sail_on(edit self) {
+  claim @seed == old @seed and @calls == old @calls
+  claim @reached == @calls.size
+
+  if @phase() == :explaining { @reached += 1 }
+}
+
+// How one crossing went.
+pub data Outcome { passage: Passage, guess: Point, answer: Point }
+
+pub fn Outcome.error(self) -> Int { points_apart(@guess, @answer) }
+
+pub fn Outcome.is_clockwise(self) -> Bool { turn_between(@answer, @guess) > 0 }
+
+// Each point of error costs a duck.
+pub fn Outcome.ducks(self) -> Int {
+  claim 0 <= result <= most_ducks
+  claim (result == most_ducks) == (@guess == @answer)
+  claim (result == 2) == (@guess == @answer.turned(1) or @guess == @answer.turned(-1))
+  claim (result == 1) == (@guess == @answer.turned(2) or @guess == @answer.turned(-2))
+
+  max(most_ducks - @error(), 0)
+}
+
+pub fn Voyage.outcomes(self) -> List<Outcome> {
+  List.filled_by(@calls.size, i => {
+    passage = Passage.all[i]
+    Outcome { passage, guess: @calls[i], answer: Crossing(@seed, passage).answer() }
+  })
+}
+
+pub fn Voyage.ducks(self) -> Int { @outcomes().sum(outcome => outcome.ducks()) }

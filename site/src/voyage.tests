@@ -1,0 +1,36 @@
+expect Passage.all.size == crossing_count
+
+fn ducks_for(guess: Point, answer: Point) -> Int {
+  Outcome { passage: :breakfast, guess, answer }.ducks()
+}
+
+expect ducks_for(:n, :n) == 3
+expect ducks_for(:nnw, :n) == 2
+expect ducks_for(:nne, :nnw) == 1
+expect ducks_for(:ene, :n) == 0
+expect ducks_for(:s, :n) == 0
+
+test "a whole voyage adds up the ducks of its crossings" {
+  var voyage = Voyage(42)
+  for steps in [0, 1, -1, 2, -3, 8, 0] {
+    expect voyage.phase() == :guessing
+    voyage.call(voyage.crossing().answer().turned(steps))
+    expect voyage.phase() == :explaining
+    voyage.sail_on()
+  }
+
+  expect voyage.phase() == :home
+  expect voyage.outcomes().map(outcome => outcome.error()) == [0, 1, 1, 2, 3, 8, 0]
+  expect voyage.ducks() == 11
+}
+
+test "a second call is ignored, and so is sailing on without one" {
+  var voyage = Voyage(42)
+  voyage.sail_on()
+  expect voyage.reached == 0
+  voyage.call(:e)
+  voyage.call(:w)
+  voyage.sail_on()
+  voyage.sail_on()
+  expect voyage.calls == [:e] and voyage.reached == 1
+}
