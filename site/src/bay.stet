@@ -1,0 +1,50 @@
+// The canvas, and the loop that paints it.
+import browser
+import ./game
+import ./paint/pen { Pen }
+import ./paint/picture
+import ./scene { Scene, reach }
+import ./vector { Vector }
+
+pub view Bay() {
+  <canvas role="img" aria-label="The bay" on.mount={await animate(element)}></canvas>
+}
+
+fn animate(canvas: HTMLCanvasElement) {
+  context = canvas.get_context("2d") else return
+  var seconds = 0.0
+  var last_frame = await Window.next_frame()
+  loop {
+    if fitted_pen(canvas, context) is some(pen) {
+      picture.paint_bay(pen, game.crossing, Scene { conditions: game.crossing.conditions, seconds })
+    }
+
+    now = await Window.next_frame()
+
+    // A hidden tab gets no frames, so a long gap counts as a short one.
+    seconds += min(now - last_frame, 250.0) / 1000.0
+    last_frame = now
+  }
+}
+
+// The size of one of the screen's pixels, in the picture's units.
+fn pixel_size(width: F64, height: F64) -> F64 { 2.0 * reach / min(width, height) }
+
+// Matches the canvas to the room that it has, and puts the origin in its middle.
+fn fitted_pen(canvas: HTMLCanvasElement, context: CanvasRenderingContext2D) -> Pen? {
+  size = Vector { x: F64(canvas.client_width), y: F64(canvas.client_height) }
+  if size.x == 0.0 or size.y == 0.0 { return none }
+
+  density = min(window.device_pixel_ratio, 2.0)
+  (width, height) = ((size.x * density).to_int_clamped(), (size.y * density).to_int_clamped())
+  if canvas.width != width or canvas.height != height {
+    canvas.width = width
+    canvas.height = height
+  }
+
+  pixel = pixel_size(size.x, size.y)
+  context.set_transform(density / pixel, 0, 0, density / pixel, F64(width) / 2.0, F64(height) / 2.0)
+  context.line_cap = :round
+  context.line_join = :round
+  Pen { context, corner: size * (pixel / 2.0), pixel }
+}

@@ -1,0 +1,88 @@
+// The few shapes that the pictures are made of.
+import browser
+import math { tau }
+import ../vector { Vector }
+
+// `corner` is the canvas's bottom right corner, and `pixel` is the size of one of the screen's
+// pixels, both in the picture's units.
+pub data Pen { context: CanvasRenderingContext2D, corner: Vector, pixel: F64 }
+
+// A number from 0 to 1 that looks random, but is the same in every frame.
+pub fn scatter(index: Int, salt: Int) -> F64 {
+  ((F64(index) * 12.9898 + F64(salt) * 78.233).sin() * 43758.5453).floor_mod(1.0)
+}
+
+// Draws with the origin moved to `at`, and the x axis turned to `angle`.
+pub fn Pen.placed(self, at: Vector, angle: F64, draw: fn()) {
+  @context.save()
+  @context.translate(at.x, at.y)
+  @context.rotate(angle)
+  draw()
+  @context.restore()
+}
+
+pub fn Pen.faded(self, opacity: F64, draw: fn()) {
+  if opacity <= 0.0 { return }
+  before = @context.global_alpha
+  @context.global_alpha = before * min(opacity, 1.0)
+  draw()
+  @context.global_alpha = before
+}
+
+pub fn Pen.fill(self, color: Str) {
+  @context.fill_style = color
+  @context.fill()
+}
+
+pub fn Pen.stroke(self, color: Str, width: F64) {
+  @context.stroke_style = color
+  @context.line_width = width
+  @context.stroke()
+}
+
+pub fn Pen.wash(self, color: Str) {
+  @context.begin_path()
+  @context.rect(-@corner.x, -@corner.y, @corner.x * 2.0, @corner.y * 2.0)
+  @fill(color)
+}
+
+pub fn Pen.disc(self, at: Vector, radius: F64, color: Str) {
+  @context.begin_path()
+  @context.arc(at.x, at.y, radius, 0, tau)
+  @fill(color)
+}
+
+pub fn Pen.ring(self, at: Vector, radius: F64, color: Str, width: F64) {
+  @context.begin_path()
+  @context.arc(at.x, at.y, radius, 0, tau)
+  @stroke(color, width)
+}
+
+pub fn Pen.oval(self, at: Vector, width: F64, height: F64, color: Str) {
+  @context.begin_path()
+  @context.ellipse(at.x, at.y, width / 2.0, height / 2.0, 0, 0, tau)
+  @fill(color)
+}
+
+pub fn Pen.slab(self, at: Vector, width: F64, height: F64, rounding: F64, color: Str) {
+  @context.begin_path()
+  @context.round_rect(at.x - width / 2.0, at.y - height / 2.0, width, height, rounding)
+  @fill(color)
+}
+
+fn Pen.trace(self, points: [Vector]) {
+  @context.begin_path()
+  for point in points { @context.line_to(point.x, point.y) }
+}
+
+pub fn Pen.line(self, points: [Vector], color: Str, width: F64) {
+  @trace(points)
+  @stroke(color, width)
+}
+
+pub fn Pen.polygon(self, points: [Vector], color: Str) {
+  @trace(points)
+  @fill(color)
+}
+
+pub fn xy(x: F64, y: F64) -> Vector { Vector { x, y } }

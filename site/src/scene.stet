@@ -1,0 +1,65 @@
+// Where everything in the bay is at a given moment. The bay is seen from straight above, so that
+// angles are true, and every clue is drawn to one scale, so that they can be added by eye.
+import ./arrow { Arrow, tenths_per_knot }
+import ./clues { Clue, Conditions }
+import ./vector { Streak, Vector }
+
+// Whatever the canvas's shape, it shows at least this far from the middle in every direction.
+pub const reach = 360.0
+
+pub const units_per_knot = 14.0
+
+// A clue is as long as the distance that its velocity covers in this time.
+pub const streak_seconds = 7.0
+
+pub const half_tub = 40.0
+const run_length = 290.0
+const fade_length = 10.0
+
+pub fn span_of(velocity: Arrow) -> Vector {
+  Vector { x: F64(velocity.east), y: -F64(velocity.north) } * (units_per_knot / tenths_per_knot)
+}
+
+pub data Scene { conditions: Conditions, seconds: F64 }
+
+pub fn Scene.span(self, clue: Clue) -> Vector { span_of(@conditions.reading(clue)) }
+
+// The tub sails through the middle of the bay, and everything else keeps out of its way. So places
+// are given by how far they are along its course, and how far to the downwind side.
+pub fn Scene.place(self, ahead: F64, downwind: F64) -> Vector {
+  course = @span(:track).unit()
+  side = course.rightward()
+  course * ahead + side * downwind * @span(:smoke).along(side).sign()
+}
+
+// The tub sails the same stretch over and over, so that a player can take their time.
+fn Scene.sailed(self) -> F64 {
+  (run_length / 3.0 + @span(:track).length() * @seconds / streak_seconds).floor_mod(run_length)
+}
+
+// The tub fades out at the end of its run, and back in at the start.
+pub fn Scene.tub_opacity(self) -> F64 {
+  min(min(@sailed(), run_length - @sailed()) / fade_length, 1.0)
+}
+
+pub fn Scene.stern(self) -> Vector { @place(@sailed() - run_length / 2.0, 0.0) }
+
+// The tub points the way that it moves through the water, which isn't the way that it's going.
+pub fn Scene.heading(self) -> Vector { @span(:spray).unit() * -1.0 }
+
+pub fn Scene.tub(self) -> Vector { @stern() + @heading() * half_tub }
+
+pub fn Scene.island(self) -> Vector { @place(-70.0, -225.0) }
+
+// Where a clue is drawn. The track ends where the flag and the spray begin, so those are already
+// head to tail.
+pub fn Scene.streak(self, clue: Clue) -> Streak {
+  span = @span(clue)
+  match clue {
+    :smoke => Streak.from(@island(), span)
+    :flag | :spray => Streak.from(@stern(), span)
+    :track => Streak.from(@stern() - span, span)
+    :ripples => Streak.around(@place(90.0, 215.0), span)
+    :foam => Streak.around(@place(-160.0, 200.0), span)
+  }
+}

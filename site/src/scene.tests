@@ -1,0 +1,35 @@
+import ./crossing { Crossing }
+
+// An east-going wind of 12 knots, a tide of 4 to the south, and a tub that's going north at 5.
+const day = Conditions {
+  wind: Arrow { east: 120 },
+  current: Arrow { north: -40 },
+  tub: Arrow { north: 50 },
+}
+
+fn is_near(a: Vector, x: F64, y: F64) -> Bool { (a - Vector { x, y }).length() < 0.001 }
+
+test "every clue is drawn at 14 units to the knot, with north at the top" {
+  scene = Scene { conditions: day, seconds: 3.0 }
+  expect is_near(scene.streak(:smoke).span(), 168.0, 0.0)
+  expect is_near(scene.streak(:flag).span(), 168.0, 70.0)
+  expect is_near(scene.streak(:ripples).span(), 168.0, -56.0)
+  expect is_near(scene.streak(:track).span(), 0.0, -70.0)
+  expect is_near(scene.streak(:foam).span(), 0.0, 56.0)
+  expect is_near(scene.streak(:spray).span(), 0.0, 126.0)
+}
+
+test "the tub covers the length of its track in seven seconds" {
+  before = Scene { conditions: day, seconds: 1.0 }
+  after = Scene { conditions: day, seconds: 8.0 }
+  expect is_near(after.stern() - before.stern(), 0.0, -70.0)
+  expect is_near(after.streak(:track).tail - before.stern(), 0.0, 0.0)
+}
+
+test "no clue ever runs off the canvas" (seed: u32, tenths: u16) {
+  scene = Scene { conditions: Crossing(seed, :breakfast).conditions, seconds: F64(tenths) / 10.0 }
+  for clue in Clue.all {
+    streak = scene.streak(clue)
+    expect streak.tail.length() < reach and streak.head.length() < reach
+  }
+}
