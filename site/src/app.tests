@@ -1,10 +1,47 @@
-import test_tabs { css, open_tab }
+import test_tabs { css, wait }
+import ./helpers { has_color, has_streak, open_game, streak, wait_for_paint }
+import ./vector { Vector }
 
 with test_tabs
 
-test "the page opens on the first crossing, with the sea painted" {
-  tab = open_tab("/?voyage=42")
+test "the first crossing describes all six clues" {
+  tab = open_game()
   expect tab.texts(css("h2")) == ["Breakfast Bay"]
-  sea = tab.color_at(css("canvas"), tab.bounding_box(css("canvas")).width - 3.0, 3.0)
-  expect sea.a == 255 and sea.b > sea.g > sea.r
+  expect tab.texts(css(".recipe")) == ["Track + Flag = Wind"]
+  expect tab.name_of(css("canvas"))
+    == "The bay from above. "
+      + "Smoke: 10 knots toward north-north-east. Flag: 11 knots toward north-west. "
+      + "Ripples: 11 knots toward north-north-west. Track: 11 knots toward east. "
+      + "Foam: 7 knots toward east-south-east. Spray: 6 knots toward south-west."
+}
+
+test "each clue is painted where the first crossing's velocities put it" {
+  tab = open_game()
+  expect has_streak(tab, streak(-44.0, 232.0, 8.0, 107.0), "#dcd6ea")
+  expect has_streak(tab, streak(-48.0, 6.0, -153.0, -101.0), "#ff7a66")
+  expect has_streak(tab, streak(86.0, -148.0, 44.0, -300.0), "#8fd8ff")
+  expect has_streak(tab, streak(-48.0, 6.0, -205.0, 24.0), "#ffb866")
+  expect has_streak(tab, streak(-229.0, -194.0, -135.0, -167.0), "#9df5c4")
+  expect has_streak(tab, streak(-48.0, 6.0, -111.0, 50.0), "#ffb3e1")
+}
+
+test "the tub sails east, unless the player prefers stillness" {
+  is_still = each(true, false)
+  tab = open_game(is_still: is_still)
+  wait(3800ms)
+
+  // In four seconds the start of the track moves four sevenths of its length.
+  expect has_color(tab, Vector { x: -205.0, y: 24.0 }, "#ffb866") == is_still
+  expect is_still or has_streak(tab, streak(42.0, -5.0, -63.0, -111.0), "#ff7a66")
+}
+
+test "a clue's button darkens the other clues, until it's pressed again" {
+  tab = open_game()
+  (flag, foam) = (streak(-48.0, 6.0, -153.0, -101.0), streak(-229.0, -194.0, -135.0, -167.0))
+  tab.click(css(".clues b", text: "Foam"))
+  wait_for_paint()
+  expect has_streak(tab, foam, "#9df5c4") and not has_streak(tab, flag, "#ff7a66")
+  tab.click(css(".clues b", text: "Foam"))
+  wait_for_paint()
+  expect has_streak(tab, foam, "#9df5c4") and has_streak(tab, flag, "#ff7a66")
 }

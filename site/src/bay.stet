@@ -5,9 +5,14 @@ import ./paint/pen { Pen }
 import ./paint/picture
 import ./scene { Scene, reach }
 import ./vector { Vector }
+import ./words
 
 pub view Bay() {
-  <canvas role="img" aria-label="The bay" on.mount={await animate(element)}></canvas>
+  <canvas
+    role="img"
+    aria-label={words.describe(game.crossing)}
+    on.mount={await animate(element)}
+  ></canvas>
 }
 
 fn animate(canvas: HTMLCanvasElement) {
@@ -16,16 +21,21 @@ fn animate(canvas: HTMLCanvasElement) {
   var last_frame = await Window.next_frame()
   loop {
     if fitted_pen(canvas, context) is some(pen) {
-      picture.paint_bay(pen, game.crossing, Scene { conditions: game.crossing.conditions, seconds })
+      scene = Scene { conditions: game.crossing.conditions, seconds }
+      picture.paint_bay(pen, game.crossing, scene)
+      if game.spotlight is some(clue) { picture.paint_spotlight(pen, scene, clue) }
     }
 
     now = await Window.next_frame()
 
     // A hidden tab gets no frames, so a long gap counts as a short one.
-    seconds += min(now - last_frame, 250.0) / 1000.0
+    if not prefers_stillness() { seconds += min(now - last_frame, 250.0) / 1000.0 }
     last_frame = now
   }
 }
+
+// Every clue shows its direction and its length in a still picture too.
+fn prefers_stillness() -> Bool { Window.matches_media("(prefers-reduced-motion: reduce)") }
 
 // The size of one of the screen's pixels, in the picture's units.
 fn pixel_size(width: F64, height: F64) -> F64 { 2.0 * reach / min(width, height) }

@@ -85,4 +85,32 @@ pub fn Pen.polygon(self, points: [Vector], color: Str) {
   @fill(color)
 }
 
+// Text shrinks with the picture, but not so far that it can't be read on a phone.
+pub fn Pen.text_size(self) -> F64 { max(13.0, 11.0 * @pixel) }
+
+fn Pen.choose_font(self, size: F64) {
+  @context.font = "600 {size}px system-ui, sans-serif"
+  @context.text_align = :center
+  @context.text_baseline = :middle
+}
+
+pub fn Pen.write(self, text: Str, at: Vector, size: F64, color: Str) {
+  @choose_font(size)
+  @context.fill_style = color
+  @context.fill_text(text, at.x, at.y + size * 0.06)
+}
+
+// A name on a dark lozenge. It stands clear of `at` in the direction `outward`, and stays on the
+// canvas.
+pub fn Pen.tag(self, text: Str, at: Vector, color: Str, outward: Vector = Vector {}) {
+  size = @text_size()
+  @choose_font(size)
+  half = xy(@context.measure_text(text).width / 2.0 + size * 0.65, size * 0.82)
+  wanted = at + xy(outward.x * (half.x + 14.0), outward.y * (half.y + 14.0))
+  room = @corner - half
+  middle = xy(max(-room.x, min(wanted.x, room.x)), max(-room.y, min(wanted.y, room.y)))
+  @slab(middle, half.x * 2.0, half.y * 2.0, half.y, "rgb(8 26 44 / 0.78)")
+  @write(text, middle, size, color)
+}
+
 pub fn xy(x: F64, y: F64) -> Vector { Vector { x, y } }

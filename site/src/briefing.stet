@@ -1,0 +1,53 @@
+// What the player reads while they study the bay.
+import icons { Icon }
+import ./clues { Clue, Route }
+import ./game
+import ./words { caption_of }
+
+pub view Briefing() {
+  <p class="story">{words.story_of(game.crossing.passage)}</p>
+  <Recipe route={game.crossing.clues.route}/>
+  <ul class="clues" aria-label="Clues">
+    for clue in Clue.all { <li><ClueButton clue={clue}/></li> }
+  </ul>
+}
+
+// The sum that gives the wind, such as "Track + Flag = Wind".
+pub view Recipe(route: Route) {
+  <p class="recipe">
+    for i, leg in route.legs() key i {
+      if i > 0 { " + " }
+      <b style.color={caption_of(leg.clue).color}>{words.name_of(leg)}</b>
+    }
+    " = "
+    <b>"Wind"</b>
+  </p>
+}
+
+table icon_of(clue: Clue) -> icons.Drawing {
+  :smoke   => icons.cloudy
+  :flag    => icons.flag_triangle_right
+  :ripples => icons.radio
+  :track   => icons.chevrons_right
+  :foam    => icons.life_buoy
+  :spray   => icons.bubbles
+}
+
+view ClueButton(clue: Clue) {
+  caption = caption_of(clue)
+  is_in_sight = game.crossing.clues.has(clue)
+
+  <button
+    class="plain"
+    disabled={not is_in_sight}
+    aria-pressed={game.spotlight == clue}
+    on.click={game.toggle_spotlight(clue)}
+  >
+    <span class="clue-name" style.color={caption.color}>
+      <Icon name={icon_of(clue)}/><b>{caption.name}</b>
+    </span>
+    <small>
+      if is_in_sight { {caption.meaning} } else { {caption.excuse} }
+    </small>
+  </button>
+}

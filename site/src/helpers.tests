@@ -1,0 +1,44 @@
+// Helpers for the page tests, most of which sail voyage 42. Its velocities are these, in tenths of
+// a knot east and north.
+//
+//     crossing   wind             current    tub
+//     1          37, 89    NNE    67, -19    112, 13
+//     2          62, -62   SE     45, 49     101, 35
+//     3          -80, -33  WSW    -43, 30    -20, -50
+//     4          -33, 79   NNW    -49, 14    26, 50
+//     5          99, 41    ENE    -24, 71    12, 113
+//     6          -106, 44  WNW    18, 78     -23, 125
+//     7          80, -33   ESE    24, -45    64, 19
+import test_tabs { BrowserTab, css, open_blank_tab, wait }
+import ./vector { Streak, Vector }
+
+// In this window the canvas is 720 pixels square, so a pixel is one of the picture's units.
+pub fn open_game(address: Str = "/?voyage=42", is_still: Bool = true) -> BrowserTab {
+  tab = open_blank_tab()
+  tab.resize(1120, 720)
+  tab.set_reduced_motion(is_still)
+  tab.set_frame_rate(10)
+  tab.visit(address)
+  wait_for_paint()
+  tab
+}
+
+pub fn wait_for_paint() { wait(200ms) }
+
+// Whether the canvas has about this color, at a place that's measured from its middle.
+pub fn has_color(tab: BrowserTab, at: Vector, hex: Str) -> Bool {
+  seen = tab.color_at(css("canvas"), 360.0 + at.x, 360.0 + at.y)
+  wanted = [1, 3, 5].map(i => hex[i..i + 2].parse_digits(16) else panic("not a color"))
+  (seen.r - wanted[0]).abs() + (seen.g - wanted[1]).abs() + (seen.b - wanted[2]).abs() < 60
+}
+
+// Whether the color shows anywhere near the outer half of a streak.
+pub fn has_streak(tab: BrowserTab, streak: Streak, hex: Str) -> Bool {
+  List
+    .filled_by(30, i => streak.at(0.45 + F64(i) / 70.0, aside: F64(i % 3 - 1) * 2.0))
+    .any(at => has_color(tab, at, hex))
+}
+
+pub fn streak(x: F64, y: F64, to_x: F64, to_y: F64) -> Streak {
+  Streak { tail: Vector { x, y }, head: Vector { x: to_x, y: to_y } }
+}
