@@ -16,7 +16,10 @@
 /* On a wide screen the bay fills the window, with a column of words beside it. */
 .game {
   display: grid;
-  grid-template: "stage masthead" auto "stage panel" minmax(0, 1fr) / minmax(0, 1fr) 25rem;
+  grid-template:
+    "stage masthead" auto
+    "stage panel" minmax(0, 1fr)
+    "stage helm" auto / minmax(0, 1fr) 25rem;
   height: 100dvh;
   max-width: none;
   margin: 0;
@@ -25,13 +28,30 @@
 
 .masthead {
   grid-area: masthead;
-  padding: 1rem 1.5rem 0.5rem;
+  display: flex;
+  align-items: center;
+  gap: 0.5rem;
+  padding: 0.625rem 1.5rem;
+  border-bottom: 1px solid var(--border);
 }
 
 .masthead h1 {
   font-size: 1.25rem;
   font-style: italic;
+  margin-inline-end: auto;
 }
+
+.score {
+  display: flex;
+  align-items: center;
+  gap: 0.375rem;
+  font-size: 1.125rem;
+  font-weight: 700;
+}
+
+.ducks { display: inline-flex; gap: 0.25em }
+.duck { width: 1.3em }
+.duck.missed { filter: grayscale(1); opacity: 0.2 }
 
 .stage {
   grid-area: stage;
@@ -44,16 +64,46 @@
   height: 100%;
 }
 
+.stage canvas.drawable {
+  cursor: crosshair;
+  touch-action: none;
+}
+
+.prompt {
+  position: absolute;
+  inset: auto 0 1rem;
+  width: fit-content;
+  margin: 0 auto;
+  padding: 0.4rem 1rem;
+  border-radius: 2rem;
+  background: #ffd23f;
+  color: #0c2033;
+  font-weight: 600;
+  pointer-events: none;
+  user-select: none;
+}
+
 .panel {
   grid-area: panel;
-  padding: 0.5rem 1.5rem 1.25rem;
+  padding: 1.25rem 1.5rem;
   overflow-y: auto;
   display: flex;
   flex-direction: column;
   gap: 0.875rem;
 }
 
+.panel > * { margin-block: 0 }
+
+.progress {
+  margin: 0 0 0.25rem;
+  color: var(--muted-foreground);
+  font-size: 0.75rem;
+  letter-spacing: 0.1em;
+  text-transform: uppercase;
+}
+
 .panel h2 {
+  margin: 0;
   font-family: var(--font-heading);
   font-size: 2rem;
   line-height: 1.1;
@@ -105,13 +155,44 @@
   gap: 0.5rem;
 }
 
+.award {
+  display: flex;
+  align-items: center;
+  justify-content: space-between;
+  margin-bottom: 0.5rem;
+  font-size: 1.5rem;
+}
+
+.award h3 {
+  margin: 0;
+  color: #ffd23f;
+  font-size: 1.125rem;
+}
+
+.helm {
+  grid-area: helm;
+  display: grid;
+  gap: 0.625rem;
+  padding: 0.875rem 1.5rem 1.25rem;
+  border-top: 1px solid var(--border);
+  background: var(--background);
+}
+
+.readout { color: var(--muted-foreground); font-size: 0.9375rem }
+.readout b { color: #ffd23f }
+
+.buttons { display: flex; gap: 0.5rem }
+.buttons button { min-width: 2.875rem; height: 2.875rem; font-size: 1rem }
+.buttons .primary { flex: 1; font-weight: 700 }
+
 @media (max-width: 52rem) and (orientation: portrait) {
   .game {
-    grid-template: "masthead" auto "stage" auto "panel" 1fr / minmax(0, 1fr);
+    grid-template: "masthead" auto "stage" auto "panel" 1fr "helm" auto / minmax(0, 1fr);
     height: auto;
     min-height: 100dvh;
   }
 
   .stage { height: min(100vw, 62dvh) }
-  .masthead, .panel { padding-inline: 1rem }
+  .masthead, .panel, .helm { padding-inline: 1rem }
+  .helm { position: sticky; bottom: 0; padding-block: 0.625rem }
 }

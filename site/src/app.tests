@@ -1,6 +1,10 @@
 import test_tabs { css, wait }
-import ./helpers { has_color, has_streak, open_game, streak, wait_for_paint }
+import ./clues { Clue }
+import ./crossing { Crossing, Passage }
+import ./helpers { sail, has_color, has_streak, open_game, streak, wait_for_paint }
+import ./scene { Scene }
 import ./vector { Vector }
+import ./words { caption_of }
 
 with test_tabs
 
@@ -44,4 +48,31 @@ test "a clue's button darkens the other clues, until it's pressed again" {
   tab.click(css(".clues b", text: "Foam"))
   wait_for_paint()
   expect has_streak(tab, foam, "#9df5c4") and has_streak(tab, flag, "#ff7a66")
+}
+
+test "a clue that's been removed is struck out, and is neither painted nor described" {
+  set_time_limit(120s)
+  tab = open_game()
+  losses: List<List<Text>> = [
+    [],
+    ["Smoke"],
+    ["Smoke", "Ripples"],
+    ["Smoke", "Flag"],
+    ["Smoke", "Flag", "Track"],
+    ["Smoke", "Flag", "Foam"],
+    ["Smoke", "Ripples", "Track"],
+  ]
+  for i, lost in losses {
+    wait_for_paint()
+    expect tab.texts(css(".progress")) == ["Crossing {i + 1} of 7"]
+    expect tab.texts(css(".clues :disabled b")) == lost
+    scene = Scene { conditions: Crossing(42, Passage.all[i]).conditions, seconds: 0.0 }
+    for clue in Clue.all {
+      caption = caption_of(clue)
+      expect has_streak(tab, scene.streak(clue), caption.color) == not lost.has(caption.name)
+      expect tab.name_of(css("canvas")).contains(caption.name) == not lost.has(caption.name)
+    }
+
+    sail(tab, [0.0])
+  }
 }

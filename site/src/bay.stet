@@ -1,6 +1,7 @@
 // The canvas, and the loop that paints it.
 import browser
 import ./game
+import ./paint/compass_rose
 import ./paint/pen { Pen }
 import ./paint/picture
 import ./scene { Scene, reach }
@@ -8,11 +9,26 @@ import ./vector { Vector }
 import ./words
 
 pub view Bay() {
-  <canvas
-    role="img"
-    aria-label={words.describe(game.crossing)}
-    on.mount={await animate(element)}
-  ></canvas>
+  <div class="stage">
+    <canvas
+      role="img"
+      aria-label={words.describe(game.crossing)}
+      class.drawable={game.phase == :guessing}
+      on.mount={await animate(element)}
+      on.pointerdown={if event.button == 0 { game.start_arrow(event.id, place_of(event)) }}
+      on.pointermove={game.stretch_arrow(event.id, place_of(event))}
+      on.pointerup={game.finish_arrow(event.id)}
+      on.pointercancel={game.cancel_arrow()}
+    ></canvas>
+    if game.voyage.calls.is_empty() and game.sketch.arrow() is none {
+      <p class="prompt">"Drag anywhere to draw the wind"</p>
+    }
+  </div>
+}
+
+fn place_of(event: PointerEvent) -> Vector {
+  from_middle = Vector { x: event.x - event.width / 2.0, y: event.y - event.height / 2.0 }
+  from_middle * pixel_size(event.width, event.height)
 }
 
 fn animate(canvas: HTMLCanvasElement) {
@@ -24,6 +40,9 @@ fn animate(canvas: HTMLCanvasElement) {
       scene = Scene { conditions: game.crossing.conditions, seconds }
       picture.paint_bay(pen, game.crossing, scene)
       if game.spotlight is some(clue) { picture.paint_spotlight(pen, scene, clue) }
+      if (game.sketch.arrow(), game.sketch.point()) is (some(arrow), some(point)) {
+        compass_rose.paint_sketch(pen, arrow, point)
+      }
     }
 
     now = await Window.next_frame()

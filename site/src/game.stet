@@ -1,10 +1,18 @@
 // The state of the game, and all the ways that it can change.
 import router
 import ./clues { Clue }
+import ./sketch { Sketch }
+import ./vector { Vector }
 import ./voyage { Seed, Voyage }
 
 pub var voyage = Voyage(linked_seed() else random_seed())
 pub live crossing = @voyage.crossing()
+pub live phase = @voyage.phase()
+
+// How this crossing went, once the player has called it.
+pub live outcome = @voyage.outcomes().get(@voyage.reached)
+
+pub var sketch = Sketch()
 
 // The clue that the player has asked to see by itself.
 pub var spotlight: Clue? = none
@@ -17,3 +25,24 @@ fn random_seed() -> Seed { 1 + Random.below(999_999) }
 pub fn toggle_spotlight(clue: Clue) {
   @spotlight = if @spotlight == clue or not @crossing.clues.has(clue) { none } else { clue }
 }
+
+pub fn start_arrow(pointer: Int, at: Vector) {
+  if @phase == :guessing { @sketch.press(pointer, at) }
+}
+
+pub fn stretch_arrow(pointer: Int, to: Vector) { @sketch.move(pointer, to) }
+pub fn finish_arrow(pointer: Int) { @sketch.release(pointer) }
+pub fn cancel_arrow() { @sketch.cancel() }
+
+pub fn turn_arrow(steps: Int) {
+  if @phase == :guessing { @sketch.turn(steps) }
+}
+
+pub fn call_wind() {
+  guess = @sketch.point() else return
+  @voyage.call(guess)
+  @sketch = Sketch()
+  @spotlight = none
+}
+
+pub fn sail_on() { @voyage.sail_on() }

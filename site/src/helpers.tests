@@ -42,3 +42,32 @@ pub fn has_streak(tab: BrowserTab, streak: Streak, hex: Str) -> Bool {
 pub fn streak(x: F64, y: F64, to_x: F64, to_y: F64) -> Streak {
   Streak { tail: Vector { x, y }, head: Vector { x: to_x, y: to_y } }
 }
+
+pub fn point_to(tab: BrowserTab, x: F64, y: F64) {
+  tab.point_at(css("canvas"), 360.0 + x, 360.0 + y)
+}
+
+// Drags an arrow on this bearing, from a spot that isn't the middle of the canvas.
+pub fn draw_arrow(tab: BrowserTab, bearing: F64) {
+  point_to(tab, 100.0, 50.0)
+  tab.pointer_down()
+  point_to(
+    tab,
+    100.0 + 120.0 * bearing.to_radians().sin(),
+    50.0 - 120.0 * bearing.to_radians().cos(),
+  )
+  tab.pointer_up()
+}
+
+pub fn call_wind(tab: BrowserTab, bearing: F64) {
+  draw_arrow(tab, bearing)
+  tab.click("Call the wind")
+}
+
+// Calls each of these bearings in turn, and sails on from it.
+pub fn sail(tab: BrowserTab, bearings: [F64]) {
+  for bearing in bearings {
+    call_wind(tab, bearing)
+    tab.click(css(".helm .primary"))
+  }
+}

@@ -48,6 +48,7 @@ pub fn caption_of(clue: Clue) -> Caption {
 }
 
 pub const wind_color: Literal = "#ffffff"
+pub const guess_color: Literal = "#ffd23f"
 
 pub fn name_of(leg: Leg) -> Text {
   name = caption_of(leg.clue).name

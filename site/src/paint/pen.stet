@@ -1,7 +1,7 @@
 // The few shapes that the pictures are made of.
 import browser
 import math { tau }
-import ../vector { Vector }
+import ../vector { Streak, Vector }
 
 // `corner` is the canvas's bottom right corner, and `pixel` is the size of one of the screen's
 // pixels, both in the picture's units.
@@ -82,6 +82,25 @@ pub fn Pen.line(self, points: [Vector], color: Str, width: F64) {
 
 pub fn Pen.polygon(self, points: [Vector], color: Str) {
   @trace(points)
+  @fill(color)
+}
+
+// The tip of the arrowhead is exactly at the streak's head.
+pub fn Pen.arrow(self, streak: Streak, color: Str, width: F64) {
+  length = streak.span().length()
+  if length < 1.0 { return }
+  barb = min(width * 3.6, length)
+  neck = 1.0 - barb / length
+  outline = [
+    streak.at(0.0, aside: width / 2.0),
+    streak.at(neck, aside: width / 2.0),
+    streak.at(neck, aside: barb / 2.0),
+    streak.head,
+    streak.at(neck, aside: -barb / 2.0),
+    streak.at(neck, aside: -width / 2.0),
+    streak.at(0.0, aside: -width / 2.0),
+  ]
+  @line(outline, "rgb(8 26 44 / 0.55)", 3.0)
   @fill(color)
 }
 

@@ -3,6 +3,7 @@ import ../clues { Clue }
 import ../crossing { Crossing }
 import ../scene { Scene }
 import ./streaks { paint_clue, paint_name, paint_stray_foam, paint_stray_ripples }
+import ./compass_rose { paint_north }
 import ./land { paint_land }
 import ./pen { Pen }
 import ./sea { light_on, paint_sea }
@@ -15,6 +16,7 @@ pub fn paint_bay(pen: Pen, crossing: Crossing, scene: Scene) {
   if crossing.clues.has(:ripples) { paint_stray_ripples(pen, scene) }
   paint_land(pen, scene.island(), scene.seconds)
   pen.wash(light.tint)
+  paint_north(pen)
 
   paint_clues(pen, crossing, scene, [:ripples, :foam, :track, :spray])
   pen.faded(scene.tub_opacity(), () => {

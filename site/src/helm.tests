@@ -1,0 +1,102 @@
+import test_tabs { BrowserTab, css, open_blank_tab }
+import ./helpers {
+  call_wind, draw_arrow, has_streak, open_game, point_to, sail, streak, wait_for_paint,
+}
+
+with test_tabs
+
+fn readout(tab: BrowserTab) -> Text { tab.texts(css(".readout")).join("") }
+
+test "there's nothing to call until an arrow is drawn, and a click doesn't draw one" {
+  tab = open_game()
+  tab.click(css("canvas"))
+  expect tab.is_disabled("Call the wind") and tab.is_visible("Drag anywhere to draw the wind")
+  draw_arrow(tab, 250.0)
+  expect readout(tab) == "Your arrow points west-south-west"
+  expect tab.is_enabled("Call the wind") and not tab.is_visible("Drag anywhere to draw the wind")
+}
+
+test "the arrow is painted where it was dragged, and stays when the pointer moves on" {
+  tab = open_game()
+  draw_arrow(tab, 90.0)
+  point_to(tab, 100.0, 300.0)
+  wait_for_paint()
+  expect has_streak(tab, streak(100.0, 50.0, 220.0, 50.0), "#ffd23f")
+  expect readout(tab) == "Your arrow points east"
+}
+
+test "a drag may end outside the canvas" {
+  tab = open_game()
+  point_to(tab, 300.0, 0.0)
+  tab.pointer_down()
+  point_to(tab, 500.0, 200.0)
+  tab.pointer_up()
+  point_to(tab, 0.0, 0.0)
+  expect readout(tab) == "Your arrow points south-east"
+}
+
+test "the buttons make an arrow, and turn it through north" {
+  tab = open_game()
+  tab.click("Turn clockwise")
+  expect readout(tab) == "Your arrow points north"
+  tab.click("Turn anticlockwise")
+  expect readout(tab) == "Your arrow points north-north-west"
+  tab.click("Turn clockwise")
+  tab.click("Turn clockwise")
+  expect readout(tab) == "Your arrow points north-north-east"
+}
+
+test "on a phone, a touch that's interrupted brings back the arrow before it" {
+  tab = open_blank_tab()
+  tab.add_touch_screen()
+  tab.resize(360, 740)
+  tab.visit("/?voyage=42")
+  tab.finger_down(css("canvas"), 100.0, 100.0)
+  tab.finger_move(css("canvas"), 100.0, 200.0)
+  tab.finger_up()
+  tab.finger_down(css("canvas"), 200.0, 200.0)
+  tab.finger_move(css("canvas"), 100.0, 200.0)
+  expect readout(tab) == "Your arrow points west"
+  tab.cancel_touch()
+  expect readout(tab) == "Your arrow points south"
+  expect not tab.overflows_horizontally(css("html"))
+}
+
+test "the verdict gives the wind, the error the short way round, and the ducks" {
+  (bearing, ending, ducks) = each(
+    (30.0, "just as you called it.", "3 ducks"),
+    (35.0, "and you called north-east, 1 point clockwise of it.", "2 ducks"),
+    (340.0, "and you called north-north-west, 2 points anticlockwise of it.", "1 duck"),
+    (200.0, "and you called south-south-west, the very opposite.", "0 ducks"),
+  )
+  tab = open_game()
+  call_wind(tab, bearing)
+  expect tab.texts(css(".verdict .story"))
+    == ["The wind blew toward north-north-east at 10 knots, {ending}"]
+  expect tab.name_of(css(".verdict .ducks")) == ducks
+  expect "{tab.count(css(".verdict .duck:not(.missed)"))}" == ducks.first_bytes(1)
+}
+
+test "a double click calls the wind without skipping the answer" {
+  tab = open_game()
+  draw_arrow(tab, 20.0)
+  tab.double_click("Call the wind")
+  expect tab.is_visible("Dead on!")
+}
+
+test "drawing while the answer shows changes nothing, and the next crossing starts clean" {
+  tab = open_game()
+  tab.click(css(".clues b", text: "Smoke"))
+  call_wind(tab, 20.0)
+  draw_arrow(tab, 180.0)
+  expect tab.is_visible("Dead on!")
+  tab.click("Sail on")
+  expect tab.texts(css("h2")) == ["Cold Chimney"] and tab.is_disabled("Call the wind")
+  expect tab.count(css(".clues [aria-pressed=true]")) == 0
+}
+
+test "the score adds up as the voyage goes on" {
+  tab = open_game()
+  sail(tab, [22.0, 90.0, 270.0])
+  expect tab.texts(css(".score")) == ["6 won"]
+}
