@@ -5,9 +5,16 @@
 :root {
   --radius: 12px;
   --font-heading: "Iowan Old Style", "Palatino Linotype", Palatino, Georgia, serif;
+}
+
+/* The page is always dark, and these turn the palette's grays to the blue of deep water. */
+:root:has(.dark), .dark {
   --background: #0c2033;
   --card: #14304a;
   --popover: #14304a;
+  --secondary: #1e3e5c;
+  --muted: #14304a;
+  --accent: #27465f;
   --border: #27465f;
   --foreground: #f5f1e6;
   --muted-foreground: #a9bfd0;
@@ -38,7 +45,7 @@
 .masthead h1 {
   font-size: 1.25rem;
   font-style: italic;
-  margin-inline-end: auto;
+  margin: 0 auto 0 0;
 }
 
 .score {
@@ -169,6 +176,21 @@
   font-size: 1.125rem;
 }
 
+.working { padding: 0; list-style: none }
+
+.working li {
+  display: grid;
+  grid-template-columns: 1rem 4.5rem 1fr;
+  align-items: center;
+  margin: 0;
+  padding: 0.4rem 0;
+}
+
+.working li::before { content: "+"; color: var(--muted-foreground) }
+.working li:first-child::before { content: "" }
+.working li:last-child::before { content: "=" }
+.working li:last-child { border-top: 1px solid var(--muted-foreground) }
+
 .helm {
   grid-area: helm;
   display: grid;
@@ -178,11 +200,13 @@
   background: var(--background);
 }
 
-.readout { color: var(--muted-foreground); font-size: 0.9375rem }
+.readout { margin: 0; color: var(--muted-foreground); font-size: 0.9375rem }
 .readout b { color: #ffd23f }
 
 .buttons { display: flex; gap: 0.5rem }
 .buttons button { min-width: 2.875rem; height: 2.875rem; font-size: 1rem }
+.buttons button:not(.primary) { background: var(--secondary) }
+.buttons button:not(.primary):hover { background: var(--accent) }
 .buttons .primary { flex: 1; font-weight: 700 }
 
 @media (max-width: 52rem) and (orientation: portrait) {
@@ -195,4 +219,8 @@
   .stage { height: min(100vw, 62dvh) }
   .masthead, .panel, .helm { padding-inline: 1rem }
   .helm { position: sticky; bottom: 0; padding-block: 0.625rem }
+}
+
+@media (prefers-reduced-motion: reduce) {
+  .replay { display: none }
 }

@@ -2,9 +2,10 @@
 import browser
 import ./game
 import ./paint/compass_rose
+import ./paint/explanation
 import ./paint/pen { Pen }
 import ./paint/picture
-import ./scene { Scene, reach }
+import ./scene { reach }
 import ./vector { Vector }
 import ./words
 
@@ -33,23 +34,28 @@ fn place_of(event: PointerEvent) -> Vector {
 
 fn animate(canvas: HTMLCanvasElement) {
   context = canvas.get_context("2d") else return
-  var seconds = 0.0
   var last_frame = await Window.next_frame()
   loop {
-    if fitted_pen(canvas, context) is some(pen) {
-      scene = Scene { conditions: game.crossing.conditions, seconds }
-      picture.paint_bay(pen, game.crossing, scene)
-      if game.spotlight is some(clue) { picture.paint_spotlight(pen, scene, clue) }
-      if (game.sketch.arrow(), game.sketch.point()) is (some(arrow), some(point)) {
-        compass_rose.paint_sketch(pen, arrow, point)
-      }
-    }
-
     now = await Window.next_frame()
 
     // A hidden tab gets no frames, so a long gap counts as a short one.
-    if not prefers_stillness() { seconds += min(now - last_frame, 250.0) / 1000.0 }
+    seconds = min(now - last_frame, 250.0) / 1000.0
     last_frame = now
+    if prefers_stillness() { game.hold_still() } else { game.pass_time(seconds) }
+    if fitted_pen(canvas, context) is some(pen) { paint(pen) }
+  }
+}
+
+fn paint(pen: Pen) {
+  scene = game.current_scene()
+  picture.paint_bay(pen, game.crossing, scene)
+  if game.spotlight is some(clue) { picture.paint_spotlight(pen, scene, clue) }
+  if (game.sketch.arrow(), game.sketch.point()) is (some(arrow), some(point)) {
+    compass_rose.paint_sketch(pen, arrow, point)
+  }
+
+  if game.outcome is some(outcome) {
+    explanation.paint_explanation(pen, game.current_triangle(), outcome)
   }
 }
 

@@ -71,6 +71,15 @@ pub fn Route.legs(self) -> List<Leg> {
   }
 }
 
+// The missing clue that the first two of three legs add up to.
+pub fn Route.shortcut(self) -> Clue? {
+  match self {
+    :track_spray_ripples => :foam
+    :foam_spray_flag => :track
+    else => none
+  }
+}
+
 // The corners that a route's arrows pass through when they're laid head to tail.
 pub fn Route.corners(self, conditions: Conditions) -> List<Arrow> {
   claim result.size == @legs().size + 1

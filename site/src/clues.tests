@@ -50,3 +50,9 @@ test "a removal is refused just when the clues left could hide a wind" {
     expect clues.remove(clue) == not could_hide_a_wind(left)
   }
 }
+
+test "a shortcut is the sum of the first two legs" (route: Route, conditions: Conditions) {
+  expect (route.shortcut() is none) == (route.legs().size < 3)
+  clue = route.shortcut() else return
+  expect route.corners(conditions)[2] == conditions.reading(clue)
+}

@@ -1,7 +1,9 @@
 // The state of the game, and all the ways that it can change.
 import router
 import ./clues { Clue }
+import ./scene { Scene }
 import ./sketch { Sketch }
+import ./triangle { Triangle }
 import ./vector { Vector }
 import ./voyage { Seed, Voyage }
 
@@ -16,6 +18,10 @@ pub var sketch = Sketch()
 
 // The clue that the player has asked to see by itself.
 pub var spotlight: Clue? = none
+
+// The bay's clock stops while an answer is explained, and the explanation's clock runs.
+var bay_seconds = 0.0
+var explanation_seconds = 0.0
 
 // An address such as ?voyage=42 names a voyage, so that friends can sail the same winds.
 fn linked_seed() -> Seed? { Seed.of(try (try router.query("voyage")).to_int()) }
@@ -43,6 +49,31 @@ pub fn call_wind() {
   @voyage.call(guess)
   @sketch = Sketch()
   @spotlight = none
+  replay()
 }
 
-pub fn sail_on() { @voyage.sail_on() }
+pub fn replay() { @explanation_seconds = 0.0 }
+
+pub fn sail_on() {
+  @voyage.sail_on()
+  @bay_seconds = 0.0
+}
+
+pub fn pass_time(seconds: F64) {
+  if @phase == :explaining { @explanation_seconds += seconds } else { @bay_seconds += seconds }
+}
+
+// For someone who'd rather not see things move, the bay stands still and the triangle is finished.
+pub fn hold_still() { @explanation_seconds = 60.0 }
+
+pub fn current_scene() -> Scene {
+  Scene {
+    conditions: @crossing.conditions,
+    seconds: @bay_seconds,
+    is_frozen: @phase == :explaining,
+  }
+}
+
+pub fn current_triangle() -> Triangle {
+  Triangle { scene: current_scene(), route: @crossing.clues.route, seconds: @explanation_seconds }
+}

@@ -31,6 +31,7 @@ pub view GuessControls() {
 
 pub view ExplanationControls() {
   <div class="buttons">
+    <button class="replay" on.click={game.replay()}><Icon name={icons.repeat}/>"Replay"</button>
     <button class="primary" autofocus aria-describedby="verdict" on.click={game.sail_on()}>
       if game.voyage.calls.size < crossing_count { "Sail on" } else { "Go ashore" }
       <Icon name={icons.arrow_right}/>

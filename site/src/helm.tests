@@ -71,8 +71,7 @@ test "the verdict gives the wind, the error the short way round, and the ducks" 
   )
   tab = open_game()
   call_wind(tab, bearing)
-  expect tab.texts(css(".verdict .story"))
-    == ["The wind blew toward north-north-east at 10 knots, {ending}"]
+  expect tab.texts(css(".verdict .story")) == ["The wind blew toward north-north-east, {ending}"]
   expect tab.name_of(css(".verdict .ducks")) == ducks
   expect "{tab.count(css(".verdict .duck:not(.missed)"))}" == ducks.first_bytes(1)
 }

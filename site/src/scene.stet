@@ -20,7 +20,7 @@ pub fn span_of(velocity: Arrow) -> Vector {
   Vector { x: F64(velocity.east), y: -F64(velocity.north) } * (units_per_knot / tenths_per_knot)
 }
 
-pub data Scene { conditions: Conditions, seconds: F64 }
+pub data Scene { conditions: Conditions, seconds: F64, is_frozen: Bool = false }
 
 pub fn Scene.span(self, clue: Clue) -> Vector { span_of(@conditions.reading(clue)) }
 
@@ -37,8 +37,9 @@ fn Scene.sailed(self) -> F64 {
   (run_length / 3.0 + @span(:track).length() * @seconds / streak_seconds).floor_mod(run_length)
 }
 
-// The tub fades out at the end of its run, and back in at the start.
+// The tub fades out at the end of its run, and back in at the start. A frozen scene always has it.
 pub fn Scene.tub_opacity(self) -> F64 {
+  if @is_frozen { return 1.0 }
   min(min(@sailed(), run_length - @sailed()) / fade_length, 1.0)
 }
 

@@ -1,7 +1,9 @@
 // What the player reads once they've called the wind.
+import ./crossing { Crossing }
 import ./ducks { Ducks }
 import ./game
 import ./voyage { Outcome }
+import ./words { caption_of, speed_and_way }
 
 table headline(error: Int) -> Str {
   0     => "Dead on!"
@@ -12,24 +14,38 @@ table headline(error: Int) -> Str {
 }
 
 fn miss(outcome: Outcome) -> Text {
-  match outcome.error() {
-    0 => "just as you called it."
-    8 => "and you called {outcome.guess.title}, the very opposite."
-    else => {
-      points = outcome.error().with_noun("point", "points")
-      side = if outcome.is_clockwise() { "clockwise" } else { "anticlockwise" }
-      "and you called {outcome.guess.title}, {points} {side} of it."
-    }
-  }
+  if outcome.error() == 8 { return "the very opposite" }
+  side = if outcome.is_clockwise() { "clockwise" } else { "anticlockwise" }
+  "{outcome.error().with_noun("point", "points")} {side} of it"
 }
 
 pub view Verdict(outcome: Outcome) {
-  knots = game.crossing.conditions.wind.knots().to_fixed(0)
-
   <div class="verdict" id="verdict">
     <div class="award"><h3>{headline(outcome.error())}</h3><Ducks count={outcome.ducks()}/></div>
     <p class="story">
-      "The wind blew toward " <b>{outcome.answer.title}</b> " at {knots} knots, {miss(outcome)}"
+      "The wind blew toward " <b>{outcome.answer.title}</b>
+      if outcome.error() == 0 {
+        ", just as you called it."
+      } else {
+        ", and you called " <b style.color={words.guess_color}>{outcome.guess.title}</b>
+        ", {miss(outcome)}."
+      }
     </p>
   </div>
+  <Working crossing={game.crossing}/>
+}
+
+// The triangle, written out as a sum.
+view Working(crossing: Crossing) {
+  <ol class="working" aria-label="How the clues add up">
+    for i, leg in crossing.clues.route.legs() key i {
+      <li>
+        <b style.color={caption_of(leg.clue).color}>{words.name_of(leg)}</b>
+        " "
+        <span>{speed_and_way(leg.arrow(crossing.conditions))}</span>
+      </li>
+    }
+    <li><b>"Wind"</b> " " <span>{speed_and_way(crossing.conditions.wind)}</span></li>
+  </ol>
+  <p class="muted">{words.moral_of(crossing.clues.route)}</p>
 }

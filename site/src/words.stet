@@ -1,5 +1,6 @@
 // What the page calls things, and the colors that go with the names.
-import ./clues { Clue, Leg }
+import ./arrow { Arrow }
+import ./clues { Clue, Leg, Route }
 import ./compass { point_of }
 import ./crossing { Crossing, Passage }
 
@@ -67,12 +68,26 @@ pub fn story_of(passage: Passage) -> Str {
   }
 }
 
+pub fn moral_of(route: Route) -> Str {
+  match route {
+    :track_flag => "A flag feels the wind less the tub’s own motion. Put the track back, and the true wind closes the triangle."
+    :foam_ripples => "Ripples feel the wind less the water’s own motion. Put the current back, and the true wind closes the triangle."
+    :track_spray_ripples => "The track and the spray give the current, which is the dotted line. That and the ripples make a second triangle, and the true wind closes it."
+    :foam_spray_flag => "The foam and the reversed spray give the tub’s course, which is the dotted line. That and the flag make a second triangle, and the true wind closes it."
+    :smoke_alone => "The chimney stands still, so its smoke needs no correction."
+  }
+}
+
+// A velocity in words, such as "7 knots toward south-east".
+pub fn speed_and_way(velocity: Arrow) -> Text {
+  point = point_of(velocity) else panic("the weather makes every clue long enough to read")
+  "{velocity.knots().to_fixed(0)} knots toward {point.title}"
+}
+
 // The picture in words, for someone who can't see it. It tells no more than the clues do.
 pub fn describe(crossing: Crossing) -> Text {
   sentences = Clue.all.filter(clue => crossing.clues.has(clue)).map(clue => {
-    reading = crossing.conditions.reading(clue)
-    point = point_of(reading) else panic("the weather makes every clue long enough to read")
-    "{caption_of(clue).name}: {reading.knots().to_fixed(0)} knots toward {point.title}."
+    "{caption_of(clue).name}: {speed_and_way(crossing.conditions.reading(clue))}."
   })
 
   "The bay from above. {sentences.join(" ")}"

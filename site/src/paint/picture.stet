@@ -25,6 +25,9 @@ pub fn paint_bay(pen: Pen, crossing: Crossing, scene: Scene) {
   })
 
   paint_clues(pen, crossing, scene, [:smoke, :flag])
+
+  // A frozen scene lies under the explanation, which has names of its own.
+  if scene.is_frozen { return }
   for clue in Clue.all.filter(clue => crossing.clues.has(clue)) {
     pen.faded(opacity_of(clue, scene), () => paint_name(pen, scene, clue))
   }
