@@ -59,7 +59,9 @@ pub fn sail_on() {
   @bay_seconds = 0.0
 }
 
+// The bay waits during a drag, so that an arrow can be laid over clues that would otherwise move.
 pub fn pass_time(seconds: F64) {
+  if @sketch.is_dragging() { return }
   if @phase == :explaining { @explanation_seconds += seconds } else { @bay_seconds += seconds }
 }
 

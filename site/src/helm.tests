@@ -1,4 +1,4 @@
-import test_tabs { BrowserTab, css, open_blank_tab }
+import test_tabs { BrowserTab, css, open_blank_tab, wait }
 import ./helpers {
   call_wind, draw_arrow, has_streak, open_game, point_to, sail, streak, wait_for_paint,
 }
@@ -23,6 +23,18 @@ test "the arrow is painted where it was dragged, and stays when the pointer move
   wait_for_paint()
   expect has_streak(tab, streak(100.0, 50.0, 220.0, 50.0), "#ffd23f")
   expect readout(tab) == "Your arrow points east"
+}
+
+test "the bay waits while an arrow is being dragged, and then goes on" {
+  tab = open_game(is_still: false)
+  flag = streak(-48.0, 6.0, -153.0, -101.0)
+  point_to(tab, 200.0, 100.0)
+  tab.pointer_down()
+  wait(3s)
+  expect has_streak(tab, flag, "#ff7a66")
+  tab.pointer_up()
+  wait(3s)
+  expect not has_streak(tab, flag, "#ff7a66")
 }
 
 test "a drag may end outside the canvas" {

@@ -21,6 +21,8 @@ pub fn Sketch.arrow(self) -> Streak? {
   @kept
 }
 
+pub fn Sketch.is_dragging(self) -> Bool { @drag is not none }
+
 // The compass point that the arrow is assigned to.
 pub fn Sketch.point(self) -> Point? {
   // Rounding a long copy of the arrow to whole numbers leaves its direction as it was.
