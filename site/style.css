@@ -56,7 +56,7 @@
   font-weight: 700;
 }
 
-.ducks { display: inline-flex; gap: 0.25em }
+.ducks { display: inline-flex; gap: 0.25em; vertical-align: middle }
 .duck { width: 1.3em }
 .duck.missed { filter: grayscale(1); opacity: 0.2 }
 
@@ -108,6 +108,12 @@
   letter-spacing: 0.1em;
   text-transform: uppercase;
 }
+
+.stages { display: flex; align-items: baseline; gap: 0.25rem }
+.stages .progress { margin-inline-end: auto }
+.stages span { width: 1.125rem; height: 0.375rem; border-radius: 1rem; background: var(--border) }
+.stages .past { background: var(--muted-foreground) }
+.stages .present { background: #ffd23f }
 
 .panel h2 {
   margin: 0;
@@ -190,6 +196,9 @@
 .working li:first-child::before { content: "" }
 .working li:last-child::before { content: "=" }
 .working li:last-child { border-top: 1px solid var(--muted-foreground) }
+
+.logbook { flex: none; font-size: 0.8125rem }
+.logbook :is(th, td) { padding-inline: 0.375rem; white-space: nowrap }
 
 .helm {
   grid-area: helm;

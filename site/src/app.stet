@@ -1,8 +1,10 @@
 import ./bay { Bay }
 import ./briefing { Briefing }
+import ./crossing { Passage }
 import ./ducks { Duck }
 import ./game
-import ./helm { ExplanationControls, GuessControls }
+import ./helm { ExplanationControls, GuessControls, HomeControls }
+import ./logbook { Logbook }
 import ./verdict { Verdict }
 import ./voyage { crossing_count }
 
@@ -14,14 +16,18 @@ view Page() {
     </header>
     <Bay/>
     <div class="panel">
-      <Heading/>
-      if game.outcome is some(outcome) { <Verdict outcome={outcome}/> } else { <Briefing/> }
+      if game.phase == :home {
+        <Logbook/>
+      } else {
+        <Heading/>
+        if game.outcome is some(outcome) { <Verdict outcome={outcome}/> } else { <Briefing/> }
+      }
     </div>
     <div class="helm">
       match game.phase {
         :guessing => <GuessControls/>
         :explaining => <ExplanationControls/>
-        :home => <p>"Home and dry"</p>
+        :home => <HomeControls/>
       }
     </div>
   </main>
@@ -30,8 +36,13 @@ view Page() {
 view Heading() {
   passage = game.crossing.passage
 
-  <hgroup>
-    <p class="progress">"Crossing {Int(passage) + 1} of {crossing_count}"</p>
+  <div>
+    <div class="stages">
+      <p class="progress">"Crossing {Int(passage) + 1} of {crossing_count}"</p>
+      for other in Passage.all {
+        <span class.past={Int(other) < Int(passage)} class.present={other == passage}></span>
+      }
+    </div>
     <h2>{passage.title}</h2>
-  </hgroup>
+  </div>
 }

@@ -3,6 +3,7 @@ import browser
 import ./game
 import ./paint/compass_rose
 import ./paint/explanation
+import ./paint/harbor
 import ./paint/pen { Pen }
 import ./paint/picture
 import ./scene { reach }
@@ -13,7 +14,7 @@ pub view Bay() {
   <div class="stage">
     <canvas
       role="img"
-      aria-label={words.describe(game.crossing)}
+      aria-label={description()}
       class.drawable={game.phase == :guessing}
       on.mount={await animate(element)}
       on.pointerdown={if event.button == 0 { game.start_arrow(event.id, place_of(event)) }}
@@ -25,6 +26,11 @@ pub view Bay() {
       <p class="prompt">"Drag anywhere to draw the wind"</p>
     }
   </div>
+}
+
+fn description() -> Text {
+  if game.phase != :home { return words.describe(game.crossing) }
+  "The tub at rest, with {game.voyage.ducks().with_noun("rubber duck", "rubber ducks")} paddling round it."
 }
 
 fn place_of(event: PointerEvent) -> Vector {
@@ -48,6 +54,11 @@ fn animate(canvas: HTMLCanvasElement) {
 
 fn paint(pen: Pen) {
   scene = game.current_scene()
+  if game.phase == :home {
+    harbor.paint_harbor(pen, game.voyage.ducks(), scene.seconds)
+    return
+  }
+
   picture.paint_bay(pen, game.crossing, scene)
   if game.spotlight is some(clue) { picture.paint_spotlight(pen, scene, clue) }
   if (game.sketch.arrow(), game.sketch.point()) is (some(arrow), some(point)) {

@@ -59,6 +59,11 @@ pub fn sail_on() {
   @bay_seconds = 0.0
 }
 
+pub fn start_voyage() {
+  @voyage = Voyage(random_seed())
+  @bay_seconds = 0.0
+}
+
 // The bay waits during a drag, so that an arrow can be laid over clues that would otherwise move.
 pub fn pass_time(seconds: F64) {
   if @sketch.is_dragging() { return }

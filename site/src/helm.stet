@@ -38,3 +38,11 @@ pub view ExplanationControls() {
     </button>
   </div>
 }
+
+pub view HomeControls() {
+  <div class="buttons">
+    <button class="primary" autofocus aria-describedby="rank" on.click={game.start_voyage()}>
+      "New voyage"
+    </button>
+  </div>
+}

@@ -24,23 +24,21 @@ pub fn lighthouse(pen: Pen) -> Vector {
   isle.middle + Vector.polar(tau / 8.0, isle.radius_at(tau / 8.0) - 42.0) - xy(0.0, 36.0)
 }
 
-pub fn paint_land(pen: Pen, chimney: Vector, seconds: F64) {
+pub fn paint_headlands(pen: Pen, seconds: F64) {
   for isle in headlands(pen) {
     paint_isle(pen, isle, seconds)
-    paint_trees(
-      pen,
-      isle,
-      (isle.radius * isle.radius / 420.0).to_int_clamped(),
-      0.0,
-      isle.radius - 55.0,
-    )
+    trees = (isle.radius * isle.radius / 420.0).to_int_clamped()
+    paint_trees(pen, isle, trees, 0.0, isle.radius - 55.0)
   }
 
+  paint_lighthouse(pen, lighthouse(pen))
+}
+
+pub fn paint_island(pen: Pen, chimney: Vector, seconds: F64) {
   island = Isle { middle: chimney + xy(-6.0, 4.0), radius: 66.0, salt: 4 }
   paint_isle(pen, island, seconds)
   paint_trees(pen, island, 6, 38.0, 44.0)
   paint_cottage(pen, chimney)
-  paint_lighthouse(pen, lighthouse(pen))
 }
 
 fn Isle.radius_at(self, angle: F64) -> F64 {

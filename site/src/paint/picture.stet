@@ -4,7 +4,7 @@ import ../crossing { Crossing }
 import ../scene { Scene }
 import ./streaks { paint_clue, paint_name, paint_stray_foam, paint_stray_ripples }
 import ./compass_rose { paint_north }
-import ./land { paint_land }
+import ./land { paint_headlands, paint_island }
 import ./pen { Pen }
 import ./sea { light_on, paint_sea }
 import ./tub { paint_kite, paint_tub }
@@ -14,7 +14,8 @@ pub fn paint_bay(pen: Pen, crossing: Crossing, scene: Scene) {
   paint_sea(pen, light, scene.seconds)
   if crossing.clues.has(:foam) { paint_stray_foam(pen, scene) }
   if crossing.clues.has(:ripples) { paint_stray_ripples(pen, scene) }
-  paint_land(pen, scene.island(), scene.seconds)
+  paint_headlands(pen, scene.seconds)
+  paint_island(pen, scene.island(), scene.seconds)
   pen.wash(light.tint)
   paint_north(pen)
 

@@ -1,0 +1,52 @@
+// The end of a voyage: a rank, and a row for each crossing.
+import fields
+import extra/data_table
+import ./ducks { Ducks }
+import ./game
+import ./voyage { Outcome, crossing_count, most_ducks }
+
+table rank(ducks: Int) -> Str {
+  21      => "Admiral of the Bath"
+  17..=20 => "Master of the Taps"
+  12..=16 => "Able Bather"
+  6..=11  => "Loofah’s Mate"
+  else    => "Drifting Sponge"
+}
+
+data Entry { crossing: Text, call: Text, wind: Text, error: Int, ducks: Int }
+Entry is fields.Fields
+
+fn entry_for(outcome: Outcome) -> Entry {
+  Entry {
+    crossing: outcome.passage.title,
+    call: outcome.guess.label,
+    wind: outcome.answer.label,
+    error: outcome.error(),
+    ducks: outcome.ducks(),
+  }
+}
+
+pub view Logbook() {
+  live entries = game.voyage.outcomes().map(outcome => entry_for(outcome))
+  live columns = [
+    data_table.column("crossing", "Crossing", sortable: false),
+    data_table.column("call", "Call", sortable: false),
+    data_table.column("wind", "Wind", sortable: false),
+    data_table.column("error", "Off", sortable: false, numeric: true),
+    data_table.column("ducks", "Ducks", sortable: false),
+  ]
+  live log = data_table.table(@entries, entry => entry.crossing, @columns)
+
+  <hgroup id="rank">
+    <p class="progress">"Home and dry"</p>
+    <h2>{rank(game.voyage.ducks())}</h2>
+  </hgroup>
+  <p class="story">
+    "You won " <b>"{game.voyage.ducks()} of {crossing_count * most_ducks} ducks"</b> "."
+  </p>
+  <data_table.Table table={@log} label="Logbook" cards={false} class="logbook">
+    view cell(entry, field) {
+      if field == "ducks" { <Ducks count={entry.ducks}/> } else { "{@log.cell_text(entry, field)}" }
+    }
+  </data_table.Table>
+}

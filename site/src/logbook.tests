@@ -1,0 +1,37 @@
+import math { tau }
+import test_tabs { BrowserTab, css }
+import ./helpers { has_color, open_game, sail, wait_for_paint }
+import ./vector { Vector }
+
+with test_tabs
+
+expect [0, 5, 6, 11, 12, 16, 17, 20, 21].map(ducks => rank(ducks).first_bytes(3))
+  == ["Dri", "Dri", "Loo", "Loo", "Abl", "Abl", "Mas", "Mas", "Adm"]
+
+fn column(tab: BrowserTab, number: Int) -> List<Text> {
+  tab.texts(css(".logbook tbody tr > :nth-child({number})"))
+}
+
+test "the logbook lists each crossing, and a new voyage starts from nothing" {
+  set_time_limit(120s)
+  tab = open_game()
+  sail(tab, [22.0, 112.0, 248.0, 22.0, 248.0, 0.0, 135.0])
+  expect tab.texts(css("h2")) == ["Loofah’s Mate"]
+  expect tab.texts(css(".story b")) == ["11 of 21 ducks"]
+  expect column(tab, 1).first() == "Breakfast Bay" and column(tab, 1).last() == "The Long Way Home"
+  expect column(tab, 2) == ["NNE", "ESE", "WSW", "NNE", "WSW", "N", "SE"]
+  expect column(tab, 3) == ["NNE", "SE", "WSW", "NNW", "ENE", "WNW", "ESE"]
+  expect column(tab, 4) == ["0", "1", "0", "2", "8", "3", "1"]
+  expect List.filled_by(7, i => tab.count(css("tbody tr:nth-child({i + 1}) .duck:not(.missed)")))
+    == [3, 2, 3, 1, 0, 0, 2]
+
+  // Eleven ducks are spaced round the tub, with open water between them.
+  wait_for_paint()
+  for i in 0..22 {
+    spot = Vector.polar(tau * F64(i) / 22.0 - 0.025, 235.0 + 7.0 * F64(i).sin())
+    expect has_color(tab, spot, "#ffd23f") == (i % 2 == 0)
+  }
+
+  tab.click("New voyage")
+  expect tab.texts(css("h2")) == ["Breakfast Bay"] and tab.texts(css(".score")) == ["0 won"]
+}
