@@ -209,6 +209,8 @@
   background: var(--background);
 }
 
+.toasts { --toasts-inset: auto 1rem 6rem auto }
+
 .readout { margin: 0; color: var(--muted-foreground); font-size: 0.9375rem }
 .readout b { color: #ffd23f }
 

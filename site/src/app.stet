@@ -1,3 +1,4 @@
+import widgets/toasts
 import ./bay { Bay }
 import ./briefing { Briefing }
 import ./crossing { Passage }
@@ -10,7 +11,7 @@ import ./voyage { crossing_count }
 
 view Page() {
   <main class="game dark">
-    <header class="masthead">
+    <header class="masthead" id="masthead">
       <h1>"Read the Wind by Eye"</h1>
       <p class="score"><Duck/>{game.voyage.ducks()}<span class="sr-only">" won"</span></p>
     </header>
@@ -30,6 +31,7 @@ view Page() {
         :home => <HomeControls/>
       }
     </div>
+    <toasts.ToastList/>
   </main>
 }
 

@@ -1,4 +1,5 @@
 // The sixteen points of the compass: which one an arrow belongs to, and how far apart two are.
+import json { Json }
 import ./arrow { Arrow }
 
 // The points run clockwise. Each owns a wedge of 22.5°, which begins at its edge and ends just
@@ -21,6 +22,8 @@ pub table Point | label: Str | title: Str         | edge_east: Int | edge_north:
   nw            | "NW"       | "north-west"       | -831_470       | 555_570
   nnw           | "NNW"      | "north-north-west" | -555_570       | 831_470
 }
+
+pub Point is Json
 
 pub const degrees_per_point = 22.5
 

@@ -1,13 +1,18 @@
 // The state of the game, and all the ways that it can change.
 import router
+import storage
 import ./clues { Clue }
+import ./history { History }
 import ./scene { Scene }
 import ./sketch { Sketch }
 import ./triangle { Triangle }
 import ./vector { Vector }
 import ./voyage { Seed, Voyage }
 
-pub var voyage = Voyage(linked_seed() else random_seed())
+live history = storage.slot("history", History {}, on.outside_change: catch_up())
+pub live best = @history.value.best
+
+pub var voyage = opening_voyage()
 pub live crossing = @voyage.crossing()
 pub live phase = @voyage.phase()
 
@@ -22,6 +27,11 @@ pub var spotlight: Clue? = none
 // The bay's clock stops while an answer is explained, and the explanation's clock runs.
 var bay_seconds = 0.0
 var explanation_seconds = 0.0
+
+fn opening_voyage() -> Voyage {
+  if linked_seed() is some(seed) { return @history.value.find(seed) else Voyage(seed) }
+  @history.value.voyages.last() else Voyage(random_seed())
+}
 
 // An address such as ?voyage=42 names a voyage, so that friends can sail the same winds.
 fn linked_seed() -> Seed? { Seed.of(try (try router.query("voyage")).to_int()) }
@@ -47,22 +57,47 @@ pub fn turn_arrow(steps: Int) {
 pub fn call_wind() {
   guess = @sketch.point() else return
   @voyage.call(guess)
-  @sketch = Sketch()
-  @spotlight = none
-  replay()
+  save()
+  turn_page()
 }
-
-pub fn replay() { @explanation_seconds = 0.0 }
 
 pub fn sail_on() {
   @voyage.sail_on()
-  @bay_seconds = 0.0
+  save()
+  turn_page()
 }
 
 pub fn start_voyage() {
   @voyage = Voyage(random_seed())
-  @bay_seconds = 0.0
+  router.replace("?voyage={@voyage.seed}")
+  save()
+  turn_page()
 }
+
+fn save() {
+  latest = @voyage
+  @history.change(it => it.record(latest))
+}
+
+// Another tab may have sailed further on this voyage.
+fn catch_up() {
+  saved = @history.value.find(@voyage.seed) else return
+  if not saved.is_ahead_of(@voyage) { return }
+  @voyage = saved
+  turn_page()
+}
+
+// Clears away what belonged to the last stage. An explanation begins from the bay as it stood.
+fn turn_page() {
+  @sketch = Sketch()
+  @spotlight = none
+  if @phase == :explaining { replay() } else { @bay_seconds = 0.0 }
+
+  // On a phone, the bay may have been scrolled out of sight.
+  Window.scroll_into_view("masthead")
+}
+
+pub fn replay() { @explanation_seconds = 0.0 }
 
 // The bay waits during a drag, so that an arrow can be laid over clues that would otherwise move.
 pub fn pass_time(seconds: F64) {

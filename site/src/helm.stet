@@ -1,5 +1,7 @@
 // The buttons that move the voyage along.
+import browser
 import icons { Icon }
+import widgets/toasts
 import ./game
 import ./voyage { crossing_count }
 
@@ -39,8 +41,27 @@ pub view ExplanationControls() {
   </div>
 }
 
+// The score, with a link that gives a friend the same seven winds.
+fn challenge() -> Text {
+  (page, _) = window.location.href.cut('#').0.cut('?')
+  ducks = game.voyage.ducks().with_noun("duck", "ducks")
+  "I read the wind from a bathtub, and won {ducks}. Can you do better? {page}?voyage={game.voyage.seed}"
+}
+
+action copy_challenge() {
+  skip if running
+
+  text = challenge()
+  if await Clipboard.write(text) {
+    toasts.show("Copied a link to these same winds.", kind: :success)
+  } else {
+    toasts.show("This browser wouldn’t copy, so here it is: {text}", kind: :error, duration: 0s)
+  }
+}
+
 pub view HomeControls() {
   <div class="buttons">
+    <button on.click={copy_challenge()}><Icon name={icons.link}/>"Dare a friend"</button>
     <button class="primary" autofocus aria-describedby="rank" on.click={game.start_voyage()}>
       "New voyage"
     </button>

@@ -43,6 +43,11 @@ pub view Logbook() {
   </hgroup>
   <p class="story">
     "You won " <b>"{game.voyage.ducks()} of {crossing_count * most_ducks} ducks"</b> "."
+    if game.best > game.voyage.ducks() {
+      " Your best is {game.best}."
+    } else {
+      " That’s your best yet."
+    }
   </p>
   <data_table.Table table={@log} label="Logbook" cards={false} class="logbook">
     view cell(entry, field) {

@@ -32,6 +32,24 @@ test "the logbook lists each crossing, and a new voyage starts from nothing" {
     expect has_color(tab, spot, "#ffd23f") == (i % 2 == 0)
   }
 
+  expect tab.texts(css(".story")) == ["You won 11 of 21 ducks. That’s your best yet."]
+  tab.click("Dare a friend")
+  expect (tab.copied() else "").starts_with("I read the wind from a bathtub, and won 11 ducks.")
+  expect (tab.copied() else "").ends_with("/?voyage=42")
+
   tab.click("New voyage")
+  tab.reload()
   expect tab.texts(css("h2")) == ["Breakfast Bay"] and tab.texts(css(".score")) == ["0 won"]
+}
+
+test "a better voyage from before is remembered" {
+  tab = open_game()
+  calls = `["n","n","n","n","n","n","n"]`
+  tab.store(
+    :local,
+    "history",
+    `{"best":19,"voyages":[{"seed":42,"reached":7,"calls":` + calls + "}]}",
+  )
+  tab.reload()
+  expect tab.texts(css(".story")) == ["You won 4 of 21 ducks. Your best is 19."]
 }

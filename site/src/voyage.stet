@@ -1,4 +1,5 @@
 // A player's progress through the crossings, and their score.
+import json { Json }
 import ./compass { Point, points_apart, turn_between }
 import ./crossing { Crossing, Passage }
 
@@ -16,6 +17,8 @@ pub type Voyage {
 }
   claim 0 <= @reached <= @calls.size <= crossing_count and @calls.size <= @reached + 1
 
+pub Voyage is Json
+
 pub type Phase = guessing | explaining | home
 
 pub fn Voyage.new(seed: Seed) -> Voyage { Voyage { seed, calls: [], reached: 0 } }
@@ -23,6 +26,10 @@ pub fn Voyage.new(seed: Seed) -> Voyage { Voyage { seed, calls: [], reached: 0 }
 pub fn Voyage.phase(self) -> Phase {
   if @reached == crossing_count { return :home }
   if @calls.size > @reached { :explaining } else { :guessing }
+}
+
+pub fn Voyage.is_ahead_of(self, other: Voyage) -> Bool {
+  @calls.size + @reached > other.calls.size + other.reached
 }
 
 // The crossing that's under way, or else the last one.
