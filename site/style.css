@@ -38,7 +38,7 @@
   display: flex;
   align-items: center;
   gap: 0.5rem;
-  padding: 0.625rem 1.5rem;
+  padding: 0.375rem 1rem 0.375rem 1.5rem;
   border-bottom: 1px solid var(--border);
 }
 
@@ -52,6 +52,7 @@
   display: flex;
   align-items: center;
   gap: 0.375rem;
+  margin: 0;
   font-size: 1.125rem;
   font-weight: 700;
 }
@@ -220,6 +221,20 @@
 .buttons button:not(.primary):hover { background: var(--accent) }
 .buttons .primary { flex: 1; font-weight: 700 }
 
+.help { width: min(34rem, 100vw - 1.5rem); font-size: 0.9375rem }
+.help h2 { font-family: var(--font-heading); font-size: 1.5rem; outline: none }
+.help p { color: var(--foreground) }
+.help footer button { flex: auto }
+.help .shortcuts { font-size: 0.8125rem }
+
+.example { display: block; width: min(100%, 20rem); margin-inline: auto }
+.example g { fill: currentColor }
+.example path { stroke: currentColor; stroke-width: 4; stroke-linecap: round }
+.example text { font-size: 13px; font-weight: 600; text-anchor: middle }
+
+.prizes { display: flex; justify-content: space-around; padding: 0; list-style: none }
+.prizes li { display: grid; justify-items: center; gap: 0.25rem; margin: 0 }
+
 @media (max-width: 52rem) and (orientation: portrait) {
   .game {
     grid-template: "masthead" auto "stage" auto "panel" 1fr "helm" auto / minmax(0, 1fr);
@@ -230,6 +245,14 @@
   .stage { height: min(100vw, 62dvh) }
   .masthead, .panel, .helm { padding-inline: 1rem }
   .helm { position: sticky; bottom: 0; padding-block: 0.625rem }
+}
+
+/* On a small screen the prompt keeps to the very edge, so that it doesn't cover a clue. */
+@media (max-width: 32rem), (max-height: 32rem) {
+  .prompt { bottom: 0; padding-block: 0.125rem; border-radius: 0.5rem 0.5rem 0 0; font-size: 0.75rem }
+  .panel { padding-top: 0.75rem; gap: 0.625rem }
+  .panel h2 { font-size: 1.625rem }
+  .story { font-size: 0.9375rem; line-height: 1.4 }
 }
 
 @media (prefers-reduced-motion: reduce) {

@@ -5,15 +5,18 @@ import ./crossing { Passage }
 import ./ducks { Duck }
 import ./game
 import ./helm { ExplanationControls, GuessControls, HomeControls }
+import ./help { Help }
+import ./keys
 import ./logbook { Logbook }
 import ./verdict { Verdict }
 import ./voyage { crossing_count }
 
 view Page() {
-  <main class="game dark">
+  <main class="game dark" on.keydown={keys.press(event)}>
     <header class="masthead" id="masthead">
       <h1>"Read the Wind by Eye"</h1>
       <p class="score"><Duck/>{game.voyage.ducks()}<span class="sr-only">" won"</span></p>
+      <Help/>
     </header>
     <Bay/>
     <div class="panel">

@@ -10,6 +10,7 @@ pub view Briefing() {
   <ul class="clues" aria-label="Clues">
     for clue in Clue.all { <li><ClueButton clue={clue}/></li> }
   </ul>
+  <p class="muted">"The longer a clue, the faster. Press a name to pick one out."</p>
 }
 
 // The sum that gives the wind, such as "Track + Flag = Wind".

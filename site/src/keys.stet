@@ -1,0 +1,41 @@
+// The keyboard's shortcuts.
+import widgets/shortcuts { Command }
+import ./game
+import ./help
+
+pub type Action = anticlockwise | clockwise | go_on | replay | show_help
+
+pub const commands: List<Command<Action>> = [
+  Command { id: Action.anticlockwise, label: "Turn the arrow anticlockwise", keys: "left" },
+  Command { id: Action.clockwise, label: "Turn the arrow clockwise", keys: "right" },
+  Command { id: Action.go_on, label: "Call the wind, or sail on", keys: "enter" },
+  Command { id: Action.replay, label: "Replay the triangle", keys: "r" },
+  Command { id: Action.show_help, label: "How to play", keys: "?" },
+]
+
+var listener = shortcuts.Listener()
+
+pub fn press(event: KeyEvent) {
+  if event.key == "Enter" {
+    // Holding Enter would run straight through the explanation.
+    if event.repeat { event.prevent_default() }
+
+    // A button that has the focus keeps its own Enter.
+    if event.repeat or not event.target_is_self { return }
+  }
+
+  chosen = @listener.press(event, commands) else return
+  match chosen {
+    :anticlockwise => turn(-1)
+    :clockwise => turn(1)
+    :go_on => if game.phase == :explaining { game.sail_on() } else { game.call_wind() }
+    :replay => game.replay()
+    :show_help => help.open()
+  }
+}
+
+// The focus follows, so that Enter calls the wind whichever button was used last.
+fn turn(steps: Int) {
+  game.turn_arrow(steps)
+  Window.focus("call")
+}

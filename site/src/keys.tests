@@ -1,0 +1,58 @@
+import test_tabs { css, role, wait }
+import ./helpers { draw_arrow, open_game, sail }
+
+with test_tabs
+
+test "a crossing can be played with the keys alone" {
+  tab = open_game()
+  tab.press("enter")
+  expect tab.is_disabled("Call the wind")
+  for key in ["left", "right", "right", "left", "enter"] { tab.press(key) }
+  expect tab.is_visible("Dead on!")
+  tab.press("left")
+  wait(1s)
+  tab.press("enter")
+  expect tab.texts(css("h2")) == ["Cold Chimney"] and tab.is_disabled("Call the wind")
+}
+
+test "Enter calls an arrow that was dragged, and holding it doesn't skip the answer" {
+  tab = open_game()
+  draw_arrow(tab, 22.0)
+  tab.key_down("enter")
+  wait(1s)
+  tab.key_repeat("enter")
+  tab.key_up("enter")
+  expect tab.is_visible("Dead on!")
+}
+
+test "Enter on a clue's button picks out the clue, and doesn't call the wind" {
+  tab = open_game()
+  draw_arrow(tab, 22.0)
+  tab.press_in(css(".clues li:first-child button"), "enter")
+  expect tab.texts(css(".clues [aria-pressed=true] b")) == ["Smoke"]
+  expect tab.is_enabled("Call the wind")
+}
+
+test "the help keeps the game's keys to itself, and Escape closes it" {
+  tab = open_game()
+  tab.press("?")
+  expect tab.is_visible("How to read the wind")
+  tab.press("right")
+  tab.press("escape")
+  expect not tab.is_visible("How to read the wind") and tab.is_disabled("Call the wind")
+}
+
+test "a new voyage can be started from the help" {
+  tab = open_game()
+  sail(tab, [22.0])
+  draw_arrow(tab, 90.0)
+  tab.click("How to play")
+  tab.click("Start a new voyage")
+  expect tab.count(role(:dialog)) == 0 and tab.texts(css(".score")) == ["0 won"]
+  expect tab.texts(css("h2")) == ["Breakfast Bay"] and tab.is_disabled("Call the wind")
+}
+
+test "nothing that's pressed at random breaks the page" {
+  set_time_limit(120s)
+  open_game().run_random_steps(60)
+}
