@@ -7,16 +7,19 @@ import ./compass_rose { paint_north }
 import ./land { paint_headlands, paint_island }
 import ./pen { Pen }
 import ./sea { light_on, paint_sea }
+import ./sights { paint_sights_above, paint_sights_below }
 import ./tub { paint_kite, paint_tub }
 
 pub fn paint_bay(pen: Pen, crossing: Crossing, scene: Scene) {
   light = light_on(crossing.passage)
   paint_sea(pen, light, scene.seconds)
+  paint_sights_below(pen, crossing.passage, scene.seconds)
   if crossing.clues.has(:foam) { paint_stray_foam(pen, scene) }
   if crossing.clues.has(:ripples) { paint_stray_ripples(pen, scene) }
   paint_headlands(pen, scene.seconds)
   paint_island(pen, scene.island(), scene.seconds)
   pen.wash(light.tint)
+  paint_sights_above(pen, crossing.passage, scene.seconds)
   paint_north(pen)
 
   paint_clues(pen, crossing, scene, [:ripples, :foam, :track, :spray])
