@@ -35,3 +35,9 @@ pub fn Streak.span(self) -> Vector { @head - @tail }
 pub fn Streak.at(self, share: F64, aside: F64 = 0.0) -> Vector {
   @tail.mixed(@head, share) + @span().unit().rightward() * aside
 }
+
+// The direction that's square to the streak, and leads away from a place.
+pub fn Streak.side_away_from(self, place: Vector) -> Vector {
+  right = @span().unit().rightward()
+  if (place - @tail).along(right) > 0.0 { right * -1.0 } else { right }
+}

@@ -101,7 +101,5 @@ fn paint_names(pen: Pen, triangle: Triangle) {
 }
 
 fn paint_name(pen: Pen, arrow: Streak, name: Str, color: Str, away_from: Vector) {
-  side = arrow.span().unit().rightward()
-  outward = if (away_from - arrow.tail).along(side) > 0.0 { side * -1.0 } else { side }
-  pen.tag(name, arrow.at(0.5), color, outward: outward)
+  pen.tag(name, arrow.at(0.5), color, outward: arrow.side_away_from(away_from))
 }

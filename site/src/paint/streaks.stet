@@ -142,13 +142,18 @@ pub fn paint_stray_ripples(pen: Pen, scene: Scene) {
   }
 }
 
-// The clue's name goes just beyond whichever end of it is in open water.
+// A name goes beyond the end of its clue that's in open water. The foam and the ripples have theirs
+// alongside, away from the middle of the bay, so that the flag's name doesn't run into them.
 pub fn paint_name(pen: Pen, scene: Scene, clue: Clue) {
   streak = scene.streak(clue)
-  (end, outward) = match clue {
-    :track => (streak.tail, streak.span() * -1.0)
-    else => (streak.head, streak.span())
+  (at, outward) = match clue {
+    :smoke | :flag | :spray => (streak.head, streak.span().unit())
+    :track => (streak.tail, streak.span().unit() * -1.0)
+    :foam | :ripples => {
+      side = streak.side_away_from(Vector {})
+      (streak.at(0.5) + side * 10.0, side)
+    }
   }
 
-  pen.tag(caption_of(clue).name, end, caption_of(clue).color, outward: outward.unit())
+  pen.tag(caption_of(clue).name, at, caption_of(clue).color, outward: outward)
 }
