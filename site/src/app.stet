@@ -15,7 +15,7 @@ view Page() {
   <main class="game dark" on.keydown={keys.press(event)}>
     <header class="masthead" id="masthead">
       <h1>"Read the Wind by Eye"</h1>
-      <p class="score"><Duck/>{game.voyage.ducks()}<span class="sr-only">" won"</span></p>
+      <p class="score"><Duck/>{game.ducks_won}<span class="sr-only">" won"</span></p>
       <Help/>
     </header>
     <Bay/>

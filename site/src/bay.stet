@@ -30,7 +30,7 @@ pub view Bay() {
 
 fn description() -> Text {
   if game.phase != :home { return words.describe(game.crossing) }
-  "The tub at rest, with {game.voyage.ducks().with_noun("rubber duck", "rubber ducks")} paddling round it."
+  "The tub at rest, with {game.ducks_won.with_noun("rubber duck", "rubber ducks")} paddling round it."
 }
 
 fn place_of(event: PointerEvent) -> Vector {
@@ -55,7 +55,7 @@ fn animate(canvas: HTMLCanvasElement) {
 fn paint(pen: Pen) {
   scene = game.current_scene()
   if game.phase == :home {
-    harbor.paint_harbor(pen, game.voyage.ducks(), scene.seconds)
+    harbor.paint_harbor(pen, game.ducks_won, scene.seconds)
     return
   }
 

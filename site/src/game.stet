@@ -15,9 +15,11 @@ pub live best = @history.value.best
 pub var voyage = opening_voyage()
 pub live crossing = @voyage.crossing()
 pub live phase = @voyage.phase()
+pub live outcomes = @voyage.outcomes()
+pub live ducks_won = @voyage.ducks()
 
 // How this crossing went, once the player has called it.
-pub live outcome = @voyage.outcomes().get(@voyage.reached)
+pub live outcome = @outcomes.get(@voyage.reached)
 
 pub var sketch = Sketch()
 

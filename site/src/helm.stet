@@ -44,7 +44,7 @@ pub view ExplanationControls() {
 // The score, with a link that gives a friend the same seven winds.
 fn challenge() -> Text {
   (page, _) = window.location.href.cut('#').0.cut('?')
-  ducks = game.voyage.ducks().with_noun("duck", "ducks")
+  ducks = game.ducks_won.with_noun("duck", "ducks")
   "I read the wind from a bathtub, and won {ducks}. Can you do better? {page}?voyage={game.voyage.seed}"
 }
 

@@ -27,7 +27,7 @@ fn entry_for(outcome: Outcome) -> Entry {
 }
 
 pub view Logbook() {
-  live entries = game.voyage.outcomes().map(outcome => entry_for(outcome))
+  live entries = game.outcomes.map(outcome => entry_for(outcome))
   live columns = [
     data_table.column("crossing", "Crossing", sortable: false),
     data_table.column("call", "Call", sortable: false),
@@ -39,15 +39,11 @@ pub view Logbook() {
 
   <hgroup id="rank">
     <p class="progress">"Home and dry"</p>
-    <h2>{rank(game.voyage.ducks())}</h2>
+    <h2>{rank(game.ducks_won)}</h2>
   </hgroup>
   <p class="story">
-    "You won " <b>"{game.voyage.ducks()} of {crossing_count * most_ducks} ducks"</b> "."
-    if game.best > game.voyage.ducks() {
-      " Your best is {game.best}."
-    } else {
-      " That’s your best yet."
-    }
+    "You won " <b>"{game.ducks_won} of {crossing_count * most_ducks} ducks"</b> "."
+    if game.best > game.ducks_won { " Your best is {game.best}." } else { " That’s your best yet." }
   </p>
   <data_table.Table table={@log} label="Logbook" cards={false} class="logbook">
     view cell(entry, field) {
