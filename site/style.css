@@ -235,14 +235,17 @@
 .prizes { display: flex; justify-content: space-around; padding: 0; list-style: none }
 .prizes li { display: grid; justify-items: center; gap: 0.25rem; margin: 0 }
 
+/* On a phone the words scroll between the bay and the buttons, which both stay in sight. */
 @media (max-width: 52rem) and (orientation: portrait) {
   .game {
-    grid-template: "masthead" auto "stage" auto "panel" 1fr "helm" auto / minmax(0, 1fr);
+    display: flex;
+    flex-direction: column;
     height: auto;
     min-height: 100dvh;
   }
 
-  .stage { height: min(100vw, 62dvh) }
+  .stage { position: sticky; top: 0; z-index: 1; height: min(100vw, 56dvh) }
+  .panel { flex: 1 }
   .masthead, .panel, .helm { padding-inline: 1rem }
   .helm { position: sticky; bottom: 0; padding-block: 0.625rem }
 }

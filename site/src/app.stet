@@ -19,7 +19,7 @@ view Page() {
       <Help/>
     </header>
     <Bay/>
-    <div class="panel">
+    <div class="panel" key={game.phase}>
       if game.phase == :home {
         <Logbook/>
       } else {

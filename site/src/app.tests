@@ -76,3 +76,14 @@ test "a clue that's been removed is struck out, and is neither painted nor descr
     sail(tab, [0.0])
   }
 }
+
+test "on a phone, the bay stays in sight while the list of clues is scrolled to" {
+  tab = open_game()
+  tab.resize(360, 700)
+  tab.scroll_by(css(".story"), 0.0, 900.0)
+  wait(1s)
+  bay = tab.bounding_box(css("canvas"))
+  last_clue = tab.bounding_box(css(".clues li:last-child"))
+  expect bay.y == 0.0 and bay.height == 360.0
+  expect bay.height < last_clue.y < tab.bounding_box(css(".helm")).y - last_clue.height
+}

@@ -95,7 +95,7 @@ fn turn_page() {
   @spotlight = none
   if @phase == :explaining { replay() } else { @bay_seconds = 0.0 }
 
-  // On a phone, the bay may have been scrolled out of sight.
+  // On a phone, the top of the words may have been scrolled out of sight.
   Window.scroll_into_view("masthead")
 }
 
