@@ -1,9 +1,9 @@
-import test_tabs { css, wait }
+import test_tabs { BrowserTab, css, wait }
 import ./clues { Clue }
 import ./crossing { Crossing, Passage }
-import ./helpers { sail, has_color, has_streak, open_game, streak, wait_for_paint }
+import ./helpers { color_of, sail, has_color, has_streak, open_game, streak, wait_for_paint }
 import ./scene { Scene }
-import ./vector { Vector }
+import ./vector { Streak, Vector }
 import ./words { caption_of }
 
 with test_tabs
@@ -19,14 +19,39 @@ test "the first crossing describes all six clues" {
       + "Foam: 7 knots toward east-south-east. Spray: 6 knots toward south-west."
 }
 
-test "each clue is painted where the first crossing's velocities put it" {
+// Where the first crossing's velocities put each clue, worked out by hand.
+const first_streaks = [
+  (streak(-44.0, 232.0, 8.0, 107.0), "#dcd6ea"),
+  (streak(-48.0, 6.0, -153.0, -101.0), "#ff7a66"),
+  (streak(86.0, -148.0, 44.0, -300.0), "#8fd8ff"),
+  (streak(-48.0, 6.0, -205.0, 24.0), "#ffb866"),
+  (streak(-229.0, -194.0, -135.0, -167.0), "#9df5c4"),
+  (streak(-48.0, 6.0, -111.0, 50.0), "#ffb3e1"),
+]
+
+test "each clue is painted in its own direction, and to its own length" {
+  set_time_limit(120s)
   tab = open_game()
-  expect has_streak(tab, streak(-44.0, 232.0, 8.0, 107.0), "#dcd6ea")
-  expect has_streak(tab, streak(-48.0, 6.0, -153.0, -101.0), "#ff7a66")
-  expect has_streak(tab, streak(86.0, -148.0, 44.0, -300.0), "#8fd8ff")
-  expect has_streak(tab, streak(-48.0, 6.0, -205.0, 24.0), "#ffb866")
-  expect has_streak(tab, streak(-229.0, -194.0, -135.0, -167.0), "#9df5c4")
-  expect has_streak(tab, streak(-48.0, 6.0, -111.0, 50.0), "#ffb3e1")
+  for (clue, color) in first_streaks {
+    way = clue.span().unit()
+    expect has_streak(tab, clue, color)
+    expect has_streak(tab, Streak.from(clue.head - way * 40.0, way * 40.0), color)
+    expect not has_streak(tab, Streak.from(clue.head, way * 18.0), color)
+  }
+}
+
+// The biggest change in red from one pixel to the next, along the outer half of a streak.
+fn roughness(tab: BrowserTab, along: Streak) -> Int {
+  reds = List.filled_by(30, i => color_of(tab, along.at(0.6 + F64(i) / 120.0)).r)
+  List.filled_by(28, i => (reds[i + 2] - reds[i]).abs()).max() else 0
+}
+
+test "the fainter gusts go when the ripples do" {
+  tab = open_game()
+  expect roughness(tab, streak(276.0, 278.0, 234.0, 126.0)) > 18
+  sail(tab, [0.0, 0.0])
+  wait_for_paint()
+  expect roughness(tab, streak(155.0, 255.0, 103.0, 343.0)) <= 18
 }
 
 test "the tub sails east, unless the player prefers stillness" {

@@ -25,6 +25,14 @@ test "the arrow is painted where it was dragged, and stays when the pointer move
   expect readout(tab) == "Your arrow points east"
 }
 
+test "the arrow stays under the pointer on a canvas of another size and shape" {
+  tab = open_game()
+  tab.resize(1400, 500)
+  draw_arrow(tab, 90.0)
+  wait_for_paint()
+  expect has_streak(tab, streak(100.0, 50.0, 220.0, 50.0), "#ffd23f")
+}
+
 test "the bay waits while an arrow is being dragged, and then goes on" {
   tab = open_game(is_still: false)
   flag = streak(-48.0, 6.0, -153.0, -101.0)

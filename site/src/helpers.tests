@@ -9,7 +9,7 @@
 //     5          99, 41    ENE    -24, 71    12, 113
 //     6          -106, 44  WNW    18, 78     -23, 125
 //     7          80, -33   ESE    24, -45    64, 19
-import test_tabs { BrowserTab, css, open_blank_tab, wait }
+import test_tabs { BrowserTab, TestColor, css, open_blank_tab, wait }
 import ./vector { Streak, Vector }
 
 // In this window the canvas is 720 pixels square, so a pixel is one of the picture's units.
@@ -25,9 +25,13 @@ pub fn open_game(address: Str = "/?voyage=42", is_still: Bool = true) -> Browser
 
 pub fn wait_for_paint() { wait(200ms) }
 
-// Whether the canvas has about this color, at a place that's measured from its middle.
+// The canvas's color at a place that's measured from its middle.
+pub fn color_of(tab: BrowserTab, at: Vector) -> TestColor {
+  tab.color_at(css("canvas"), 360.0 + at.x, 360.0 + at.y)
+}
+
 pub fn has_color(tab: BrowserTab, at: Vector, hex: Str) -> Bool {
-  seen = tab.color_at(css("canvas"), 360.0 + at.x, 360.0 + at.y)
+  seen = color_of(tab, at)
   wanted = [1, 3, 5].map(i => hex[i..i + 2].parse_digits(16) else panic("not a color"))
   (seen.r - wanted[0]).abs() + (seen.g - wanted[1]).abs() + (seen.b - wanted[2]).abs() < 60
 }

@@ -9,7 +9,8 @@ const track = streak(0.0, 0.0, 253.0, -29.0)
 const flag = streak(253.0, -29.0, 84.0, -201.0)
 const wind = streak(0.0, 0.0, 84.0, -201.0)
 
-test "the arrows arrive one at a time, and Replay starts them again" {
+test "the arrows arrive one at a time, and Replay or its key starts them again" {
+  set_time_limit(120s)
   tab = open_game(is_still: false)
   call_wind(tab, 180.0)
   wait(2s)
@@ -18,7 +19,7 @@ test "the arrows arrive one at a time, and Replay starts them again" {
   expect has_streak(tab, flag, "#ff7a66") and not has_streak(tab, wind, "#ffffff")
   wait(1s)
   expect has_streak(tab, wind, "#ffffff")
-  tab.click("Replay")
+  if each(true, false) { tab.click("Replay") } else { tab.press("r") }
   wait(600ms)
   expect not has_streak(tab, track, "#ffb866") and not has_streak(tab, wind, "#ffffff")
 }
@@ -44,7 +45,8 @@ test "the working gives each arrow's speed and point" {
   ]
 }
 
-test "the last crossing's working turns the spray round" {
+test "the last crossing's working turns the spray round, and dots in the course" {
+  set_time_limit(120s)
   tab = open_game()
   sail(tab, List.filled(6, 0.0))
   expect tab.texts(css(".recipe")) == ["Foam + Spray, reversed + Flag = Wind"]
@@ -55,4 +57,6 @@ test "the last crossing's working turns the spray round" {
     "Flag 5 knots toward south-south-east",
     "Wind 9 knots toward east-south-east",
   ]
+  wait_for_paint()
+  expect has_streak(tab, streak(0.0, 0.0, 189.0, -56.0), "#ffb866")
 }

@@ -26,7 +26,7 @@ fn drift(index: Int, count: Int, seconds: F64) -> F64 {
 }
 
 // Specks stay solid for most of the way, so that the streak has a definite end.
-fn solidity(share: F64) -> F64 { min((1.0 - share) * 9.0, 1.0) }
+fn solidity(share: F64) -> F64 { min((1.0 - share) * 16.0, 1.0) }
 
 fn jitter(index: Int, salt: Int) -> F64 { scatter(index, salt) * 2.0 - 1.0 }
 
