@@ -101,6 +101,7 @@
 }
 
 .panel > * { margin-block: 0 }
+.panel hgroup { outline: none }
 
 .progress {
   margin: 0 0 0.25rem;

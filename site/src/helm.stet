@@ -62,7 +62,7 @@ action copy_challenge() {
 pub view HomeControls() {
   <div class="buttons">
     <button on.click={copy_challenge()}><Icon name={icons.link}/>"Dare a friend"</button>
-    <button class="primary" autofocus aria-describedby="rank" on.click={game.start_voyage()}>
+    <button class="primary" on.click={game.start_voyage()}>
       "New voyage"
     </button>
   </div>

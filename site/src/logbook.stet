@@ -37,7 +37,8 @@ pub view Logbook() {
   ]
   live log = data_table.table(@entries, entry => entry.crossing, @columns)
 
-  <hgroup id="rank">
+  // The focus comes here and not to "New voyage", so that one Enter too many loses nothing.
+  <hgroup tabindex="-1" autofocus>
     <p class="progress">"Home and dry"</p>
     <h2>{rank(game.ducks_won)}</h2>
   </hgroup>

@@ -16,6 +16,7 @@ test "the logbook lists each crossing, and a new voyage starts from nothing" {
   set_time_limit(120s)
   tab = open_game()
   sail(tab, [22.0, 112.0, 248.0, 22.0, 248.0, 0.0, 135.0])
+  tab.press("enter")
   expect tab.texts(css("h2")) == ["Loofah’s Mate"]
   expect tab.texts(css(".story b")) == ["11 of 21 ducks"]
   expect column(tab, 1).first() == "Breakfast Bay" and column(tab, 1).last() == "The Long Way Home"
