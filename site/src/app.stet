@@ -1,4 +1,5 @@
 import widgets/toasts
+import widgets/tooltips
 import ./bay { Bay }
 import ./briefing { Briefing }
 import ./crossing { Passage }
@@ -35,6 +36,7 @@ view Page() {
       }
     </div>
     <toasts.ToastList/>
+    <tooltips.Tooltips/>
   </main>
 }
 

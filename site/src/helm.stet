@@ -14,10 +14,22 @@ pub view GuessControls() {
     }
   </p>
   <div class="buttons">
-    <button class="icon" aria-label="Turn anticlockwise" on.click={game.turn_arrow(-1)}>
+    <button
+      class="icon"
+      aria-label="Turn anticlockwise"
+      data-tip="Turn anticlockwise"
+      data-tip-keys="←"
+      on.click={game.turn_arrow(-1)}
+    >
       <Icon name={icons.rotate_ccw}/>
     </button>
-    <button class="icon" aria-label="Turn clockwise" on.click={game.turn_arrow(1)}>
+    <button
+      class="icon"
+      aria-label="Turn clockwise"
+      data-tip="Turn clockwise"
+      data-tip-keys="→"
+      on.click={game.turn_arrow(1)}
+    >
       <Icon name={icons.rotate_cw}/>
     </button>
     <button
@@ -62,8 +74,6 @@ action copy_challenge() {
 pub view HomeControls() {
   <div class="buttons">
     <button on.click={copy_challenge()}><Icon name={icons.link}/>"Dare a friend"</button>
-    <button class="primary" on.click={game.start_voyage()}>
-      "New voyage"
-    </button>
+    <button class="primary" on.click={game.start_voyage()}>"New voyage"</button>
   </div>
 }

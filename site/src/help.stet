@@ -12,7 +12,13 @@ var is_open = false
 pub fn open() { @is_open = true }
 
 pub view Help() {
-  <button class="icon ghost" aria-label="How to play" on.click={open()}>
+  <button
+    class="icon ghost"
+    aria-label="How to play"
+    data-tip="How to play"
+    data-tip-keys="?"
+    on.click={open()}
+  >
     <Icon name={icons.circle_question_mark}/>
   </button>
   if @is_open {

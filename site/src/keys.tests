@@ -52,6 +52,13 @@ test "a new voyage can be started from the help" {
   expect tab.texts(css("h2")) == ["Breakfast Bay"] and tab.is_disabled("Call the wind")
 }
 
+test "a button that has only an icon explains itself" {
+  tab = open_game()
+  tab.hover("Turn clockwise")
+  wait(1s)
+  expect tab.has_text(role(:tooltip), "Turn clockwise")
+}
+
 test "nothing that's pressed at random breaks the page" {
   set_time_limit(120s)
   open_game().run_random_steps(60)
