@@ -30,7 +30,12 @@ pub const degrees_per_point = 22.5
 pub fn Point.bearing(self) -> F64 { F64(Int(self)) * degrees_per_point }
 
 // The point that's this many steps clockwise, or anticlockwise if it's negative.
-pub fn Point.turned(self, steps: Int) -> Point { Point.all[(Int(self) + steps).floor_mod(16)] }
+pub fn Point.turned(self, steps: Int) -> Point {
+  // The claims about errors rely on this, so it has a claim of its own.
+  claim (Int(result) - Int(self) - steps) % 16 == 0
+
+  Point.all[(Int(self) + steps).floor_mod(16)]
+}
 
 pub fn Point.opposite(self) -> Point { @turned(8) }
 
