@@ -12,6 +12,9 @@ import ./logbook { Logbook }
 import ./verdict { Verdict }
 import ./voyage { crossing_count }
 
+// No handler can go round the history's rules, by writing to the browser's storage some other way.
+claim never uses Storage.set except [game.save]
+
 view Page() {
   <main class="game dark" on.keydown={keys.press(event)}>
     <header class="masthead" id="masthead">

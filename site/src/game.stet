@@ -9,7 +9,7 @@ import ./triangle { Triangle }
 import ./vector { Vector }
 import ./voyage { Seed, Voyage }
 
-live history = storage.slot("history", History {}, on.outside_change: catch_up())
+live history = storage.slot("history", History(), on.outside_change: catch_up())
 pub live best = @history.value.best
 
 pub var voyage = opening_voyage()
@@ -76,16 +76,17 @@ pub fn start_voyage() {
   turn_page()
 }
 
+// A tab that was asleep may only find out here that another has already called this crossing.
 fn save() {
   latest = @voyage
-  @history.change(it => it.record(latest))
+  @voyage = @history.change(it => it.record(latest))
 }
 
-// Another tab may have sailed further on this voyage.
+// Another tab may have sailed further on this voyage, or saved a call that this one couldn't.
 fn catch_up() {
-  saved = @history.value.find(@voyage.seed) else return
-  if not saved.is_ahead_of(@voyage) { return }
-  @voyage = saved
+  standing = @history.value.standing(@voyage)
+  if standing == @voyage { return }
+  @voyage = standing
   turn_page()
 }
 

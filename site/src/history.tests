@@ -1,4 +1,5 @@
 import test_tabs { css }
+import ./compass { Point }
 import ./helpers { call_wind, draw_arrow, open_game, sail, wait_for_paint }
 
 // A voyage whose first crossings were each called this many points off.
@@ -13,7 +14,7 @@ fn sailed(seed: Seed, errors: [Int]) -> Voyage {
 }
 
 test "only a whole voyage counts toward the best, and a worse one doesn't lower it" {
-  var history = History {}
+  var history = History()
   history.record(sailed(1, [0, 0, 0, 0, 0, 0]))
   expect history.best == 0
   history.record(sailed(2, [1, 1, 1, 1, 1, 1, 1]))
@@ -22,14 +23,47 @@ test "only a whole voyage counts toward the best, and a worse one doesn't lower 
 }
 
 test "a tab that's behind can't undo progress" {
-  var history = History {}
+  var history = History()
   history.record(sailed(1, [0, 0]))
   history.record(sailed(1, [3]))
   expect history.voyages == [sailed(1, [0, 0])]
 }
 
+test "a saved call stands against a rival that's as far along, or further" {
+  rival = List.filled(each(1, 2, 7), 0)
+  var history = History()
+  history.record(sailed(1, [5]))
+  history.record(sailed(1, rival))
+  expect history.voyages == [sailed(1, [5])] and history.best == 0
+}
+
+// Three tabs play one voyage, and each only hears of the others when it saves.
+type Tab = Int where 0 <= it <= 2
+type Move = call(Tab, Point) | sail_on(Tab)
+
+test "however several tabs take turns, a crossing keeps the first call that was made" (
+  moves: List<Move>,
+) {
+  var history = History(), tabs = List.filled(3, Voyage(1)), first_calls = List<Point>()
+  for move in moves {
+    :call(tab, _) | :sail_on(tab) = move
+    if move is :call(_, guess) {
+      if tabs[tab].phase() == :guessing and tabs[tab].reached == first_calls.size {
+        first_calls.push(guess)
+      }
+
+      tabs[tab].call(guess)
+    } else {
+      tabs[tab].sail_on()
+    }
+
+    tabs[tab] = history.record(tabs[tab])
+    expect tabs[tab].calls == first_calls and history.voyages == [tabs[tab]]
+  }
+}
+
 test "the twenty voyages that were sailed most recently are kept" {
-  var history = History {}
+  var history = History()
   for seed in 1..=20 { history.record(Voyage(seed)) }
   history.record(sailed(1, [0]))
   history.record(Voyage(21))
@@ -66,6 +100,38 @@ test "two tabs on one voyage keep in step, and a half-made guess isn't carried o
   sail(first, [22.0])
   wait_for_paint()
   expect second.texts(css("h2")) == ["Cold Chimney"] and second.is_disabled("Call the wind")
+}
+
+// Voyage 42, with its first call eight points off.
+const bad_start = `{"voyages":[{"seed":42,"calls":["ssw"],"reached":0}],"best":0}`
+
+test "a tab that slept through a call can't make it again" with test_tabs {
+  tab = open_game()
+  tab.store(:local, "history", bad_start, is_heard: false)
+  call_wind(tab, 22.0)
+  expect tab.is_visible("All at sea") and tab.texts(css(".score")) == ["0 won"]
+  tab.reload()
+  expect tab.is_visible("All at sea") and tab.texts(css(".score")) == ["0 won"]
+}
+
+test "when two tabs call at the same moment, both end up with the call that was saved"
+    with test_tabs {
+  tab = open_game()
+  call_wind(tab, 22.0)
+  tab.store(:local, "history", bad_start)
+  wait_for_paint()
+  expect tab.is_visible("All at sea") and tab.texts(css(".score")) == ["0 won"]
+}
+
+test "a call that couldn't be saved never replaces one that another tab saved" with test_tabs {
+  tab = open_game()
+  tab.set_storage_full(true)
+  sail(tab, [22.0])
+  tab.set_storage_full(false)
+  tab.store(:local, "history", bad_start)
+  sail(tab, [135.0])
+  tab.reload()
+  expect tab.is_visible("All at sea") and tab.texts(css(".score")) == ["0 won"]
 }
 
 test "a broken link or a broken save still gives a game" with test_tabs {

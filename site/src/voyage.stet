@@ -16,6 +16,8 @@ pub type Voyage {
   pub readonly reached: Int,
 }
   claim 0 <= @reached <= @calls.size <= crossing_count and @calls.size <= @reached + 1
+  // A call is final, whatever is done to the voyage later.
+  claim every method { @continues(old self) }
 
 pub Voyage is Json
 
@@ -28,8 +30,17 @@ pub fn Voyage.phase(self) -> Phase {
   if @calls.size > @reached { :explaining } else { :guessing }
 }
 
-pub fn Voyage.is_ahead_of(self, other: Voyage) -> Bool {
-  @calls.size + @reached > other.calls.size + other.reached
+// Whether this is the same voyage as `earlier`, with all of its calls, and at least as far along.
+pub fn Voyage.continues(self, earlier: Voyage) -> Bool {
+  claim result
+    == (@seed == earlier.seed
+      and @reached >= earlier.reached
+      and every i, call in earlier.calls { @calls.get(i) == call })
+
+  @seed == earlier.seed
+    and @reached >= earlier.reached
+    and @calls.size >= earlier.calls.size
+    and @calls[..earlier.calls.size] == earlier.calls
 }
 
 // The crossing that's under way, or else the last one.
