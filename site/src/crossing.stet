@@ -1,7 +1,7 @@
 // The seven crossings of a voyage, and the puzzle that each one sets.
 import random
 import ./clues { Clue, Clues, Conditions }
-import ./compass { Point, point_of }
+import ./compass { Point, point_of, points_apart }
 import ./weather
 
 pub table Passage | title: Str {
@@ -28,10 +28,21 @@ fn Passage.threats(self) -> List<Clue> {
   }
 }
 
-pub data Crossing { passage: Passage, conditions: Conditions, clues: Clues }
+pub type Crossing {
+  pub readonly passage: Passage,
+  pub readonly conditions: Conditions,
+  pub readonly clues: Clues,
+}
+  // Every clue points somewhere, and none but the smoke points within one point of the wind.
+  claim point_of(@conditions.wind) is some(wind) and every clue: Clue {
+    point_of(@conditions.reading(clue)) is some(point)
+      and (clue == :smoke or points_apart(point, wind) >= 2)
+  }
 
 // The same seed always gives the same crossings, and no two of them have the same answer.
 pub fn Crossing.new(seed: Int, passage: Passage) -> Crossing {
+  claim result.passage == passage
+
   var shuffler = random.new(seed)
   answer = shuffler.sample(Point.all, Passage.all.size)[Int(passage)]
   var rng = random.stream(seed, Int(passage) + 1)
@@ -44,5 +55,7 @@ pub fn Crossing.new(seed: Int, passage: Passage) -> Crossing {
 
 // The point that the true wind blows toward.
 pub fn Crossing.answer(self) -> Point {
+  claim result == point_of(@conditions.wind)
+
   point_of(@conditions.wind) else panic("the weather is never calm")
 }

@@ -22,3 +22,19 @@ test "no two crossings of a voyage have the same answer" (seed: u32) {
 test "the first answer can be any point" {
   expect Set.of(List.filled_by(200, seed => Crossing(seed, :breakfast).answer())).size == 16
 }
+
+// Only calls are saved, and only a seed is shared. So a change to the weather, or to the random
+// numbers behind it, would rescore saved voyages and give friends different puzzles.
+test "the first two hundred voyages have the weather that they've always had" {
+  var digest = 0
+  for seed in 1..=200 {
+    for passage in Passage.all {
+      day = Crossing(seed, passage).conditions
+      for arrow in [day.wind, day.current, day.tub] {
+        digest = ((digest * 4001 + arrow.east) * 4001 + arrow.north).floor_mod(1_000_000_007)
+      }
+    }
+  }
+
+  expect digest == 302_125_830
+}

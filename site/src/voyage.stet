@@ -1,6 +1,7 @@
 // A player's progress through the crossings, and their score.
 import json { Json }
-import ./compass { Point, points_apart, turn_between }
+import ./clues { Clue }
+import ./compass { Point, point_of, points_apart, turn_between }
 import ./crossing { Crossing, Passage }
 
 pub const crossing_count = 7
@@ -89,3 +90,10 @@ pub fn Voyage.outcomes(self) -> List<Outcome> {
 }
 
 pub fn Voyage.ducks(self) -> Int { @outcomes().sum(outcome => outcome.ducks()) }
+
+// Copying a clue, other than the smoke, never wins more than one duck.
+pub proof fn copying_does_not_pay(crossing: Crossing, clue: Clue, guess: Point) {
+  require clue != :smoke and point_of(crossing.conditions.reading(clue)) == guess
+
+  claim Outcome { passage: crossing.passage, guess, answer: crossing.answer() }.ducks() <= 1
+}

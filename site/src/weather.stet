@@ -11,6 +11,12 @@ pub const most_knots = 14.0
 // Conditions in which the wind blows toward the very middle of a point, so that the answer is never
 // a close call. Most draws make a poor puzzle, and it takes a few hundred to find a good one.
 pub fn conditions_for(answer: Point, edit rng: random.Rng) -> Conditions {
+  claim point_of(result.wind) == answer
+  claim every clue: Clue {
+    point_of(result.reading(clue)) is some(point)
+      and (clue == :smoke or points_apart(point, answer) >= 2)
+  }
+
   loop {
     conditions = draw_conditions(answer.bearing(), edit rng)
     if is_good_puzzle(conditions, answer) { return conditions }
@@ -31,12 +37,16 @@ fn draw_conditions(bearing: F64, edit rng: random.Rng) -> Conditions {
 fn between(low: F64, high: F64, edit rng: random.Rng) -> F64 { low + (high - low) * rng.float() }
 
 fn is_good_puzzle(conditions: Conditions, answer: Point) -> Bool {
-  [flag, ripples, track, foam, spray] = [Clue.flag, :ripples, :track, :foam, :spray].filter_map(
-    clue => point_of(conditions.reading(clue))
-  ) else return false
+  smoke = point_of(conditions.reading(:smoke)) else return false
+  flag = point_of(conditions.reading(:flag)) else return false
+  ripples = point_of(conditions.reading(:ripples)) else return false
+  track = point_of(conditions.reading(:track)) else return false
+  foam = point_of(conditions.reading(:foam)) else return false
+  spray = point_of(conditions.reading(:spray)) else return false
 
   is_legible = Clue.all.all(clue => fewest_knots <= conditions.reading(clue).knots() <= most_knots)
-  only_smoke_tells = [flag, ripples, track, foam, spray].all(point => are_apart(point, answer))
+  only_smoke_tells =
+    smoke == answer and [flag, ripples, track, foam, spray].all(point => are_apart(point, answer))
 
   // The spray streams from the same spot as the flag and the track, and mustn't cover either.
   is_spray_clear = are_apart(spray, flag) and are_apart(spray, track.opposite())
