@@ -16,10 +16,8 @@ pub var voyage = opening_voyage()
 pub live crossing = @voyage.crossing()
 pub live phase = @voyage.phase()
 pub live outcomes = @voyage.outcomes()
+pub live outcome = @voyage.outcome()
 pub live ducks_won = @voyage.ducks()
-
-// How this crossing went, once the player has called it.
-pub live outcome = @outcomes.get(@voyage.reached)
 
 pub var sketch = Sketch()
 

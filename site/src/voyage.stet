@@ -1,6 +1,6 @@
 // A player's progress through the crossings, and their score.
 import json { Json }
-import ./clues { Clue }
+import ./clues { Clue, Conditions, clues_determine_the_wind }
 import ./compass { Point, point_of, points_apart, turn_between }
 import ./crossing { Crossing, Passage }
 
@@ -27,6 +27,9 @@ pub type Phase = guessing | explaining | home
 pub fn Voyage.new(seed: Seed) -> Voyage { Voyage { seed, calls: [], reached: 0 } }
 
 pub fn Voyage.phase(self) -> Phase {
+  claim (result == :home) == (@reached == 7)
+  claim (result == :guessing) == (@calls.size == @reached < 7)
+
   if @reached == crossing_count { return :home }
   if @calls.size > @reached { :explaining } else { :guessing }
 }
@@ -46,6 +49,8 @@ pub fn Voyage.continues(self, earlier: Voyage) -> Bool {
 
 // The crossing that's under way, or else the last one.
 pub fn Voyage.crossing(self) -> Crossing {
+  claim Int(result.passage) == min(@reached, 6) and result == Crossing(@seed, result.passage)
+
   Crossing(@seed, Passage.all[min(@reached, crossing_count - 1)])
 }
 
@@ -83,13 +88,79 @@ pub fn Outcome.ducks(self) -> Int {
 }
 
 pub fn Voyage.outcomes(self) -> List<Outcome> {
+  claim result.size == @calls.size
+  claim every i, outcome in result {
+    Int(outcome.passage) == i
+      and outcome.guess == @calls[i]
+      and outcome.answer == point_of(Crossing(@seed, outcome.passage).conditions.wind)
+  }
+
   List.filled_by(@calls.size, i => {
     passage = Passage.all[i]
     Outcome { passage, guess: @calls[i], answer: Crossing(@seed, passage).answer() }
   })
 }
 
-pub fn Voyage.ducks(self) -> Int { @outcomes().sum(outcome => outcome.ducks()) }
+// How the crossing that's under way went, once the player has called it.
+pub fn Voyage.outcome(self) -> Outcome? {
+  claim (result is not none) == (@phase() == :explaining)
+  claim if result is some(outcome) {
+    outcome.passage == @crossing().passage
+      and outcome.guess == @calls.last()
+      and outcome.answer == point_of(@crossing().conditions.wind)
+  }
+
+  guess = try @calls.get(@reached)
+  crossing = @crossing()
+  Outcome { passage: crossing.passage, guess, answer: crossing.answer() }
+}
+
+pub fn Voyage.ducks(self) -> Int {
+  claim result == @outcomes().sum(outcome => prize(outcome.guess, outcome.answer))
+  claim 0 <= result <= 3 * @calls.size
+
+  @outcomes().sum(outcome => outcome.ducks())
+}
+
+// The prizes as the help lists them.
+spec fn prize(guess: Point, wind: Point) -> Int {
+  match (Int(guess) - Int(wind)).abs() {
+    0 => 3
+    1 | 15 => 2
+    2 | 14 => 1
+    else => 0
+  }
+}
+
+// A call is scored against the wind that the player was shown. `day` is any weather at all that
+// would give the clues in sight the same arrows, so nothing that's hidden affects the score.
+pub proof fn call_is_scored_by_the_clues(
+  before: Voyage,
+  after: Voyage,
+  guess: Point,
+  day: Conditions,
+  wind: Point,
+) {
+  require before.phase() == :guessing
+  require after.seed == before.seed and after.calls == before.calls + [guess]
+  require every clue: Clue {
+    if before.crossing().clues.has(clue) {
+      day.reading(clue) == before.crossing().conditions.reading(clue)
+    }
+  }
+
+  require point_of(day.wind) == wind
+
+  // Nothing proves that the weather's search for a good puzzle ends.
+  require before.crossing() returns _ and before.outcomes() returns _ and after.outcomes() returns _
+
+  claim after.ducks() == before.ducks() + prize(guess, wind)
+
+  shown = before.crossing()
+  clues_determine_the_wind(shown.clues, day, shown.conditions)
+  prove after.outcomes()
+    == before.outcomes() + [Outcome { passage: shown.passage, guess, answer: wind }]
+}
 
 // Copying a clue, other than the smoke, never wins more than one duck.
 pub proof fn copying_does_not_pay(crossing: Crossing, clue: Clue, guess: Point) {

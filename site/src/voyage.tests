@@ -1,3 +1,5 @@
+import ./arrow { Arrow }
+
 expect Passage.all.size == crossing_count
 
 fn ducks_for(guess: Point, answer: Point) -> Int {
@@ -33,4 +35,19 @@ test "a second call is ignored, and so is sailing on without one" {
   voyage.sail_on()
   voyage.sail_on()
   expect voyage.calls == [:e] and voyage.reached == 1
+}
+
+// This player sees only the clues in sight, and adds them up as the recipe says.
+test "a player who follows the recipe wins every duck" (seed: Seed) {
+  var voyage = Voyage(seed)
+  for i in 0..7 {
+    crossing = voyage.crossing()
+    var sum = Arrow {}
+    for leg in crossing.clues.route.legs() { sum = sum.plus(leg.arrow(crossing.conditions)) }
+
+    voyage.call(point_of(sum) else panic("the clues add up to nothing"))
+    expect voyage.outcome()?.ducks() == 3 and voyage.ducks() == 3 * (i + 1)
+    voyage.sail_on()
+    expect voyage.outcome() is none
+  }
 }
