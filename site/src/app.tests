@@ -3,7 +3,7 @@ import ./clues { Clue }
 import ./crossing { Crossing, Passage }
 import ./helpers { color_of, sail, has_color, has_streak, open_game, streak, wait_for_paint }
 import ./scene { Scene }
-import ./vector { Streak, Vector }
+import ./vector { Streak, Vector, angle_of }
 import ./words { caption_of }
 
 with test_tabs
@@ -99,6 +99,20 @@ test "a clue that's been removed is struck out, and is neither painted nor descr
     }
 
     sail(tab, [0.0])
+  }
+}
+
+test "on the sixth crossing, the kite is painted well away from the wind" {
+  set_time_limit(120s)
+  tab = open_game()
+  sail(tab, List.filled(5, 0.0))
+  wait_for_paint()
+
+  // The bow is at (-43, -11). The wind blows toward 292°, and the kite flies toward 353°.
+  bow = Vector { x: -43.0, y: -11.0 }
+  for (bearing, is_there) in [(353.0, true), (292.0, false)] {
+    kite = Streak.from(bow, Vector.polar(angle_of(bearing), 110.0))
+    expect has_streak(tab, kite, "#7d5bc7") == is_there
   }
 }
 

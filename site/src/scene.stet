@@ -16,6 +16,10 @@ pub const half_tub = 40.0
 const run_length = 290.0
 const fade_length = 10.0
 
+// These are in radians. The bow is at least 20° off the wind, and the kite has to stay 34° off it.
+const kite_lean = 0.6
+const kite_swing = 0.3
+
 pub fn span_of(velocity: Arrow) -> Vector {
   Vector { x: F64(velocity.east), y: -F64(velocity.north) } * (units_per_knot / tenths_per_knot)
 }
@@ -49,6 +53,20 @@ pub fn Scene.stern(self) -> Vector { @place(@sailed() - run_length / 2.0, 0.0) }
 pub fn Scene.heading(self) -> Vector { @span(:spray).unit() * -1.0 }
 
 pub fn Scene.tub(self) -> Vector { @stern() + @heading() * half_tub }
+
+// How far round its figure of eight the kite has flown, in radians.
+pub fn Scene.swoop(self) -> F64 { @seconds * 0.9 }
+
+// The kite flies ahead of the bow. Where that would take it near the wind's own line, it leans the
+// other way, so that copying its string pays no better than copying a clue.
+pub fn Scene.kite_string(self) -> Streak {
+  (heading, wind) = (@heading(), @span(:smoke).unit())
+  is_running = heading.along(wind) > 0.5
+  lean = if is_running { -kite_lean * wind.along(heading.rightward()).sign() } else { 0.0 }
+  angle = heading.angle() + lean + kite_swing * @swoop().sin()
+  bow = @tub() + heading * (half_tub - 2.0)
+  Streak.from(bow, Vector.polar(angle, 88.0 + 8.0 * (@swoop() * 2.0).sin()))
+}
 
 pub fn Scene.island(self) -> Vector { @place(-70.0, -225.0) }
 

@@ -1,4 +1,6 @@
-import ./crossing { Crossing }
+import ./crossing { Crossing, Passage }
+import ./sketch { Sketch }
+import ./voyage { Outcome, Seed }
 
 // An east-going wind of 12 knots, a tide of 4 to the south, and a tub that's going north at 5.
 const day = Conditions {
@@ -32,4 +34,48 @@ test "no clue ever runs off the canvas" (seed: u32, tenths: u16) {
     streak = scene.streak(clue)
     expect streak.tail.length() < reach and streak.head.length() < reach
   }
+}
+
+// What a player wins by dragging their arrow along something in the picture.
+fn ducks_for_copying(crossing: Crossing, streak: Streak) -> Int {
+  var sketch = Sketch()
+  sketch.press(1, streak.tail)
+  sketch.move(1, streak.head)
+  guess = sketch.point() else panic("it's too short to copy")
+  Outcome { passage: crossing.passage, guess, answer: crossing.answer() }.ducks()
+}
+
+test "tracing the smoke wins three ducks, and any other clue at most one" (
+  seed: Seed,
+  passage: Passage,
+) {
+  crossing = Crossing(seed, passage)
+  scene = Scene { conditions: crossing.conditions, seconds: 0.0 }
+  for clue in Clue.all {
+    ducks = ducks_for_copying(crossing, scene.streak(clue))
+    expect if clue == :smoke { ducks == 3 } else { ducks <= 1 }
+  }
+}
+
+test "tracing the kite's string wins at most one duck, at any stage of its swoop" {
+  for seed in 1..=203 {
+    for passage in Passage.all {
+      crossing = Crossing(seed, passage)
+      for quarters in 0..28 {
+        scene = Scene { conditions: crossing.conditions, seconds: F64(quarters) / 4.0 }
+        expect ducks_for_copying(crossing, scene.kite_string()) <= 1
+      }
+    }
+  }
+}
+
+test "the kite keeps ahead of the bow, and clear of the wind" (
+  seed: Seed,
+  passage: Passage,
+  tenths: u16,
+) {
+  crossing = Crossing(seed, passage)
+  scene = Scene { conditions: crossing.conditions, seconds: F64(tenths) / 10.0 }
+  expect scene.kite_string().span().unit().along(scene.heading()) > 0.5
+  expect ducks_for_copying(crossing, scene.kite_string()) <= 1
 }

@@ -1,6 +1,6 @@
 // The bathtub, its passenger and its kite.
 import ../scene { Scene, half_tub }
-import ../vector { Streak, Vector }
+import ../vector { Vector }
 import ./pen { Pen, scatter, xy }
 
 const shadow = "rgb(4 24 48 / 0.28)"
@@ -56,15 +56,9 @@ fn paint_taps(pen: Pen) {
   }
 }
 
-// The kite flies between the bow and the wind that the tub feels. It swoops so widely that it's no
-// use as a clue.
 pub fn paint_kite(pen: Pen, scene: Scene) {
-  usual = (scene.heading() * 2.2 + scene.span(:flag).unit()).angle()
-  swoop = scene.seconds * 0.9
-  bow = scene.tub() + scene.heading() * (half_tub - 2.0)
-  string =
-    Streak.from(bow, Vector.polar(usual + 0.4 * swoop.sin(), 88.0 + 8.0 * (swoop * 2.0).sin()))
-  angle = string.span().angle() + 0.5 * swoop.cos()
+  string = scene.kite_string()
+  angle = string.span().angle() + 0.4 * (scene.swoop() * 2.0).sin()
 
   pen.line([string.tail, string.head], "rgb(255 255 255 / 0.8)", 1.2)
   (nose, left, tail, right) = (xy(24.0, 0.0), xy(6.0, -22.0), xy(-24.0, 0.0), xy(6.0, 22.0))
