@@ -91,7 +91,7 @@ test "a clue that's been removed is struck out, and is neither painted nor descr
     wait_for_paint()
     expect tab.texts(css(".progress")) == ["Crossing {i + 1} of 7"]
     expect tab.texts(css(".clues :disabled b")) == lost
-    scene = Scene { conditions: Crossing(42, Passage.all[i]).conditions, seconds: 0.0 }
+    scene = Scene(Crossing(42, Passage.all[i]), 0.0)
     for clue in Clue.all {
       caption = caption_of(clue)
       expect has_streak(tab, scene.streak(clue), caption.color) == not lost.has(caption.name)

@@ -2,6 +2,7 @@
 // angles are true, and every clue is drawn to one scale, so that they can be added by eye.
 import ./arrow { Arrow, tenths_per_knot }
 import ./clues { Clue, Conditions }
+import ./crossing { Crossing }
 import ./vector { Streak, Vector }
 
 // Whatever the canvas's shape, it shows at least this far from the middle in every direction.
@@ -24,16 +25,33 @@ pub fn span_of(velocity: Arrow) -> Vector {
   Vector { x: F64(velocity.east), y: -F64(velocity.north) } * (units_per_knot / tenths_per_knot)
 }
 
-pub data Scene { conditions: Conditions, seconds: F64, is_frozen: Bool = false }
+pub data Scene {
+  conditions: Conditions,
+  seconds: F64,
+  has_smoke: Bool = true,
+  is_frozen: Bool = false,
+}
+
+pub fn Scene.new(crossing: Crossing, seconds: F64, is_frozen: Bool = false) -> Scene {
+  Scene {
+    conditions: crossing.conditions,
+    seconds,
+    has_smoke: crossing.clues.has(:smoke),
+    is_frozen,
+  }
+}
 
 pub fn Scene.span(self, clue: Clue) -> Vector { span_of(@conditions.reading(clue)) }
 
 // The tub sails through the middle of the bay, and everything else keeps out of its way. So places
-// are given by how far they are along its course, and how far to the downwind side.
-pub fn Scene.place(self, ahead: F64, downwind: F64) -> Vector {
+// are given by how far they are along its course, and how far to the side that's away from the
+// island. Smoke needs the island upwind, to have room. Without smoke it's always to port, or it
+// would give away the wind.
+pub fn Scene.place(self, ahead: F64, aside: F64) -> Vector {
   course = @span(:track).unit()
-  side = course.rightward()
-  course * ahead + side * downwind * @span(:smoke).along(side).sign()
+  starboard = course.rightward()
+  side = if @has_smoke { @span(:smoke).along(starboard).sign() } else { 1.0 }
+  course * ahead + starboard * aside * side
 }
 
 // The tub sails the same stretch over and over, so that a player can take their time.

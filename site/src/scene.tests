@@ -1,4 +1,5 @@
-import ./crossing { Crossing, Passage }
+import ./clues { Velocity }
+import ./crossing { Passage }
 import ./sketch { Sketch }
 import ./voyage { Outcome, Seed }
 
@@ -28,9 +29,10 @@ test "the tub covers the length of its track in seven seconds" {
   expect is_near(after.streak(:track).tail - before.stern(), 0.0, 0.0)
 }
 
-test "no clue ever runs off the canvas" (seed: u32, tenths: u16) {
-  scene = Scene { conditions: Crossing(seed, :breakfast).conditions, seconds: F64(tenths) / 10.0 }
-  for clue in Clue.all {
+test "no clue ever runs off the canvas" (seed: u32, passage: Passage, tenths: u16) {
+  crossing = Crossing(seed, passage)
+  scene = Scene(crossing, F64(tenths) / 10.0)
+  for clue in Clue.all.filter(clue => crossing.clues.has(clue)) {
     streak = scene.streak(clue)
     expect streak.tail.length() < reach and streak.head.length() < reach
   }
@@ -50,7 +52,7 @@ test "tracing the smoke wins three ducks, and any other clue at most one" (
   passage: Passage,
 ) {
   crossing = Crossing(seed, passage)
-  scene = Scene { conditions: crossing.conditions, seconds: 0.0 }
+  scene = Scene(crossing, 0.0)
   for clue in Clue.all {
     ducks = ducks_for_copying(crossing, scene.streak(clue))
     expect if clue == :smoke { ducks == 3 } else { ducks <= 1 }
@@ -62,7 +64,7 @@ test "tracing the kite's string wins at most one duck, at any stage of its swoop
     for passage in Passage.all {
       crossing = Crossing(seed, passage)
       for quarters in 0..28 {
-        scene = Scene { conditions: crossing.conditions, seconds: F64(quarters) / 4.0 }
+        scene = Scene(crossing, F64(quarters) / 4.0)
         expect ducks_for_copying(crossing, scene.kite_string()) <= 1
       }
     }
@@ -75,7 +77,22 @@ test "the kite keeps ahead of the bow, and clear of the wind" (
   tenths: u16,
 ) {
   crossing = Crossing(seed, passage)
-  scene = Scene { conditions: crossing.conditions, seconds: F64(tenths) / 10.0 }
+  scene = Scene(crossing, F64(tenths) / 10.0)
   expect scene.kite_string().span().unit().along(scene.heading()) > 0.5
   expect ducks_for_copying(crossing, scene.kite_string()) <= 1
+}
+
+test "once the smoke is gone, where things lie says nothing about the wind" (
+  seed: Seed,
+  passage: Passage,
+  wind: Velocity,
+) {
+  if passage == :breakfast { return }
+  scene = Scene(Crossing(seed, passage), 0.0)
+  other = Scene { ..scene, conditions: Conditions { ..scene.conditions, wind } }
+  expect other.island() == scene.island() and other.tub() == scene.tub()
+  for clue in [Clue.foam, :ripples] {
+    middle = scene.streak(clue).at(0.5)
+    expect is_near(other.streak(clue).at(0.5), middle.x, middle.y)
+  }
 }

@@ -32,7 +32,7 @@ test "every crossing's arrows end up head to tail, and the wind closes them" (
   passage: Passage,
 ) {
   crossing = Crossing(seed, passage)
-  scene = Scene { conditions: crossing.conditions, seconds: 2.0 }
+  scene = Scene(crossing, 2.0)
   triangle = Triangle { scene, route: crossing.clues.route, seconds: 9.0 }
   var reached = Vector {}
   for i in 0..crossing.clues.route.legs().size {

@@ -136,8 +136,8 @@ pub fn paint_stray_foam(pen: Pen, scene: Scene) {
 
 // Fainter gusts ruffle the water away from the tub.
 pub fn paint_stray_ripples(pen: Pen, scene: Scene) {
-  for (ahead, downwind) in [(230.0, -230.0), (-380.0, -60.0), (400.0, 150.0), (-40.0, 390.0)] {
-    streak = Streak.around(scene.place(ahead, downwind), scene.span(:ripples))
+  for (ahead, aside) in [(230.0, -230.0), (-380.0, -60.0), (400.0, 150.0), (-40.0, 390.0)] {
+    streak = Streak.around(scene.place(ahead, aside), scene.span(:ripples))
     pen.faded(0.25, () => paint_ripples(pen, streak, caption_of(:ripples).color, scene.seconds))
   }
 }
