@@ -30,10 +30,13 @@ pub fn color_of(tab: BrowserTab, at: Vector) -> TestColor {
   tab.color_at(css("canvas"), 360.0 + at.x, 360.0 + at.y)
 }
 
-pub fn has_color(tab: BrowserTab, at: Vector, hex: Str) -> Bool {
-  seen = color_of(tab, at)
+pub fn distance_between(seen: TestColor, hex: Str) -> Int {
   wanted = [1, 3, 5].map(i => hex[i..i + 2].parse_digits(16) else panic("not a color"))
-  (seen.r - wanted[0]).abs() + (seen.g - wanted[1]).abs() + (seen.b - wanted[2]).abs() < 60
+  (seen.r - wanted[0]).abs() + (seen.g - wanted[1]).abs() + (seen.b - wanted[2]).abs()
+}
+
+pub fn has_color(tab: BrowserTab, at: Vector, hex: Str) -> Bool {
+  distance_between(color_of(tab, at), hex) < 60
 }
 
 // Whether the color shows anywhere near the outer half of a streak.

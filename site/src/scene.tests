@@ -96,3 +96,26 @@ test "once the smoke is gone, where things lie says nothing about the wind" (
     expect is_near(other.streak(clue).at(0.5), middle.x, middle.y)
   }
 }
+
+test "in any weather and at any moment, each streak is its own velocity at that scale" (
+  conditions: Conditions,
+  tenths: u16,
+  has_smoke: Bool,
+) {
+  scene = Scene { conditions, seconds: F64(tenths) / 10.0, has_smoke }
+  (wind, current, tub, land) = (conditions.wind, conditions.current, conditions.tub, Arrow {})
+  for (clue, thing, past) in [
+    (Clue.smoke, wind, land),
+    (Clue.flag, wind, tub),
+    (Clue.ripples, wind, current),
+    (Clue.track, tub, land),
+    (Clue.foam, current, land),
+    (Clue.spray, current, tub),
+  ] {
+    expect is_near(
+      scene.streak(clue).span(),
+      1.4 * F64(thing.east - past.east),
+      1.4 * F64(past.north - thing.north),
+    )
+  }
+}

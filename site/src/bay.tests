@@ -1,0 +1,99 @@
+// Reads the clues back from the canvas's pixels, as a player would see them.
+import test_tabs { BrowserTab, css, open_blank_tab, wait }
+import ./clues { Clue }
+import ./crossing { Crossing, Passage }
+import ./helpers { distance_between }
+import ./scene { Scene }
+import ./vector { Streak }
+
+with test_tabs
+
+// The canvas in a tab, and how many of the screen's pixels make one of the picture's units.
+data Picture { tab: BrowserTab, middle: Vector, scale: F64 }
+
+// Opens a crossing, and lets the bay run for a while. With no time at all, it's the still picture.
+fn open_picture(seed: Int, passage: Passage, window: (Int, Int), seconds: Int) -> Picture {
+  tab = open_blank_tab()
+  tab.resize(window.0, window.1, pixel_ratio: 2.0)
+  tab.set_reduced_motion(seconds == 0)
+  tab.set_frame_rate(4)
+  calls = List.filled(Int(passage), `"n"`).join(",")
+  voyage = `{"seed":` + "{seed},\"reached\":{Int(passage)},\"calls\":[{calls}]" + "}"
+  tab.store(:local, "history", `{"best":0,"voyages":[` + voyage + "]}")
+  tab.visit("/?voyage={seed}")
+  wait(1s * max(seconds, 1) + 300ms)
+  box = tab.bounding_box(css("canvas"))
+  Picture {
+    tab,
+    middle: Vector { x: box.width, y: box.height } / 2.0,
+    scale: min(box.width, box.height) / 720.0,
+  }
+}
+
+// The flag is striped, and each of the others has one color.
+fn colors_of(clue: Clue) -> List<Text> {
+  color = "{words.caption_of(clue).color}"
+  if clue == :flag { [color, "#fff1e6"] } else { [color] }
+}
+
+// Whether the clue's color shows on its line or just beside it, this far from `from` toward `to`.
+fn Picture.shows(self, clue: Clue, from: Vector, to: Vector, distance: Int) -> Bool {
+  line = Streak { tail: from, head: to }
+  [0.0, 3.0, -3.0, 6.0, -6.0].any(aside => {
+    spot = @middle + line.at(F64(distance) / line.span().length(), aside: aside) * @scale
+    seen = @tab.color_at(css("canvas"), spot.x, spot.y)
+    colors_of(clue).any(hex => distance_between(seen, hex) < 90)
+  })
+}
+
+// A knot is 14 units. The clue has to show within that of each end, and then at least every 18
+// units, which allows for the gaps between its own marks.
+fn Picture.shows_whole(self, clue: Clue, streak: Streak) -> Bool {
+  length = streak.span().length().to_int_clamped()
+  var reached = -4
+  while reached < length - 14 {
+    steps = List.filled_by(9, i => min(reached + 18 - 2 * i, length))
+    reached = steps.first_where(at => @shows(clue, streak.tail, streak.head, at)) else return false
+  }
+
+  true
+}
+
+// Whether the clue goes on for more than half a knot past its end in open water.
+fn Picture.overshoots(self, clue: Clue, streak: Streak) -> Bool {
+  (from, end) = if clue == :track { (streak.head, streak.tail) } else { (streak.tail, streak.head) }
+  length = streak.span().length().to_int_clamped()
+  [8, 10, 12].any(past => @shows(clue, from, end, length + past))
+}
+
+// Names each clue that isn't painted as it should be.
+fn faults(seed: Int, passage: Passage, window: (Int, Int), seconds: Int) -> List<Text> {
+  picture = open_picture(seed, passage, window, seconds)
+  crossing = Crossing(seed, passage)
+  scene = Scene(crossing, F64(seconds))
+  var found = List<Text>()
+  for clue in Clue.all.filter(clue => crossing.clues.has(clue)) {
+    if not picture.shows_whole(clue, scene.streak(clue)) { found.push("{clue.name} has a gap") }
+    if picture.overshoots(clue, scene.streak(clue)) { found.push("{clue.name} is too long") }
+  }
+
+  picture.tab.close()
+  found
+}
+
+const desktop = (1120, 720)
+const phone = (390, 800)
+const phone_on_its_side = (800, 390)
+
+test "in the still picture, each crossing's clues show from end to end, and no further" {
+  set_time_limit(120s)
+  passage = Passage.all[each(0..7)]
+  expect faults(100 + Int(passage), passage, desktop, 0) == []
+}
+
+test "as the tub sails, each crossing's clues show from end to end, and no further" {
+  set_time_limit(120s)
+  passage = Passage.all[each(0..7)]
+  window = [phone, phone_on_its_side, desktop][Int(passage) % 3]
+  expect faults(200 + Int(passage), passage, window, 1 + Int(passage) % 5) == []
+}
