@@ -97,3 +97,7 @@ test "as the tub sails, each crossing's clues show from end to end, and no furth
   window = [phone, phone_on_its_side, desktop][Int(passage) % 3]
   expect faults(200 + Int(passage), passage, window, 1 + Int(passage) % 5) == []
 }
+
+test "on a phone, the smoke's name doesn't hide the spray" {
+  expect faults(5, :breakfast, phone, 2) == []
+}

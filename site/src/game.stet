@@ -109,7 +109,9 @@ pub fn pass_time(seconds: F64) {
 // For someone who'd rather not see things move, the bay stands still and the triangle is finished.
 pub fn hold_still() { @explanation_seconds = 60.0 }
 
-pub fn current_scene() -> Scene { Scene(@crossing, @bay_seconds, is_frozen: @phase == :explaining) }
+pub fn current_scene() -> Scene {
+  Scene(@crossing, @bay_seconds, is_frozen: @phase == :explaining)
+}
 
 pub fn current_triangle() -> Triangle {
   Triangle { scene: current_scene(), route: @crossing.clues.route, seconds: @explanation_seconds }

@@ -119,3 +119,30 @@ test "in any weather and at any moment, each streak is its own velocity at that 
     )
   }
 }
+
+fn distance_to(streak: Streak, place: Vector) -> F64 {
+  share = (place - streak.tail).along(streak.span().unit()) / streak.span().length()
+  (place - streak.at(share.clamp(0.0, 1.0))).length()
+}
+
+// Only another clue is ever painted over a clue. Three of them fan out from the stern.
+test "away from the stern, no clue comes within a knot of another" {
+  set_time_limit(120s)
+  for seed in 1..=100 {
+    for passage in Passage.all {
+      crossing = Crossing(seed, passage)
+      clues = Clue.all.filter(clue => crossing.clues.has(clue))
+      for seconds in 0..=36 {
+        scene = Scene(crossing, F64(seconds))
+        (stern, streaks) = (scene.stern(), clues.map(clue => scene.streak(clue)))
+        for i, streak in streaks {
+          for fifths in 0..=5 {
+            place = streak.at(F64(fifths) / 5.0)
+            if (place - stern).length() < 42.0 { continue }
+            for j, other in streaks { expect i == j or distance_to(other, place) > 14.0 }
+          }
+        }
+      }
+    }
+  }
+}

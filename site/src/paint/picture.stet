@@ -10,7 +10,32 @@ import ./sea { light_on, paint_sea }
 import ./sights { paint_sights_above, paint_sights_below }
 import ./tub { paint_kite, paint_tub }
 
+// The clues go on last, so that no name or kite can hide any part of one.
 pub fn paint_bay(pen: Pen, crossing: Crossing, scene: Scene) {
+  claim before paint_clue(_, _, clue) { crossing.clues.has(clue) }
+  claim before paint_stray_foam { crossing.clues.has(:foam) }
+  claim before paint_stray_ripples { crossing.clues.has(:ripples) }
+  claim before paint_scenery { not paint_clue called }
+  claim before paint_name { not paint_clue called }
+  claim before paint_kite { not paint_clue called }
+
+  paint_scenery(pen, crossing, scene)
+
+  // A frozen scene lies under the explanation, which has names of its own.
+  if not scene.is_frozen {
+    for clue in Clue.all.filter(clue => crossing.clues.has(clue)) {
+      pen.faded(opacity_of(clue, scene), () => paint_name(pen, scene, clue))
+    }
+  }
+
+  // Three clues meet at the stern, where the flag flies above the others.
+  for clue in [Clue.ripples, :foam, :track, :spray, :smoke, :flag] {
+    if not crossing.clues.has(clue) { continue }
+    pen.faded(opacity_of(clue, scene), () => paint_clue(pen, scene, clue))
+  }
+}
+
+fn paint_scenery(pen: Pen, crossing: Crossing, scene: Scene) {
   light = light_on(crossing.passage)
   paint_sea(pen, light, scene.seconds)
   paint_sights_below(pen, crossing.passage, scene.seconds)
@@ -21,26 +46,10 @@ pub fn paint_bay(pen: Pen, crossing: Crossing, scene: Scene) {
   pen.wash(light.tint)
   paint_sights_above(pen, crossing.passage, scene.seconds)
   paint_north(pen)
-
-  paint_clues(pen, crossing, scene, [:ripples, :foam, :track, :spray])
   pen.faded(scene.tub_opacity(), () => {
     paint_tub(pen, scene.tub(), scene.heading().angle(), scene.seconds)
     paint_kite(pen, scene)
   })
-
-  paint_clues(pen, crossing, scene, [:smoke, :flag])
-
-  // A frozen scene lies under the explanation, which has names of its own.
-  if scene.is_frozen { return }
-  for clue in Clue.all.filter(clue => crossing.clues.has(clue)) {
-    pen.faded(opacity_of(clue, scene), () => paint_name(pen, scene, clue))
-  }
-}
-
-fn paint_clues(pen: Pen, crossing: Crossing, scene: Scene, layer: [Clue]) {
-  for clue in layer.filter(clue => crossing.clues.has(clue)) {
-    pen.faded(opacity_of(clue, scene), () => paint_clue(pen, scene, clue))
-  }
 }
 
 // The clues that travel with the tub come and go with it.
@@ -50,9 +59,11 @@ fn opacity_of(clue: Clue, scene: Scene) -> F64 {
 
 // Darkens everything but one clue.
 pub fn paint_spotlight(pen: Pen, scene: Scene, clue: Clue) {
+  claim before paint_name { not paint_clue called }
+
   pen.wash("rgb(6 20 36 / 0.66)")
   pen.faded(opacity_of(clue, scene), () => {
-    paint_clue(pen, scene, clue)
     paint_name(pen, scene, clue)
+    paint_clue(pen, scene, clue)
   })
 }

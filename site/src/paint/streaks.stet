@@ -149,11 +149,13 @@ pub fn paint_stray_ripples(pen: Pen, scene: Scene) {
 }
 
 // A name goes beyond the end of its clue that's in open water. The foam and the ripples have theirs
-// alongside, away from the middle of the bay, so that the flag's name doesn't run into them.
+// alongside, away from the middle of the bay, so that the flag's name doesn't run into them. The
+// smoke blows toward the tub's path, so its name goes behind the cottage.
 pub fn paint_name(pen: Pen, scene: Scene, clue: Clue) {
   streak = scene.streak(clue)
   (at, outward) = match clue {
-    :smoke | :flag | :spray => (streak.head, streak.span().unit())
+    :smoke => (streak.tail - streak.span().unit() * 20.0, streak.span().unit() * -1.0)
+    :flag | :spray => (streak.head, streak.span().unit())
     :track => (streak.tail, streak.span().unit() * -1.0)
     :foam | :ripples => {
       side = streak.side_away_from(Vector {})
