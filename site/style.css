@@ -91,6 +91,8 @@
   user-select: none;
 }
 
+.prompt.high { inset: 1rem 0 auto }
+
 .panel {
   grid-area: panel;
   padding: 1.25rem 1.5rem;
@@ -254,6 +256,7 @@
 /* On a small screen the prompt keeps to the very edge, so that it doesn't cover a clue. */
 @media (max-width: 32rem), (max-height: 32rem) {
   .prompt { bottom: 0; padding-block: 0.125rem; border-radius: 0.5rem 0.5rem 0 0; font-size: 0.75rem }
+  .prompt.high { top: 0; border-radius: 0 0 0.5rem 0.5rem }
   .panel { padding-top: 0.75rem; gap: 0.625rem }
   .panel h2 { font-size: 1.625rem }
   .story { font-size: 0.9375rem; line-height: 1.4 }

@@ -6,7 +6,7 @@ import ./paint/explanation
 import ./paint/harbor
 import ./paint/pen { Pen }
 import ./paint/picture
-import ./scene { reach }
+import ./scene { reach, uses_bottom_edge }
 import ./vector { Vector }
 import ./words
 
@@ -23,7 +23,9 @@ pub view Bay() {
       on.pointercancel={game.cancel_arrow()}
     ></canvas>
     if game.voyage.calls.is_empty() and game.sketch.arrow() is none {
-      <p class="prompt">"Drag anywhere to draw the wind"</p>
+      <p class="prompt" class.high={uses_bottom_edge(game.crossing)}>
+        "Drag anywhere to draw the wind"
+      </p>
     }
   </div>
 }

@@ -101,3 +101,25 @@ test "as the tub sails, each crossing's clues show from end to end, and no furth
 test "on a phone, the smoke's name doesn't hide the spray" {
   expect faults(5, :breakfast, phone, 2) == []
 }
+
+// The prompt lies over the canvas, so reading pixels can't tell what it hides. Voyage 93's ripples
+// come close to the bottom edge, and voyage 42's to the top.
+test "the prompt keeps to a strip that the clues don't use" {
+  set_time_limit(120s)
+  seed = each(93, 42)
+  picture = open_picture(seed, :breakfast, desktop, 0)
+  scene = Scene(Crossing(seed, :breakfast), 0.0)
+  for (width, height) in [desktop, (1120, 520), phone, (320, 568), (568, 320)] {
+    picture.tab.resize(width, height)
+    (bay, prompt) =
+      (picture.tab.bounding_box(css("canvas")), picture.tab.bounding_box(css(".prompt")))
+    scale = min(bay.width, bay.height) / 720.0
+    top = (prompt.y - bay.y - bay.height / 2.0) / scale
+    bottom = top + prompt.height / scale
+    expect top > 285.0 or bottom < -285.0
+    for clue in Clue.all {
+      streak = scene.streak(clue)
+      for end in [streak.tail, streak.head] { expect end.y < top - 14.0 or end.y > bottom + 14.0 }
+    }
+  }
+}

@@ -100,3 +100,11 @@ pub fn Scene.streak(self, clue: Clue) -> Streak {
     :foam => Streak.around(@place(-160.0, 200.0), span)
   }
 }
+
+// Whether a clue ever comes near the bottom of the bay. One that does leaves the top clear.
+pub fn uses_bottom_edge(crossing: Crossing) -> Bool {
+  // The slowest tub sails its stretch in 36 seconds.
+  scenes = List.filled_by(37, seconds => Scene(crossing, F64(seconds)))
+  streaks = scenes.flat_map(scene => Clue.all.map(clue => scene.streak(clue)))
+  streaks.any(streak => max(streak.tail.y, streak.head.y) > 245.0)
+}

@@ -146,3 +146,18 @@ test "away from the stern, no clue comes within a knot of another" {
     }
   }
 }
+
+// The prompt shows on the first crossing, more than 285 units above or below the middle.
+test "no clue ever comes within a knot of the prompt" {
+  set_time_limit(120s)
+  for seed in 1..=500 {
+    crossing = Crossing(seed, :breakfast)
+    toward_prompt = if uses_bottom_edge(crossing) { -1.0 } else { 1.0 }
+    for tenths in 0..=720 by 3 {
+      scene = Scene(crossing, F64(tenths) / 10.0)
+      for streak in Clue.all.map(clue => scene.streak(clue)) {
+        expect max(streak.tail.y * toward_prompt, streak.head.y * toward_prompt) < 271.0
+      }
+    }
+  }
+}
