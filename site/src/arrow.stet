@@ -6,11 +6,16 @@ pub const tenths_per_knot = 10.0
 
 pub fn Arrow.is_zero(self) -> Bool { @east == 0 and @north == 0 }
 
+// The claims about clues and routes are written with these two, so they have claims of their own.
 pub fn Arrow.plus(self, other: Arrow) -> Arrow {
+  claim result.east == @east + other.east and result.north == @north + other.north
+
   Arrow { east: @east + other.east, north: @north + other.north }
 }
 
 pub fn Arrow.minus(self, other: Arrow) -> Arrow {
+  claim result.east + other.east == @east and result.north + other.north == @north
+
   Arrow { east: @east - other.east, north: @north - other.north }
 }
 

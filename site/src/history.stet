@@ -37,6 +37,9 @@ spec fn made_room(was: History, now: History, seed: Seed) -> Bool {
 pub fn History.new() -> History { History {} }
 
 pub fn History.find(self, seed: Seed) -> Voyage? {
+  claim every voyage in @voyages { (voyage.seed == seed) == (result == voyage) }
+  claim if result is some(found) { @voyages.has(found) }
+
   @voyages.first_where(voyage => voyage.seed == seed)
 }
 
