@@ -59,7 +59,8 @@ fn Picture.shows_whole(self, clue: Clue, streak: Streak) -> Bool {
   true
 }
 
-// Whether the clue goes on for more than half a knot past its end in open water.
+// Whether the clue goes on for more than half a knot past its end in open water. Its name has the
+// same color, so this is fooled by a picture in which the canvas's edge has pushed that close.
 fn Picture.overshoots(self, clue: Clue, streak: Streak) -> Bool {
   (from, end) = if clue == :track { (streak.head, streak.tail) } else { (streak.tail, streak.head) }
   length = streak.span().length().to_int_clamped()
@@ -96,6 +97,10 @@ test "as the tub sails, each crossing's clues show from end to end, and no furth
   passage = Passage.all[each(0..7)]
   window = [phone, phone_on_its_side, desktop][Int(passage) % 3]
   expect faults(200 + Int(passage), passage, window, 1 + Int(passage) % 5) == []
+}
+
+test "the ripples have no gap while a new crest is setting out" {
+  expect faults(361, :clear, desktop, 1) == []
 }
 
 test "on a phone, the smoke's name doesn't hide the spray" {

@@ -66,24 +66,18 @@ fn paint_flag(pen: Pen, streak: Streak, color: Str, seconds: F64) {
   pen.disc(streak.tail, 4.0, "#d9a441")
 }
 
-// The crests that travel fade in and out, so one more stands at each end to show the true length.
+// The crests travel between two that stand at the ends, and show the true length.
 fn paint_ripples(pen: Pen, streak: Streak, color: Str, seconds: F64) {
   length = streak.span().length()
   crests = (length / 13.0).to_int_clamped()
   pen.placed(streak.tail, streak.span().angle(), () => {
-    for share in [0.0, 1.0] { paint_crest(pen, share, length, color) }
-    for i in 0..crests {
-      share = drift(i, crests, seconds)
-      pen.faded(min(share * 12.0, solidity(share)), () => paint_crest(pen, share, length, color))
+    for share in List.filled_by(crests, i => drift(i, crests, seconds)) + [0.0, 1.0] {
+      radius = 9.0 + 30.0 * share
+      pen.context.begin_path()
+      pen.context.arc(share * length - radius, 0, radius, -0.7, 0.7)
+      pen.stroke(color, 2.8)
     }
   })
-}
-
-fn paint_crest(pen: Pen, share: F64, length: F64, color: Str) {
-  radius = 9.0 + 30.0 * share
-  pen.context.begin_path()
-  pen.context.arc(share * length - radius, 0, radius, -0.7, 0.7)
-  pen.stroke(color, 2.8)
 }
 
 // The marks stay where the plug made them, so they run backward along a streak that moves on.
