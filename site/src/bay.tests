@@ -21,7 +21,7 @@ fn open_picture(seed: Int, passage: Passage, window: (Int, Int), seconds: Int) -
   voyage = `{"seed":` + "{seed},\"reached\":{Int(passage)},\"calls\":[{calls}]" + "}"
   tab.store(:local, "history", `{"best":0,"voyages":[` + voyage + "]}")
   tab.visit("/?voyage={seed}")
-  wait(1s * max(seconds, 1) + 300ms)
+  wait(1s * max(seconds, 1) + 100ms)
   box = tab.bounding_box(css("canvas"))
   Picture {
     tab,
@@ -59,8 +59,7 @@ fn Picture.shows_whole(self, clue: Clue, streak: Streak) -> Bool {
   true
 }
 
-// Whether the clue goes on for more than half a knot past its end in open water. Its name has the
-// same color, so this is fooled by a picture in which the canvas's edge has pushed that close.
+// Whether the clue goes on for more than half a knot past its end in open water.
 fn Picture.overshoots(self, clue: Clue, streak: Streak) -> Bool {
   (from, end) = if clue == :track { (streak.head, streak.tail) } else { (streak.tail, streak.head) }
   length = streak.span().length().to_int_clamped()
