@@ -102,6 +102,8 @@ test "the ripples have no gap while a new crest is setting out" {
   expect faults(361, :clear, desktop, 1) == []
 }
 
+test "the spray doesn't hide the end of the track" { expect faults(345, :gull, desktop, 3) == [] }
+
 test "on a phone, the smoke's name doesn't hide the spray" {
   expect faults(5, :breakfast, phone, 2) == []
 }

@@ -28,8 +28,8 @@ pub fn paint_bay(pen: Pen, crossing: Crossing, scene: Scene) {
     }
   }
 
-  // Three clues meet at the stern, where the flag flies above the others.
-  for clue in [Clue.ripples, :foam, :track, :spray, :smoke, :flag] {
+  // Three clues meet at the stern, where the spray is the widest, and so goes underneath.
+  for clue in [Clue.ripples, :foam, :spray, :track, :smoke, :flag] {
     if not crossing.clues.has(clue) { continue }
     pen.faded(opacity_of(clue, scene), () => paint_clue(pen, scene, clue))
   }
