@@ -101,10 +101,12 @@ pub fn Scene.streak(self, clue: Clue) -> Streak {
   }
 }
 
-// Whether a clue ever comes near the bottom of the bay. One that does leaves the top clear.
+// Whether a clue ever comes near the bottom of the bay, and nearer than any comes to the top.
 pub fn uses_bottom_edge(crossing: Crossing) -> Bool {
   // The slowest tub sails its stretch in 36 seconds.
-  scenes = List.filled_by(37, seconds => Scene(crossing, F64(seconds)))
+  scenes = List.filled_by(145, quarters => Scene(crossing, F64(quarters) / 4.0))
   streaks = scenes.flat_map(scene => Clue.all.map(clue => scene.streak(clue)))
-  streaks.any(streak => max(streak.tail.y, streak.head.y) > 245.0)
+  ends = streaks.flat_map(streak => [streak.tail.y, streak.head.y])
+  highest = ends.min() else panic("a scene has clues")
+  ends.any(y => y > max(245.0, -highest))
 }

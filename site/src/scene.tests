@@ -147,10 +147,11 @@ test "away from the stern, no clue comes within a knot of another" {
   }
 }
 
-// The prompt shows on the first crossing, more than 285 units above or below the middle.
+// The prompt shows on the first crossing, more than 285 units above or below the middle. Of the
+// first 200,000 voyages, 135,775 comes closest to it.
 test "no clue ever comes within a knot of the prompt" {
   set_time_limit(120s)
-  for seed in 1..=500 {
+  for seed in List.filled_by(500, i => i + 1) + [135_775] {
     crossing = Crossing(seed, :breakfast)
     toward_prompt = if uses_bottom_edge(crossing) { -1.0 } else { 1.0 }
     for tenths in 0..=720 by 3 {
