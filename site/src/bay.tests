@@ -39,7 +39,7 @@ fn colors_of(clue: Clue) -> List<Text> {
 // Whether the clue's color shows on its line or just beside it, this far from `from` toward `to`.
 fn Picture.shows(self, clue: Clue, from: Vector, to: Vector, distance: Int) -> Bool {
   line = Streak { tail: from, head: to }
-  [0.0, 3.0, -3.0, 6.0, -6.0].any(aside => {
+  [0.0, 1.5, -1.5, 3.0, -3.0, 6.0, -6.0].any(aside => {
     spot = @middle + line.at(F64(distance) / line.span().length(), aside: aside) * @scale
     seen = @tab.color_at(css("canvas"), spot.x, spot.y)
     colors_of(clue).any(hex => distance_between(seen, hex) < 90)
