@@ -1,5 +1,7 @@
 // Adds up the clues from their words alone, as someone who can't see the picture has to.
 import ./compass { Point }
+import ./voyage { Seed }
+import ./weather { fewest_knots, most_knots }
 
 // The velocity that a phrase such as "7 knots toward east" gives, a hundred times over so that
 // rounding adds no error of its own. A bearing in brackets is more exact than the point's name.
@@ -21,4 +23,33 @@ test "on voyage 1's second crossing, the track and the flag as described add up 
   description = describe(crossing)
   sum = heard_in(description, :track).plus(heard_in(description, :flag))
   expect point_of(sum) == crossing.answer()
+}
+
+test "the clues as described add up to the wind, by every route that's in sight" (
+  seed: Seed,
+  passage: Passage,
+) {
+  crossing = Crossing(seed, passage)
+  description = describe(crossing)
+  for route in Route.all.filter(way => way.legs().all(leg => crossing.clues.has(leg.clue))) {
+    var sum = Arrow {}
+    for leg in route.legs() {
+      arrow = heard_in(description, leg.clue)
+      sum = if leg.is_reversed { sum.minus(arrow) } else { sum.plus(arrow) }
+    }
+
+    expect point_of(sum) == crossing.answer()
+  }
+}
+
+// A route has at most three legs, and the lightest wind is 8 knots. It would take an error of a
+// knot and a half to push that out of its point.
+test "any velocity in words is within a fifth of a knot of the real one" (
+  tenths_of_a_degree: u16,
+  share: u8,
+) {
+  knots = fewest_knots + (most_knots - fewest_knots) * F64(share) / 255.0
+  velocity = Arrow.toward(F64(tenths_of_a_degree) / 10.0, knots)
+  exact = Arrow { east: velocity.east * 100, north: velocity.north * 100 }
+  expect heard(speed_and_way(velocity)).minus(exact).knots() / 100.0 < 0.2
 }
