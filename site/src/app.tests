@@ -14,9 +14,12 @@ test "the first crossing describes all six clues" {
   expect tab.texts(css(".recipe")) == ["Track + Flag = Wind"]
   expect tab.name_of(css("canvas"))
     == "The bay from above. "
-      + "Smoke: 10 knots toward north-north-east. Flag: 11 knots toward north-west. "
-      + "Ripples: 11 knots toward north-north-west. Track: 11 knots toward east. "
-      + "Foam: 7 knots toward east-south-east. Spray: 6 knots toward south-west."
+      + "Smoke: 9.6 knots toward north-north-east (23°). "
+      + "Flag: 10.7 knots toward north-west (315°). "
+      + "Ripples: 11.2 knots toward north-north-west (344°). "
+      + "Track: 11.3 knots toward east (83°). "
+      + "Foam: 7.0 knots toward east-south-east (106°). "
+      + "Spray: 5.5 knots toward south-west (235°)."
 }
 
 // Where the first crossing's velocities put each clue, worked out by hand.

@@ -21,6 +21,11 @@ pub fn Arrow.minus(self, other: Arrow) -> Arrow {
 
 pub fn Arrow.knots(self) -> F64 { F64(@east).hypot(F64(@north)) / tenths_per_knot }
 
+// The bearing to the nearest degree, from 0 to 359.
+pub fn Arrow.degrees(self) -> Int {
+  F64(@east).atan2(F64(@north)).to_degrees().round().to_int_clamped().floor_mod(360)
+}
+
 // The velocity that has this speed, on a bearing in degrees clockwise from north.
 pub fn Arrow.toward(bearing: F64, knots: F64) -> Arrow {
   length = knots * tenths_per_knot
@@ -33,3 +38,5 @@ pub fn Arrow.toward(bearing: F64, knots: F64) -> Arrow {
 expect Arrow.toward(90.0, 12.0) == Arrow { east: 120 }
 expect Arrow.toward(210.0, 10.0) == Arrow { east: -50, north: -87 }
 expect Arrow { east: -30, north: 40 }.knots() == 5.0
+expect Arrow { east: -30, north: 40 }.degrees() == 323
+expect Arrow { east: -1, north: 140 }.degrees() == 0

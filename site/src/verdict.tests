@@ -39,9 +39,9 @@ test "the working gives each arrow's speed and point" {
   tab = open_game()
   call_wind(tab, 0.0)
   expect tab.texts(css(".working li")) == [
-    "Track 11 knots toward east",
-    "Flag 11 knots toward north-west",
-    "Wind 10 knots toward north-north-east",
+    "Track 11.3 knots toward east (83°)",
+    "Flag 10.7 knots toward north-west (315°)",
+    "Wind 9.6 knots toward north-north-east (23°)",
   ]
 }
 
@@ -52,10 +52,10 @@ test "the last crossing's working turns the spray round, and dots in the course"
   expect tab.texts(css(".recipe")) == ["Foam + Spray, reversed + Flag = Wind"]
   call_wind(tab, 0.0)
   expect tab.texts(css(".working li")) == [
-    "Foam 5 knots toward south-south-east",
-    "Spray, reversed 8 knots toward north-north-east",
-    "Flag 5 knots toward south-south-east",
-    "Wind 9 knots toward east-south-east",
+    "Foam 5.1 knots toward south-south-east (152°)",
+    "Spray, reversed 7.5 knots toward north-north-east (32°)",
+    "Flag 5.4 knots toward south-south-east (163°)",
+    "Wind 8.7 knots toward east-south-east (112°)",
   ]
   wait_for_paint()
   expect has_streak(tab, streak(0.0, 0.0, 189.0, -56.0), "#ffb866")

@@ -78,10 +78,11 @@ pub fn moral_of(route: Route) -> Str {
   }
 }
 
-// A velocity in words, such as "7 knots toward south-east".
+// A velocity in words, such as "7.2 knots toward south-east (131°)". Whole knots and points alone
+// are too coarse to add up to the wind.
 pub fn speed_and_way(velocity: Arrow) -> Text {
   point = point_of(velocity) else panic("the weather makes every clue long enough to read")
-  "{velocity.knots().to_fixed(0)} knots toward {point.title}"
+  "{velocity.knots().to_fixed(1)} knots toward {point.title} ({velocity.degrees()}°)"
 }
 
 // The picture in words, for someone who can't see it. It tells no more than the clues do.

@@ -1,15 +1,13 @@
 // Adds up the clues from their words alone, as someone who can't see the picture has to.
-import ./compass { Point }
 import ./voyage { Seed }
 import ./weather { fewest_knots, most_knots }
 
-// The velocity that a phrase such as "7 knots toward east" gives, a hundred times over so that
-// rounding adds no error of its own. A bearing in brackets is more exact than the point's name.
+// The velocity that a phrase such as "7.2 knots toward east (85°)" gives, a hundred times over so
+// that rounding adds no error of its own.
 fn heard(phrase: Str) -> Arrow {
   parts = phrase.words().list()
   knots = parts[0].to_float() else panic("there's no speed")
-  point = Point.all.first_where(named => named.title == parts[3]) else panic("there's no point")
-  bearing = parts.get(4)?.strip_prefix("(")?.strip_suffix("°)")?.to_float() else point.bearing()
+  bearing = parts[4].strip_prefix("(")?.strip_suffix("°)")?.to_float() else panic("no bearing")
   Arrow.toward(bearing, knots * 100.0)
 }
 
