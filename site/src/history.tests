@@ -72,6 +72,19 @@ test "the twenty voyages that were sailed most recently are kept" {
     and history.find(1) == sailed(1, [0])
 }
 
+test "twenty new voyages that nobody sails don't push out one that's under way" with test_tabs {
+  set_time_limit(120s)
+  tab = open_game()
+  sail(tab, [22.0])
+  for _ in 0..20 {
+    tab.click("How to play")
+    tab.click("Start a new voyage")
+  }
+
+  tab.visit("/?voyage=42")
+  expect tab.texts(css("h2")) == ["Cold Chimney"] and tab.texts(css(".score")) == ["3 won"]
+}
+
 test "a reload can't take back a call" with test_tabs {
   tab = open_game()
   sail(tab, [22.0])
