@@ -26,12 +26,14 @@ spec fn keeps_calls(was: History, now: History) -> Bool {
   }
 }
 
-// Only the oldest of twenty voyages is forgotten, and only for the sake of a new one.
+// Only the oldest of twenty voyages is forgotten, and only for the sake of a new one that has been
+// sailed.
 spec fn made_room(was: History, now: History, seed: Seed) -> Bool {
   was.voyages.size >= 20
     and was.voyages[0].seed == seed
     and now.voyages.last() is some(newest)
     and was.find(newest.seed) is none
+    and not newest.calls.is_empty()
 }
 
 pub fn History.new() -> History { History {} }
