@@ -70,7 +70,6 @@ pub fn sail_on() {
 pub fn start_voyage() {
   @voyage = Voyage(random_seed())
   router.replace("?voyage={@voyage.seed}")
-  save()
   turn_page()
 }
 

@@ -52,19 +52,23 @@ pub fn History.standing(self, voyage: Voyage) -> Voyage {
   if voyage.continues(known) { voyage } else { known }
 }
 
-// Saves the voyage, unless that would undo something that's saved. Returns the version that counts.
+// Saves the voyage, unless it has no calls yet, or that would undo something that's saved. Returns
+// the version that counts.
 pub fn History.record(edit self, voyage: Voyage) -> ignorable Voyage {
   spec is_fair = if (old self).find(voyage.seed) is some(known) { voyage.continues(known) }
-  claim @find(voyage.seed) == result
-  claim if is_fair { result == voyage } else { identical(self, old self) }
-  claim if is_fair { @voyages.last() == voyage }
+  claim if is_fair { result == voyage } else { result == (old self).find(voyage.seed) }
+  claim if is_fair and not voyage.calls.is_empty() {
+    @find(voyage.seed) == voyage and @voyages.last() == voyage
+  } else {
+    identical(self, old self)
+  }
 
   // Only a voyage that's whole, and was accepted, can set the best score.
   claim @best
     == if is_fair and voyage.calls.size == 7 { max(old @best, voyage.ducks()) } else { old @best }
 
   standing = @standing(voyage)
-  if standing != voyage { return standing }
+  if standing != voyage or voyage.calls.is_empty() { return standing }
 
   if @find(voyage.seed) is none and @voyages.size >= most_voyages { _ = @voyages.remove(0) }
   @voyages.retain(other => other.seed != voyage.seed)

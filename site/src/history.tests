@@ -58,18 +58,23 @@ test "however several tabs take turns, a crossing keeps the first call that was 
     }
 
     tabs[tab] = history.record(tabs[tab])
-    expect tabs[tab].calls == first_calls and history.voyages == [tabs[tab]]
+    expect tabs[tab].calls == first_calls
+    expect if first_calls.is_empty() {
+      history == History()
+    } else {
+      history.voyages == [tabs[tab]]
+    }
   }
 }
 
 test "the twenty voyages that were sailed most recently are kept" {
   var history = History()
-  for seed in 1..=20 { history.record(Voyage(seed)) }
-  history.record(sailed(1, [0]))
-  history.record(Voyage(21))
+  for seed in 1..=20 { history.record(sailed(seed, [0])) }
+  history.record(sailed(1, [0, 0]))
+  history.record(sailed(21, [0]))
   expect history.voyages.size == 20
     and history.find(2) is none
-    and history.find(1) == sailed(1, [0])
+    and history.find(1) == sailed(1, [0, 0])
 }
 
 test "twenty new voyages that nobody sails don't push out one that's under way" with test_tabs {
