@@ -1,0 +1,45 @@
+// A voyage that's under way can always be come back to.
+import test_tabs { BrowserTab, css, open_tab }
+
+with test_tabs
+
+fn call_north(tab: BrowserTab) {
+  tab.click("Turn clockwise")
+  tab.click("Call the wind")
+}
+
+fn start_another(tab: BrowserTab) {
+  tab.click("How to play")
+  tab.click("Start a new voyage")
+}
+
+// All that tells one voyage and stage from another.
+fn position(tab: BrowserTab) -> List<Text> {
+  [tab.name_of(css("canvas"))] + tab.texts(css(".progress, .score, .verdict .story"))
+}
+
+test "a voyage begun at the bare address outlasts a friend's link in another tab" {
+  mine = open_tab("/")
+  call_north(mine)
+  before = position(mine)
+  call_north(open_tab("/?voyage=7"))
+  mine.reload()
+  expect position(mine) == before
+}
+
+test "a reload before the first call keeps the puzzle" {
+  tab = open_tab(each("/", "/?voyage=duck"))
+  before = position(tab)
+  tab.reload()
+  expect position(tab) == before
+}
+
+test "Back returns to the voyage that a new one interrupted" {
+  tab = open_tab("/?voyage=42")
+  call_north(tab)
+  before = position(tab)
+  start_another(tab)
+  expect position(tab) != before
+  tab.back()
+  expect position(tab) == before
+}
