@@ -43,3 +43,39 @@ test "Back returns to the voyage that a new one interrupted" {
   tab.back()
   expect position(tab) == before
 }
+
+type Step = play | reload | start_new | follow_link | play_in_another_tab | back
+
+// `left` has each voyage that this tab has gone away from, as it stood then.
+test "whatever a player does, a reload keeps their place, and Back retraces their voyages" (
+  steps: [Step; 8],
+  has_link: Bool,
+) {
+  set_time_limit(120s)
+  tab = open_tab(if has_link { "/?voyage=42" } else { "/" })
+  var left = List<List<Text>>()
+  for i, step in steps {
+    before = position(tab)
+    link = "/?voyage={i + 1}"
+    match step {
+      :play => if tab.is_visible("Sail on") { tab.click("Sail on") } else { call_north(tab) }
+      :reload => tab.reload()
+      :start_new => start_another(tab)
+      :follow_link => tab.visit(link)
+      :play_in_another_tab => call_north(open_tab(link))
+      :back => if not left.is_empty() { tab.back() }
+    }
+
+    match step {
+      :play => expect position(tab) != before
+      :reload | :play_in_another_tab => expect position(tab) == before
+      :start_new | :follow_link => left.push(before)
+      :back => expect position(tab) == (left.pop() else before)
+    }
+  }
+
+  for earlier in reverse left {
+    tab.back()
+    expect position(tab) == earlier
+  }
+}
