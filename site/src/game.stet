@@ -29,8 +29,23 @@ var bay_seconds = 0.0
 var explanation_seconds = 0.0
 
 fn opening_voyage() -> Voyage {
-  if linked_seed() is some(seed) { return @history.value.find(seed) else Voyage(seed) }
+  if linked_seed() is some(seed) { return voyage_for(seed) }
   @history.value.voyages.last() else Voyage(random_seed())
+}
+
+fn voyage_for(seed: Seed) -> Voyage { @history.value.find(seed) else Voyage(seed) }
+
+// The address always names the voyage that's showing, so that a reload or Back returns to it.
+task follow_address {
+  restart on linked_seed()
+
+  match linked_seed() {
+    none => router.replace("?voyage={@voyage.seed}")
+    some(seed) => if seed != @voyage.seed {
+      @voyage = voyage_for(seed)
+      turn_page()
+    }
+  }
 }
 
 // An address such as ?voyage=42 names a voyage, so that friends can sail the same winds.
@@ -67,11 +82,7 @@ pub fn sail_on() {
   turn_page()
 }
 
-pub fn start_voyage() {
-  @voyage = Voyage(random_seed())
-  router.replace("?voyage={@voyage.seed}")
-  turn_page()
-}
+pub fn start_voyage() { router.push("?voyage={random_seed()}") }
 
 // A tab that was asleep may only find out here that another has already called this crossing.
 fn save() {

@@ -1,4 +1,5 @@
 // A voyage that's under way can always be come back to.
+import random
 import test_tabs { BrowserTab, css, open_tab }
 
 with test_tabs
@@ -35,7 +36,7 @@ test "a reload before the first call keeps the puzzle" {
 }
 
 test "Back returns to the voyage that a new one interrupted" {
-  tab = open_tab("/?voyage=42")
+  tab = open_tab(each("/", "/?voyage=42"))
   call_north(tab)
   before = position(tab)
   start_another(tab)
@@ -46,13 +47,14 @@ test "Back returns to the voyage that a new one interrupted" {
 
 type Step = play | reload | start_new | follow_link | play_in_another_tab | back
 
-// `left` has each voyage that this tab has gone away from, as it stood then.
-test "whatever a player does, a reload keeps their place, and Back retraces their voyages" (
-  steps: [Step; 8],
-  has_link: Bool,
-) {
+// A run takes seconds, so there are only a few, and each has every kind of step twice. `left` has
+// each voyage that this tab has gone away from, as it stood then.
+test "whatever a player does, a reload keeps their place, and Back retraces their voyages" {
   set_time_limit(120s)
-  tab = open_tab(if has_link { "/?voyage=42" } else { "/" })
+  run = each(0..6)
+  var steps = Step.all[..] + Step.all, rng = random.new(run)
+  rng.shuffle(edit steps)
+  tab = open_tab(["/", "/?voyage=42"][run % 2])
   var left = List<List<Text>>()
   for i, step in steps {
     before = position(tab)
