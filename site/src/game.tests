@@ -81,3 +81,13 @@ test "whatever a player does, a reload keeps their place, and Back retraces thei
     expect position(tab) == earlier
   }
 }
+
+// A page's random numbers are the same in every test. The run from voyage 42 shows which is first.
+test "a new voyage isn't an old one whose number happens to come up again" {
+  seed = each(42, 363_131)
+  tab = open_tab("/?voyage={seed}")
+  call_north(tab)
+  start_another(tab)
+  expect (tab.address() == "/?voyage=363131") == (seed == 42)
+  expect tab.is_visible("Call the wind") and tab.texts(css(".score")) == ["0 won"]
+}
