@@ -51,7 +51,7 @@ task follow_address {
 // An address such as ?voyage=42 names a voyage, so that friends can sail the same winds.
 fn linked_seed() -> Seed? { Seed.of(try (try router.query("voyage")).to_int()) }
 
-fn random_seed() -> Seed { 1 + Random.below(999_999) }
+fn random_seed() -> Seed { @history.value.unsailed_seed(1 + Random.below(999_999)) }
 
 pub fn toggle_spotlight(clue: Clue) {
   @spotlight = if @spotlight == clue or not @crossing.clues.has(clue) { none } else { clue }

@@ -45,6 +45,14 @@ pub fn History.find(self, seed: Seed) -> Voyage? {
   @voyages.first_where(voyage => voyage.seed == seed)
 }
 
+// The seed for a new voyage, from one that was drawn at random.
+pub fn History.unsailed_seed(self, drawn: Seed) -> Seed {
+  claim @find(result) is none
+  claim if @find(drawn) is none { result == drawn }
+
+  drawn
+}
+
 // The version of this voyage that counts. The saved one does if they disagree about a call, or if
 // it's further along, since this one is then from a tab that has missed something.
 pub fn History.standing(self, voyage: Voyage) -> Voyage {
