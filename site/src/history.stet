@@ -50,7 +50,10 @@ pub fn History.unsailed_seed(self, drawn: Seed) -> Seed {
   claim @find(result) is none
   claim if @find(drawn) is none { result == drawn }
 
-  drawn
+  var seed = drawn
+  while @find(seed) is not none { seed = seed % 999_999 + 1 }
+
+  seed
 }
 
 // The version of this voyage that counts. The saved one does if they disagree about a call, or if

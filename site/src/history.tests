@@ -77,6 +77,12 @@ test "the twenty voyages that were sailed most recently are kept" {
     and history.find(1) == sailed(1, [0, 0])
 }
 
+test "a seed that's taken gives way to the next that's free, even at the end of the range" {
+  var history = History()
+  for seed in [999_999, 1] { history.record(sailed(seed, [0])) }
+  expect history.unsailed_seed(999_999) == 2
+}
+
 test "twenty new voyages that nobody sails don't push out one that's under way" with test_tabs {
   set_time_limit(120s)
   tab = open_game()
