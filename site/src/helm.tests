@@ -45,6 +45,16 @@ test "the bay waits while an arrow is being dragged, and then goes on" {
   expect not has_streak(tab, flag, "#ff7a66")
 }
 
+test "a drag that begins as the tub fades in has a flag to be laid over" {
+  set_time_limit(120s)
+  tab = open_game(is_still: false)
+  wait(8400ms)
+  point_to(tab, 200.0, 100.0)
+  tab.pointer_down()
+  wait(1s)
+  expect has_streak(tab, streak(-142.0, 16.0, -247.0, -90.0), "#ff7a66")
+}
+
 test "a drag may end outside the canvas" {
   tab = open_game()
   point_to(tab, 300.0, 0.0)
