@@ -68,8 +68,10 @@ fn Picture.overshoots(self, clue: Clue, streak: Streak) -> Bool {
 
 // Names each clue that isn't painted as it should be.
 fn faults(seed: Int, passage: Passage, window: (Int, Int), seconds: Int) -> List<Text> {
-  picture = open_picture(seed, passage, window, seconds)
-  crossing = Crossing(seed, passage)
+  faults_in(open_picture(seed, passage, window, seconds), Crossing(seed, passage), seconds)
+}
+
+fn faults_in(picture: Picture, crossing: Crossing, seconds: Int) -> List<Text> {
   scene = Scene(crossing, F64(seconds))
   var found = List<Text>()
   for clue in Clue.all.filter(clue => crossing.clues.has(clue)) {
@@ -96,6 +98,30 @@ test "as the tub sails, each crossing's clues show from end to end, and no furth
   passage = Passage.all[each(0..7)]
   window = [phone, phone_on_its_side, desktop][Int(passage) % 3]
   expect faults(200 + Int(passage), passage, window, 1 + Int(passage) % 5) == []
+}
+
+// A voyage whose tub is at its faintest this long into the crossing.
+fn seed_that_fades(passage: Passage, seconds: Int) -> Int {
+  List
+      .filled_by(999, i => i + 1)
+      .first_where(seed => Scene(Crossing(seed, passage), F64(seconds)).tub_opacity() < 0.2)
+    else panic("no tub fades then")
+}
+
+test "however the bay is stopped, even as the tub fades, its clues show from end to end" {
+  set_time_limit(120s)
+  (passage, is_dragged) = (each(Passage.breakfast, :clear, :night), each(true, false))
+  seed = seed_that_fades(passage, 9)
+  picture = open_picture(seed, passage, desktop, 9)
+  if is_dragged {
+    picture.tab.point_at(css("canvas"), 10.0, 360.0)
+    picture.tab.pointer_down()
+  } else {
+    picture.tab.set_reduced_motion(true)
+  }
+
+  wait(1s)
+  expect faults_in(picture, Crossing(seed, passage), 9) == []
 }
 
 test "the ripples have no gap while a new crest is setting out" {
