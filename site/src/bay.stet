@@ -49,7 +49,7 @@ fn animate(canvas: HTMLCanvasElement) {
     // A hidden tab gets no frames, so a long gap counts as a short one.
     seconds = min(now - last_frame, 250.0) / 1000.0
     last_frame = now
-    if prefers_stillness() { game.hold_still() } else { game.pass_time(seconds) }
+    game.pass_time(seconds, prefers_stillness())
     if fitted_pen(canvas, context) is some(pen) { paint(pen) }
   }
 }

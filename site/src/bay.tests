@@ -68,11 +68,11 @@ fn Picture.overshoots(self, clue: Clue, streak: Streak) -> Bool {
 
 // Names each clue that isn't painted as it should be.
 fn faults(seed: Int, passage: Passage, window: (Int, Int), seconds: Int) -> List<Text> {
-  faults_in(open_picture(seed, passage, window, seconds), Crossing(seed, passage), seconds)
+  faults_in(open_picture(seed, passage, window, seconds), Crossing(seed, passage), F64(seconds))
 }
 
-fn faults_in(picture: Picture, crossing: Crossing, seconds: Int) -> List<Text> {
-  scene = Scene(crossing, F64(seconds))
+fn faults_in(picture: Picture, crossing: Crossing, seconds: F64) -> List<Text> {
+  scene = Scene(crossing, seconds)
   var found = List<Text>()
   for clue in Clue.all.filter(clue => crossing.clues.has(clue)) {
     if not picture.shows_whole(clue, scene.streak(clue)) { found.push("{clue.name} has a gap") }
@@ -101,17 +101,20 @@ test "as the tub sails, each crossing's clues show from end to end, and no furth
 }
 
 // A voyage whose tub is at its faintest this long into the crossing.
-fn seed_that_fades(passage: Passage, seconds: Int) -> Int {
+fn seed_that_fades(passage: Passage, seconds: F64) -> Int {
   List
       .filled_by(999, i => i + 1)
-      .first_where(seed => Scene(Crossing(seed, passage), F64(seconds)).tub_opacity() < 0.2)
+      .first_where(seed => Scene(Crossing(seed, passage), seconds).tub_opacity() < 0.2)
     else panic("no tub fades then")
 }
 
 test "however the bay is stopped, even as the tub fades, its clues show from end to end" {
   set_time_limit(120s)
   (passage, is_dragged) = (each(Passage.breakfast, :clear, :night), each(true, false))
-  seed = seed_that_fades(passage, 9)
+
+  // Opening the picture takes a tenth of a second more, and the tub may start again within that.
+  seconds = 9.1
+  seed = seed_that_fades(passage, seconds)
   picture = open_picture(seed, passage, desktop, 9)
   if is_dragged {
     picture.tab.point_at(css("canvas"), 10.0, 360.0)
@@ -121,7 +124,7 @@ test "however the bay is stopped, even as the tub fades, its clues show from end
   }
 
   wait(1s)
-  expect faults_in(picture, Crossing(seed, passage), 9) == []
+  expect faults_in(picture, Crossing(seed, passage), seconds) == []
 }
 
 test "the ripples have no gap while a new crest is setting out" {

@@ -3,7 +3,7 @@ import router
 import storage
 import ./clues { Clue }
 import ./history { History }
-import ./scene { Scene }
+import ./scene { Motion, Scene }
 import ./sketch { Sketch }
 import ./triangle { Triangle }
 import ./vector { Vector }
@@ -27,6 +27,13 @@ pub var spotlight: Clue? = none
 // The bay's clock stops while an answer is explained, and the explanation's clock runs.
 var bay_seconds = 0.0
 var explanation_seconds = 0.0
+var is_still = false
+
+// The bay waits during a drag, so that an arrow can be laid over clues that would otherwise move.
+live motion: Motion = match @phase {
+  :explaining => :frozen
+  else => if @is_still or @sketch.is_dragging() { :held } else { :running }
+}
 
 fn opening_voyage() -> Voyage {
   if linked_seed() is some(seed) { return voyage_for(seed) }
@@ -110,18 +117,17 @@ fn turn_page() {
 
 pub fn replay() { @explanation_seconds = 0.0 }
 
-// The bay waits during a drag, so that an arrow can be laid over clues that would otherwise move.
-pub fn pass_time(seconds: F64) {
-  if @sketch.is_dragging() { return }
-  if @phase == :explaining { @explanation_seconds += seconds } else { @bay_seconds += seconds }
-}
-
 // For someone who'd rather not see things move, the bay stands still and the triangle is finished.
-pub fn hold_still() { @explanation_seconds = 60.0 }
-
-pub fn current_scene() -> Scene {
-  Scene(@crossing, @bay_seconds, is_frozen: @phase == :explaining)
+pub fn pass_time(seconds: F64, prefers_stillness: Bool) {
+  @is_still = prefers_stillness
+  match @motion {
+    :running => @bay_seconds += seconds
+    :held => {}
+    :frozen => @explanation_seconds = if @is_still { 60.0 } else { @explanation_seconds + seconds }
+  }
 }
+
+pub fn current_scene() -> Scene { Scene(@crossing, @bay_seconds, motion: @motion) }
 
 pub fn current_triangle() -> Triangle {
   Triangle { scene: current_scene(), route: @crossing.clues.route, seconds: @explanation_seconds }

@@ -25,19 +25,22 @@ pub fn span_of(velocity: Arrow) -> Vector {
   Vector { x: F64(velocity.east), y: -F64(velocity.north) } * (units_per_knot / tenths_per_knot)
 }
 
+// The bay is held while it's being studied at rest, and frozen under an explanation.
+pub type Motion = running | held | frozen
+
 pub data Scene {
   conditions: Conditions,
   seconds: F64,
   has_smoke: Bool = true,
-  is_frozen: Bool = false,
+  motion: Motion = :running,
 }
 
-pub fn Scene.new(crossing: Crossing, seconds: F64, is_frozen: Bool = false) -> Scene {
+pub fn Scene.new(crossing: Crossing, seconds: F64, motion: Motion = :running) -> Scene {
   Scene {
     conditions: crossing.conditions,
     seconds,
     has_smoke: crossing.clues.has(:smoke),
-    is_frozen,
+    motion,
   }
 }
 
@@ -59,9 +62,12 @@ fn Scene.sailed(self) -> F64 {
   (run_length / 3.0 + @span(:track).length() * @seconds / streak_seconds).floor_mod(run_length)
 }
 
-// The tub fades out at the end of its run, and back in at the start. A frozen scene always has it.
+// The tub fades out at the end of its run, and back in at the start.
 pub fn Scene.tub_opacity(self) -> F64 {
-  if @is_frozen { return 1.0 }
+  // A bay that has stopped would never bring the tub's clues back.
+  claim @motion == :running or result == 1.0
+
+  if @motion != :running { return 1.0 }
   min(min(@sailed(), run_length - @sailed()) / fade_length, 1.0)
 }
 

@@ -22,7 +22,7 @@ pub fn paint_bay(pen: Pen, crossing: Crossing, scene: Scene) {
   paint_scenery(pen, crossing, scene)
 
   // A frozen scene lies under the explanation, which has names of its own.
-  if not scene.is_frozen {
+  if scene.motion != :frozen {
     for clue in Clue.all.filter(clue => crossing.clues.has(clue)) {
       pen.faded(opacity_of(clue, scene), () => paint_name(pen, scene, clue))
     }
