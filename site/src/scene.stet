@@ -36,12 +36,7 @@ pub data Scene {
 }
 
 pub fn Scene.new(crossing: Crossing, seconds: F64, motion: Motion = :running) -> Scene {
-  Scene {
-    conditions: crossing.conditions,
-    seconds,
-    has_smoke: crossing.clues.has(:smoke),
-    motion,
-  }
+  Scene { conditions: crossing.conditions, seconds, has_smoke: crossing.clues.has(:smoke), motion }
 }
 
 pub fn Scene.span(self, clue: Clue) -> Vector { span_of(@conditions.reading(clue)) }

@@ -147,6 +147,14 @@ test "away from the stern, no clue comes within a knot of another" {
   }
 }
 
+test "on voyage 559,357, the flag doesn't run into the ripples" {
+  crossing = Crossing(559_357, :chimney)
+  for tenths in 0..=360 {
+    scene = Scene(crossing, F64(tenths) / 10.0)
+    expect distance_to(scene.streak(:ripples), scene.streak(:flag).head) > 14.0
+  }
+}
+
 // The prompt shows on the first crossing, more than 285 units above or below the middle. Of the
 // first 200,000 voyages, 135,775 comes closest to it.
 test "no clue ever comes within a knot of the prompt" {
