@@ -147,6 +147,51 @@ test "away from the stern, no clue comes within a knot of another" {
   }
 }
 
+fn gap_between(a: Streak, b: Streak) -> F64 {
+  if straddles(a, b) and straddles(b, a) { return 0.0 }
+  min(
+    min(distance_to(a, b.tail), distance_to(a, b.head)),
+    min(distance_to(b, a.tail), distance_to(b, a.head)),
+  )
+}
+
+fn straddles(streak: Streak, line: Streak) -> Bool {
+  across = line.span().rightward()
+  (streak.tail - line.tail).along(across) * (streak.head - line.tail).along(across) < 0.0
+}
+
+fn is_carried(clue: Clue) -> Bool { clue.from == :tub or clue.to == :tub }
+
+// The edges of all the water that a clue covers while the tub sails its stretch.
+fn swept_by(scene: Scene, clue: Clue) -> List<Streak> {
+  streak = scene.streak(clue)
+  if not is_carried(clue) { return [streak] }
+  run = scene.place(run_length, 0.0)
+  first = Streak.from(streak.tail - scene.stern() - run / 2.0, streak.span())
+  last = Streak.from(first.tail + run, streak.span())
+  [first, last, Streak.from(first.tail, run), Streak.from(first.head, run)]
+}
+
+// The nearest that a clue which stays put ever comes to another.
+fn narrowest_gap(crossing: Crossing) -> F64 {
+  scene = Scene(crossing, 0.0)
+  clues = Clue.all.filter(clue => crossing.clues.has(clue))
+  gaps = clues.filter(clue => not is_carried(clue)).flat_map(fixed => {
+    edges = clues.filter(other => other != fixed).flat_map(other => swept_by(scene, other))
+    edges.map(edge => gap_between(scene.streak(fixed), edge))
+  })
+
+  gaps.min() else panic("the foam or the ripples are always there")
+}
+
+// Of all the voyages, 953,846 comes closest.
+test "the smoke, the foam and the ripples stay a knot clear of every clue's whole path" {
+  set_time_limit(120s)
+  for seed in List.filled_by(2000, i => i + 1) + [953_846] {
+    for passage in Passage.all { expect narrowest_gap(Crossing(seed, passage)) > 14.0 }
+  }
+}
+
 test "on voyage 559,357, the flag doesn't run into the ripples" {
   crossing = Crossing(559_357, :chimney)
   for tenths in 0..=360 {
