@@ -26,7 +26,7 @@ test "the first crossing describes all six clues" {
 const first_streaks = [
   (streak(-44.0, 232.0, 8.0, 107.0), "#dcd6ea"),
   (streak(-48.0, 6.0, -153.0, -101.0), "#ff7a66"),
-  (streak(86.0, -148.0, 44.0, -300.0), "#8fd8ff"),
+  (streak(108.0, -147.0, 66.0, -299.0), "#8fd8ff"),
   (streak(-48.0, 6.0, -205.0, 24.0), "#ffb866"),
   (streak(-229.0, -194.0, -135.0, -167.0), "#9df5c4"),
   (streak(-48.0, 6.0, -111.0, 50.0), "#ffb3e1"),

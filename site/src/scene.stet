@@ -97,15 +97,17 @@ pub fn Scene.streak(self, clue: Clue) -> Streak {
     :smoke => Streak.from(@island(), span)
     :flag | :spray => Streak.from(@stern(), span)
     :track => Streak.from(@stern() - span, span)
-    :ripples => Streak.around(@place(90.0, 215.0), span)
+    :ripples => Streak.around(@place(112.0, 211.0), span)
     :foam => Streak.around(@place(-160.0, 200.0), span)
   }
 }
 
 // Whether a clue ever comes near the bottom of the bay, and nearer than any comes to the top.
 pub fn uses_bottom_edge(crossing: Crossing) -> Bool {
-  // The slowest tub sails its stretch in 36 seconds.
-  scenes = List.filled_by(145, quarters => Scene(crossing, F64(quarters) / 4.0))
+  // The tub's clues go farthest just before and just after it starts its stretch again.
+  opening = Scene(crossing, 0.0)
+  restart = (run_length - opening.sailed()) * streak_seconds / opening.span(:track).length()
+  scenes = [-0.001, 0.001].map(offset => Scene(crossing, restart + offset))
   streaks = scenes.flat_map(scene => Clue.all.map(clue => scene.streak(clue)))
   ends = streaks.flat_map(streak => [streak.tail.y, streak.head.y])
   highest = ends.min() else panic("a scene has clues")

@@ -200,11 +200,11 @@ test "on voyage 559,357, the flag doesn't run into the ripples" {
   }
 }
 
-// The prompt shows on the first crossing, more than 285 units above or below the middle. Of the
-// first 200,000 voyages, 135,775 comes closest to it.
+// The prompt shows on the first crossing, more than 285 units above or below the middle. Of all
+// the voyages, 281,726 comes closest to it, and the other two come near both edges.
 test "no clue ever comes within a knot of the prompt" {
   set_time_limit(120s)
-  for seed in List.filled_by(500, i => i + 1) + [135_775] {
+  for seed in List.filled_by(500, i => i + 1) + [281_726, 135_775, 795_481] {
     crossing = Crossing(seed, :breakfast)
     toward_prompt = if uses_bottom_edge(crossing) { -1.0 } else { 1.0 }
     for tenths in 0..=720 by 3 {
