@@ -129,3 +129,18 @@ test "on a phone, the bay stays in sight while the list of clues is scrolled to"
   expect bay.y == 0.0 and bay.height == 360.0
   expect bay.height < last_clue.y < tab.bounding_box(css(".helm")).y - last_clue.height
 }
+
+test "in a laptop's window at 300% zoom, there's still a bay to look at" {
+  tab = open_game()
+  tab.resize(427, 240)
+  expect tab.bounding_box(css("canvas")).width >= 120.0
+}
+
+test "on a narrow phone, the logbook shows a crossing's third duck" {
+  set_time_limit(120s)
+  tab = open_game()
+  sail(tab, List.filled(7, 22.0))
+  tab.resize(320, 568)
+  duck = tab.bounding_box(css("tbody tr:first-child .duck:last-child"))
+  expect duck.x + duck.width <= 320.0
+}
