@@ -1,7 +1,9 @@
 import test_tabs { BrowserTab, css, wait }
 import ./clues { Clue }
 import ./crossing { Crossing, Passage }
-import ./helpers { color_of, sail, has_color, has_streak, open_game, streak, wait_for_paint }
+import ./helpers {
+  call_wind, color_of, sail, has_color, has_streak, open_game, streak, wait_for_paint,
+}
 import ./scene { Scene }
 import ./vector { Streak, Vector, angle_of }
 import ./words { caption_of }
@@ -143,4 +145,29 @@ test "on a narrow phone, the logbook shows a crossing's third duck" {
   tab.resize(320, 568)
   duck = tab.bounding_box(css("tbody tr:first-child .duck:last-child"))
   expect duck.x + duck.width <= 320.0
+}
+
+// The widths and heights lie on both sides of each of the style sheet's changes.
+test "in any window from 320 by 240 up, the bay and the words have room, and nothing is cut off" {
+  set_time_limit(120s)
+  stage = each(0..3)
+  tab = open_game()
+  sail(tab, List.filled(6, 22.0))
+  if stage > 0 { call_wind(tab, 22.0) }
+  if stage > 1 { tab.click("Go ashore") }
+
+  var faults = List<Text>()
+  for width in [320, 400, 512, 560, 561, 640, 832, 833, 1400] {
+    for height in [240, 320, 480, 560, 840] {
+      tab.resize(width, height)
+      bay = tab.bounding_box(css("canvas"))
+      if min(bay.width, bay.height) < 0.4 * F64(min(width, height))
+          or tab.bounding_box(css(".panel")).height < 60.0
+          or tab.overflows_horizontally(css("html, .masthead, .panel, .helm, :has(> table)")) {
+        faults.push("{width} by {height}")
+      }
+    }
+  }
+
+  expect faults == []
 }
