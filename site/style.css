@@ -26,7 +26,7 @@
   grid-template:
     "stage masthead" auto
     "stage panel" minmax(0, 1fr)
-    "stage helm" auto / minmax(0, 1fr) 25rem;
+    "stage helm" auto / minmax(0, 1fr) clamp(20rem, 50vw, 25rem);
   height: 100dvh;
   max-width: none;
   margin: 0;
@@ -203,6 +203,7 @@
 
 .logbook { flex: none; font-size: 0.8125rem }
 .logbook :is(th, td) { padding-inline: 0.375rem; white-space: nowrap }
+.logbook tbody tr > :first-child { white-space: normal }
 
 .helm {
   grid-area: helm;
@@ -238,8 +239,12 @@
 .prizes { display: flex; justify-content: space-around; padding: 0; list-style: none }
 .prizes li { display: grid; justify-items: center; gap: 0.25rem; margin: 0 }
 
+@media (max-width: 52rem) {
+  .masthead, .panel, .helm { padding-inline: 1rem }
+}
+
 /* On a phone the words scroll between the bay and the buttons, which both stay in sight. */
-@media (max-width: 52rem) and (orientation: portrait) {
+@media (max-width: 52rem) and (orientation: portrait), (max-width: 35rem) {
   .game {
     display: flex;
     flex-direction: column;
@@ -249,14 +254,23 @@
 
   .stage { position: sticky; top: 0; z-index: 1; height: min(100vw, 56dvh) }
   .panel { flex: 1 }
-  .masthead, .panel, .helm { padding-inline: 1rem }
   .helm { position: sticky; bottom: 0; padding-block: 0.625rem }
 }
 
+/* In a window that's short too, as when it's zoomed, the buttons would leave the words no room, and
+   the prompt would cover a clue. */
+@media (max-width: 35rem) and (max-height: 28rem) {
+  .helm { position: static }
+  .prompt { display: none }
+}
+
 /* On a small screen the prompt keeps to the very edge, so that it doesn't cover a clue. */
-@media (max-width: 32rem), (max-height: 32rem) {
+@media (max-width: 52rem), (max-height: 32rem) {
   .prompt { bottom: 0; padding-block: 0.125rem; border-radius: 0.5rem 0.5rem 0 0; font-size: 0.75rem }
   .prompt.high { top: 0; border-radius: 0 0 0.5rem 0.5rem }
+}
+
+@media (max-width: 32rem), (max-height: 32rem) {
   .panel { padding-top: 0.75rem; gap: 0.625rem }
   .panel h2 { font-size: 1.625rem }
   .story { font-size: 0.9375rem; line-height: 1.4 }

@@ -147,14 +147,21 @@ test "on a narrow phone, the logbook shows a crossing's third duck" {
   expect duck.x + duck.width <= 320.0
 }
 
+fn is_prompt_among_the_clues(tab: BrowserTab) -> Bool {
+  if not tab.is_visible(css(".prompt")) { return false }
+  (bay, prompt) = (tab.bounding_box(css("canvas")), tab.bounding_box(css(".prompt")))
+  from_middle = (prompt.y + prompt.height / 2.0 - bay.y - bay.height / 2.0).abs()
+  (from_middle - prompt.height / 2.0) * 720.0 / min(bay.width, bay.height) <= 285.0
+}
+
 // The widths and heights lie on both sides of each of the style sheet's changes.
 test "in any window from 320 by 240 up, the bay and the words have room, and nothing is cut off" {
   set_time_limit(120s)
-  stage = each(0..3)
+  stage = each(0..4)
   tab = open_game()
-  sail(tab, List.filled(6, 22.0))
-  if stage > 0 { call_wind(tab, 22.0) }
-  if stage > 1 { tab.click("Go ashore") }
+  if stage > 0 { sail(tab, List.filled(6, 22.0)) }
+  if stage > 1 { call_wind(tab, 22.0) }
+  if stage > 2 { tab.click("Go ashore") }
 
   var faults = List<Text>()
   for width in [320, 400, 512, 560, 561, 640, 832, 833, 1400] {
@@ -162,6 +169,7 @@ test "in any window from 320 by 240 up, the bay and the words have room, and not
       tab.resize(width, height)
       bay = tab.bounding_box(css("canvas"))
       if min(bay.width, bay.height) < 0.4 * F64(min(width, height))
+          or is_prompt_among_the_clues(tab)
           or tab.bounding_box(css(".panel")).height < 60.0
           or tab.overflows_horizontally(css("html, .masthead, .panel, .helm, :has(> table)")) {
         faults.push("{width} by {height}")
