@@ -92,6 +92,17 @@ test "on a phone, a touch that's interrupted brings back the arrow before it" {
   expect not tab.overflows_horizontally(css("html"))
 }
 
+// No step can cancel one touch of two. An event that's fired belongs to no pointer that's down.
+test "a palm that the browser rejects doesn't cancel the drag" {
+  tab = open_game()
+  point_to(tab, 0.0, 0.0)
+  tab.pointer_down()
+  point_to(tab, 100.0, 0.0)
+  tab.fire_event(css("canvas"), "pointercancel")
+  tab.pointer_up()
+  expect readout(tab) == "Your arrow points east"
+}
+
 test "the verdict gives the wind, the error the short way round, and the ducks" {
   (bearing, ending, ducks) = each(
     (30.0, "just as you called it.", "3 ducks"),
