@@ -20,7 +20,7 @@ pub view Bay() {
       on.pointerdown={if event.button == 0 { game.start_arrow(event.id, place_of(event)) }}
       on.pointermove={game.stretch_arrow(event.id, place_of(event))}
       on.pointerup={game.finish_arrow(event.id)}
-      on.pointercancel={game.cancel_arrow()}
+      on.pointercancel={game.cancel_arrow(event.id)}
     ></canvas>
     if game.voyage.calls.is_empty() and game.sketch.arrow() is none {
       <p class="prompt" class.high={uses_bottom_edge(game.crossing)}>

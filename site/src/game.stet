@@ -70,7 +70,7 @@ pub fn start_arrow(pointer: Int, at: Vector) {
 
 pub fn stretch_arrow(pointer: Int, to: Vector) { @sketch.move(pointer, to) }
 pub fn finish_arrow(pointer: Int) { @sketch.release(pointer) }
-pub fn cancel_arrow() { @sketch.cancel() }
+pub fn cancel_arrow(pointer: Int) { @sketch.cancel(pointer) }
 
 pub fn turn_arrow(steps: Int) {
   if @phase == :guessing { @sketch.turn(steps) }

@@ -31,20 +31,34 @@ pub fn Sketch.point(self) -> Point? {
 }
 
 // A second finger is ignored while the first is down.
+spec fn Sketch.is_held_by_another(self, pointer: Int) -> Bool {
+  @drag is some(drag) and drag.pointer != pointer
+}
+
 pub fn Sketch.press(edit self, pointer: Int, at: Vector) {
+  claim if (old self).is_held_by_another(pointer) { identical(self, old self) }
+
   if @drag is some(drag) and drag.pointer != pointer { return }
   @drag = Drag { pointer, streak: Streak { tail: at, head: at } }
 }
 
 pub fn Sketch.move(edit self, pointer: Int, to: Vector) {
+  claim if (old self).is_held_by_another(pointer) { identical(self, old self) }
+
   if edit @drag is some(drag) and drag.pointer == pointer { drag.streak.head = to }
 }
 
 pub fn Sketch.release(edit self, pointer: Int) {
+  claim if (old self).is_held_by_another(pointer) { identical(self, old self) }
+
   if @drag?.pointer == pointer { self = Sketch { kept: @arrow() } }
 }
 
-pub fn Sketch.cancel(edit self) { @drag = none }
+pub fn Sketch.cancel(edit self, pointer: Int) {
+  claim if (old self).is_held_by_another(pointer) { identical(self, old self) }
+
+  @drag = none
+}
 
 // Swings the arrow about its tail, to the middle of another point. The first turn makes an arrow
 // that points north.
