@@ -92,14 +92,13 @@ test "on a phone, a touch that's interrupted brings back the arrow before it" {
   expect not tab.overflows_horizontally(css("html"))
 }
 
-// No step can cancel one touch of two. An event that's fired belongs to no pointer that's down.
+// No step can cancel one touch of two. An event that's fired is the mouse's, which stands in.
 test "a palm that the browser rejects doesn't cancel the drag" {
   tab = open_game()
-  point_to(tab, 0.0, 0.0)
-  tab.pointer_down()
-  point_to(tab, 100.0, 0.0)
+  tab.finger_down(css("canvas"), 100.0, 100.0)
+  tab.finger_move(css("canvas"), 200.0, 100.0)
   tab.fire_event(css("canvas"), "pointercancel")
-  tab.pointer_up()
+  tab.finger_up()
   expect readout(tab) == "Your arrow points east"
 }
 

@@ -57,7 +57,7 @@ pub fn Sketch.release(edit self, pointer: Int) {
 pub fn Sketch.cancel(edit self, pointer: Int) {
   claim if (old self).is_held_by_another(pointer) { identical(self, old self) }
 
-  @drag = none
+  if @drag?.pointer == pointer { @drag = none }
 }
 
 // Swings the arrow about its tail, to the middle of another point. The first turn makes an arrow
