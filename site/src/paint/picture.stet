@@ -19,6 +19,11 @@ pub fn paint_bay(pen: Pen, crossing: Crossing, scene: Scene) {
   claim before paint_name { not paint_clue called }
   claim before paint_kite { not paint_clue called }
 
+  // The pen makes no mark outside those layers.
+  claim never uses Pen.fill except [paint_scenery, paint_name, paint_clue]
+  claim never uses Pen.stroke except [paint_scenery, paint_name, paint_clue]
+  claim never uses Pen.write except [paint_scenery, paint_name, paint_clue]
+
   paint_scenery(pen, crossing, scene)
 
   // A frozen scene lies under the explanation, which has names of its own.
