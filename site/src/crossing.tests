@@ -23,8 +23,26 @@ test "the first answer can be any point" {
   expect Set.of(List.filled_by(200, seed => Crossing(seed, :breakfast).answer())).size == 16
 }
 
-// Only calls are saved, and only a seed is shared. So a change to the weather, or to the random
-// numbers behind it, would rescore saved voyages and give friends different puzzles.
+fn answers_of(seed: Int) -> List<Point> {
+  Passage.all.map(passage => Crossing(seed, passage).answer())
+}
+
+expect answers_of(42) == [:nne, :se, :wsw, :nnw, :ene, :wnw, :ese]
+expect answers_of(777) == [:nnw, :nne, :nw, :wsw, :n, :sse, :wnw]
+
+// Only calls are saved, so a change to the answers would rescore saved voyages.
+test "voyages from first to last have the answers that they've always had" {
+  set_time_limit(120s)
+  var digest = 0
+  for seed in 1..=999_999 by 999 {
+    for answer in answers_of(seed) { digest = (digest * 17 + Int(answer)) % 1_000_000_007 }
+  }
+
+  expect digest == 369_604_390
+}
+
+// Only a seed is shared, so a change to the weather, or to the random numbers behind it, would give
+// friends different puzzles.
 test "the first two hundred voyages have the weather that they've always had" {
   var digest = 0
   for seed in 1..=200 {

@@ -54,3 +54,19 @@ test "a better voyage from before is remembered" {
   tab.reload()
   expect tab.texts(css(".story")) == ["You won 4 of 21 ducks. Your best is 19."]
 }
+
+test "a voyage that was saved in the first, narrower weather keeps its ducks" {
+  tab = open_game("/?voyage=777")
+  calls = `["nne","nne","nne","nne","nne","nne","nne"]`
+  tab.store(
+    :local,
+    "history",
+    `{"best":6,"voyages":[{"seed":777,"reached":7,"calls":` + calls + "}]}",
+  )
+  tab.reload()
+  expect List.filled_by(7, i => tab.count(css("tbody tr:nth-child({i + 1}) .duck:not(.missed)")))
+    == [1, 3, 0, 0, 2, 0, 0]
+
+  expect tab.texts(css(".story")) == ["You won 6 of 21 ducks. That’s your best yet."]
+  expect (tab.stored(:local, "history") else "").contains(`"best":6`)
+}
