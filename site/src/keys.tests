@@ -25,6 +25,18 @@ test "Enter calls an arrow that was dragged, and holding it doesn't skip the ans
   expect tab.is_visible("Dead on!")
 }
 
+test "two quick Enters don't skip the explanation, and a later one sails on" {
+  tab = open_game()
+  tab.press("right")
+  tab.press("enter")
+  wait(200ms)
+  tab.press("enter")
+  expect tab.texts(css("h2")) == ["Breakfast Bay"] and tab.is_visible("Within a whisker")
+  wait(1s)
+  tab.press("enter")
+  expect tab.texts(css("h2")) == ["Cold Chimney"]
+}
+
 test "Enter on a clue's button picks out the clue, and doesn't call the wind" {
   tab = open_game()
   draw_arrow(tab, 22.0)
