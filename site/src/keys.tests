@@ -37,6 +37,33 @@ test "two quick Enters don't skip the explanation, and a later one sails on" {
   expect tab.texts(css("h2")) == ["Cold Chimney"]
 }
 
+// Enter and Space are the keys that press a button. Only Enter works with the focus on none.
+test "a key that presses does nothing for half a second after any call, wherever the focus is" {
+  set_time_limit(120s)
+  (key, target) = each(
+    ("enter", "nothing"),
+    ("enter", "Sail on"),
+    ("enter", "How to play"),
+    ("enter", "Start a new voyage"),
+    ("space", "Sail on"),
+  )
+  tab = open_game()
+  tab.press("right")
+  if each(true, false) { tab.press(key) } else { tab.click("Call the wind") }
+  if target == "Start a new voyage" { tab.press("?") }
+  if target == "nothing" { tab.click(css("h1")) } else { tab.focus(target) }
+  explanation = tab.screen()
+  for _ in 0..3 {
+    wait(160ms)
+    tab.press(key)
+    expect tab.screen() == explanation
+  }
+
+  wait(40ms)
+  tab.press(key)
+  expect tab.screen() != explanation
+}
+
 test "Enter on a clue's button picks out the clue, and doesn't call the wind" {
   tab = open_game()
   draw_arrow(tab, 22.0)
