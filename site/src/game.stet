@@ -24,6 +24,8 @@ pub var sketch = Sketch()
 // The clue that the player has asked to see by itself.
 pub var spotlight: Clue? = none
 
+var called_at: MonotonicTime? = none
+
 // The bay's clock stops while an answer is explained, and the explanation's clock runs.
 var bay_seconds = 0.0
 var explanation_seconds = 0.0
@@ -79,9 +81,12 @@ pub fn turn_arrow(steps: Int) {
 pub fn call_wind() {
   guess = @sketch.point() else return
   @voyage.call(guess)
+  @called_at = Clock.monotonic()
   save()
   turn_page()
 }
+
+pub fn has_just_called() -> Bool { @called_at is some(time) and Clock.monotonic() - time <= 500ms }
 
 pub fn sail_on() {
   @voyage.sail_on()

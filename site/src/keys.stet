@@ -15,9 +15,18 @@ pub const commands: List<Command<Action>> = [
 
 var listener = shortcuts.Listener()
 
+// A key that was pressed twice to call the wind would run straight through the explanation.
+pub fn drop_if_hasty(event: KeyEvent) -> ignorable Bool {
+  is_hasty = (event.key == "Enter" or event.key == " ") and game.has_just_called()
+  if is_hasty { event.prevent_default() }
+  is_hasty
+}
+
 pub fn press(event: KeyEvent) {
+  if drop_if_hasty(event) { return }
+
   if event.key == "Enter" {
-    // Holding Enter would run straight through the explanation.
+    // Holding Enter would run through the explanation too.
     if event.repeat { event.prevent_default() }
 
     // A button that has the focus keeps its own Enter.

@@ -52,16 +52,16 @@ test "a key that presses does nothing for half a second after any call, wherever
   if each(true, false) { tab.press(key) } else { tab.click("Call the wind") }
   if target == "Start a new voyage" { tab.press("?") }
   if target == "nothing" { tab.click(css("h1")) } else { tab.focus(target) }
-  explanation = tab.screen()
+  headings = tab.texts(css("h2"))
   for _ in 0..3 {
     wait(160ms)
     tab.press(key)
-    expect tab.screen() == explanation
+    expect tab.texts(css("h2")) == headings
   }
 
   wait(40ms)
   tab.press(key)
-  expect tab.screen() != explanation
+  expect tab.texts(css("h2")) != headings
 }
 
 test "Enter on a clue's button picks out the clue, and doesn't call the wind" {

@@ -1,5 +1,5 @@
 import math { tau }
-import test_tabs { BrowserTab, css }
+import test_tabs { BrowserTab, css, wait }
 import ./helpers { has_color, open_game, sail, wait_for_paint }
 import ./vector { Vector }
 
@@ -16,6 +16,7 @@ test "the logbook lists each crossing, and a new voyage starts from nothing" {
   set_time_limit(120s)
   tab = open_game()
   sail(tab, [22.0, 112.0, 248.0, 22.0, 248.0, 0.0, 135.0])
+  wait(1s)
   tab.press("enter")
   expect tab.texts(css("h2")) == ["Loofah’s Mate"]
   expect tab.texts(css(".story b")) == ["11 of 21 ducks"]
