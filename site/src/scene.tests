@@ -82,6 +82,17 @@ test "the kite keeps ahead of the bow, and clear of the wind" (
   expect ducks_for_copying(crossing, scene.kite_string()) <= 1
 }
 
+test "all through voyage 777, the kite flies with the flag, and ahead of the bow" {
+  crossing = Crossing(777, Passage.all[each(0..7)])
+  for tenths in 0..=70 {
+    scene = Scene(crossing, F64(tenths) / 10.0)
+    string = scene.kite_string()
+    expect string.span().along(scene.span(:flag)) > 0.0
+    expect string.span().along(scene.heading()) > 0.0
+    expect ducks_for_copying(crossing, string) <= 1
+  }
+}
+
 test "once the smoke is gone, where things lie says nothing about the wind" (
   seed: Seed,
   passage: Passage,
