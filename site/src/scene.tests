@@ -82,6 +82,16 @@ test "the kite keeps ahead of the bow, and clear of the wind" (
   expect ducks_for_copying(crossing, scene.kite_string()) <= 1
 }
 
+test "the kite never flies into the wind that the tub feels, whether or not there's a flag" (
+  seed: Seed,
+  passage: Passage,
+  hundredths: u16,
+) {
+  crossing = Crossing(seed, passage)
+  felt = span_of(crossing.conditions.wind) - span_of(crossing.conditions.tub)
+  expect Scene(crossing, F64(hundredths) / 100.0).kite_string().span().along(felt) > 0.0
+}
+
 test "all through voyage 777, the kite flies with the flag, and ahead of the bow" {
   crossing = Crossing(777, Passage.all[each(0..7)])
   for tenths in 0..=70 {
