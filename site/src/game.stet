@@ -86,7 +86,9 @@ pub fn call_wind() {
   turn_page()
 }
 
-pub fn has_just_called() -> Bool { @called_at is some(time) and Clock.monotonic() - time <= 500ms }
+pub fn has_just_called() -> Bool {
+  @called_at is some(time) and Clock.monotonic() - time <= 500ms
+}
 
 pub fn sail_on() {
   @voyage.sail_on()

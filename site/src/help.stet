@@ -22,7 +22,12 @@ pub view Help() {
     <Icon name={icons.circle_question_mark}/>
   </button>
   if @is_open {
-    <dialog.Dialog class="help" aria-labelledby="help-title" on.close={@is_open = false} on.keydown={keys.drop_if_hasty(event)}>
+    <dialog.Dialog
+      class="help"
+      aria-labelledby="help-title"
+      on.close={@is_open = false}
+      on.keydown={keys.drop_if_hasty(event)}
+    >
       <h2 id="help-title" tabindex="-1" autofocus>"How to read the wind"</h2>
       <Instructions/>
       <shortcuts.Sheet commands={keys.commands} class="wide-only"/>
