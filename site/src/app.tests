@@ -16,22 +16,22 @@ test "the first crossing describes all six clues" {
   expect tab.texts(css(".recipe")) == ["Track + Flag = Wind"]
   expect tab.name_of(css("canvas"))
     == "The bay from above. "
-      + "Smoke: 9.6 knots toward north-north-east (23°). "
-      + "Flag: 10.7 knots toward north-west (315°). "
-      + "Ripples: 11.2 knots toward north-north-west (344°). "
-      + "Track: 11.3 knots toward east (83°). "
-      + "Foam: 7.0 knots toward east-south-east (106°). "
-      + "Spray: 5.5 knots toward south-west (235°)."
+      + "Smoke: 8.0 knots toward north-north-east (22°). "
+      + "Flag: 11.0 knots toward north-north-west (331°). "
+      + "Ripples: 12.8 knots toward north-west (313°). "
+      + "Track: 8.6 knots toward east-south-east (105°). "
+      + "Foam: 12.5 knots toward east (96°). "
+      + "Spray: 4.2 knots toward east-north-east (78°)."
 }
 
 // Where the first crossing's velocities put each clue, worked out by hand.
 const first_streaks = [
-  (streak(-44.0, 232.0, 8.0, 107.0), "#dcd6ea"),
-  (streak(-48.0, 6.0, -153.0, -101.0), "#ff7a66"),
-  (streak(108.0, -147.0, 66.0, -299.0), "#8fd8ff"),
-  (streak(-48.0, 6.0, -205.0, 24.0), "#ffb866"),
-  (streak(-229.0, -194.0, -135.0, -167.0), "#9df5c4"),
-  (streak(-48.0, 6.0, -111.0, 50.0), "#ffb3e1"),
+  (streak(-125.0, 200.0, -83.0, 96.0), "#dcd6ea"),
+  (streak(-47.0, -12.0, -121.0, -147.0), "#ff7a66"),
+  (streak(228.0, -114.0, 97.0, -236.0), "#8fd8ff"),
+  (streak(-47.0, -12.0, -163.0, -43.0), "#ffb866"),
+  (streak(-190.0, -243.0, -17.0, -225.0), "#9df5c4"),
+  (streak(-47.0, -12.0, 11.0, -25.0), "#ffb3e1"),
 ]
 
 test "each clue is painted in its own direction, and to its own length" {
@@ -53,10 +53,10 @@ fn roughness(tab: BrowserTab, along: Streak) -> Int {
 
 test "the fainter gusts go when the ripples do" {
   tab = open_game()
-  expect roughness(tab, streak(276.0, 278.0, 234.0, 126.0)) > 18
+  expect roughness(tab, streak(229.0, 342.0, 98.0, 220.0)) > 18
   sail(tab, [0.0, 0.0])
   wait_for_paint()
-  expect roughness(tab, streak(155.0, 255.0, 103.0, 343.0)) <= 18
+  expect roughness(tab, streak(196.0, 359.0, 95.0, 223.0)) <= 18
 }
 
 test "the tub sails east, unless the player prefers stillness" {
@@ -65,13 +65,13 @@ test "the tub sails east, unless the player prefers stillness" {
   wait(3800ms)
 
   // In four seconds the start of the track moves four sevenths of its length.
-  expect has_color(tab, Vector { x: -205.0, y: 24.0 }, "#ffb866") == is_still
-  expect is_still or has_streak(tab, streak(42.0, -5.0, -63.0, -111.0), "#ff7a66")
+  expect has_color(tab, Vector { x: -163.0, y: -43.0 }, "#ffb866") == is_still
+  expect is_still or has_streak(tab, streak(20.0, 5.0, -55.0, -129.0), "#ff7a66")
 }
 
 test "a clue's button darkens the other clues, until it's pressed again" {
   tab = open_game()
-  (flag, foam) = (streak(-48.0, 6.0, -153.0, -101.0), streak(-229.0, -194.0, -135.0, -167.0))
+  (flag, foam) = (streak(-47.0, -12.0, -121.0, -147.0), streak(-190.0, -243.0, -17.0, -225.0))
   tab.click(css(".clues b", text: "Foam"))
   wait_for_paint()
   expect has_streak(tab, foam, "#9df5c4") and not has_streak(tab, flag, "#ff7a66")
@@ -113,9 +113,9 @@ test "on the sixth crossing, the kite is painted well away from the wind" {
   sail(tab, List.filled(5, 0.0))
   wait_for_paint()
 
-  // The bow is at (-43, -11). The wind blows toward 292°, and the kite flies toward 353°.
-  bow = Vector { x: -43.0, y: -11.0 }
-  for (bearing, is_there) in [(353.0, true), (292.0, false)] {
+  // The bow is at (-65, 101). The wind blows toward 292°, and the kite flies toward 238°.
+  bow = Vector { x: -65.0, y: 101.0 }
+  for (bearing, is_there) in [(238.0, true), (292.0, false)] {
     kite = Streak.from(bow, Vector.polar(angle_of(bearing), 110.0))
     expect has_streak(tab, kite, "#7d5bc7") == is_there
   }

@@ -19,6 +19,14 @@ pub fn Arrow.minus(self, other: Arrow) -> Arrow {
   Arrow { east: @east - other.east, north: @north - other.north }
 }
 
+// This is positive just when the two are less than a right angle apart.
+pub fn Arrow.along(self, other: Arrow) -> Int { @east * other.east + @north * other.north }
+
+// The shorter turn to the other's direction, in degrees clockwise.
+pub fn Arrow.degrees_to(self, other: Arrow) -> F64 {
+  F64(@north * other.east - @east * other.north).atan2(F64(@along(other))).to_degrees()
+}
+
 pub fn Arrow.knots(self) -> F64 { F64(@east).hypot(F64(@north)) / tenths_per_knot }
 
 // The bearing to the nearest degree, from 0 to 359.
@@ -40,3 +48,5 @@ expect Arrow.toward(210.0, 10.0) == Arrow { east: -50, north: -87 }
 expect Arrow { east: -30, north: 40 }.knots() == 5.0
 expect Arrow { east: -30, north: 40 }.degrees() == 323
 expect Arrow { east: -1, north: 140 }.degrees() == 0
+expect Arrow { east: 30, north: 40 }.along(Arrow { east: -4, north: 3 }) == 0
+expect Arrow { north: 40 }.degrees_to(Arrow { east: -10, north: -10 }).round() == -135.0

@@ -128,20 +128,20 @@ test "however the bay is stopped, even as the tub fades, its clues show from end
 }
 
 test "the ripples have no gap while a new crest is setting out" {
-  expect faults(361, :clear, desktop, 1) == []
+  expect faults(1, :clear, desktop, 1) == []
 }
 
-test "the spray doesn't hide the end of the track" { expect faults(345, :gull, desktop, 3) == [] }
+test "the spray doesn't hide the end of the track" { expect faults(866, :gull, desktop, 3) == [] }
 
 test "on a phone, the smoke's name doesn't hide the spray" {
   expect faults(5, :breakfast, phone, 2) == []
 }
 
-// The prompt lies over the canvas, so reading pixels can't tell what it hides. Voyage 93's ripples
-// come close to the bottom edge, and voyage 42's to the top.
+// The prompt lies over the canvas, so reading pixels can't tell what it hides. Voyage 58's ripples
+// come close to the bottom edge, and voyage 213's to the top.
 test "the prompt keeps to a strip that the clues don't use" {
   set_time_limit(120s)
-  seed = each(93, 42)
+  seed = each(58, 213)
   picture = open_picture(seed, :breakfast, desktop, 0)
   scene = Scene(Crossing(seed, :breakfast), 0.0)
   for (width, height) in [desktop, (1120, 520), phone, (320, 568), (568, 320)] {

@@ -46,6 +46,13 @@ pub fn Conditions.reading(self, clue: Clue) -> Arrow {
   @velocity(clue.to).minus(@velocity(clue.from))
 }
 
+// How the tub moves through the water, which is the way that its bow points.
+pub fn Conditions.bow(self) -> Arrow {
+  claim result.plus(@reading(:spray)).is_zero()
+
+  @tub.minus(@current)
+}
+
 // One step of a route, which follows a clue's arrow or else goes back along it.
 pub data Leg { clue: Clue, is_reversed: Bool = false }
 

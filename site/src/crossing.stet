@@ -2,6 +2,8 @@
 import random
 import ./clues { Clue, Clues, Conditions }
 import ./compass { Point, point_of, points_apart }
+import ./kite { Sway }
+import ./scene { has_room }
 import ./weather
 
 pub table Passage | title: Str {
@@ -38,6 +40,10 @@ pub type Crossing {
     point_of(@conditions.reading(clue)) is some(point)
       and (clue == :smoke or points_apart(point, wind) >= 2)
   }
+  // The kite never flies into the wind that the tub feels, or pulls against the bow.
+  claim every sway: Sway { kite.is_towing(@conditions, sway) }
+  // No crossing escapes the check that its clues fit the bay.
+  claim has_room(@conditions)
 
 // The same seed always gives the same crossings, and no two of them have the same answer.
 pub fn Crossing.new(seed: Int, passage: Passage) -> Crossing {

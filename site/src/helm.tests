@@ -35,7 +35,7 @@ test "the arrow stays under the pointer on a canvas of another size and shape" {
 
 test "the bay waits while an arrow is being dragged, and then goes on" {
   tab = open_game(is_still: false)
-  flag = streak(-48.0, 6.0, -153.0, -101.0)
+  flag = streak(-47.0, -12.0, -121.0, -147.0)
   point_to(tab, 200.0, 100.0)
   tab.pointer_down()
   wait(3s)
@@ -48,11 +48,11 @@ test "the bay waits while an arrow is being dragged, and then goes on" {
 test "a drag that begins as the tub fades in has a flag to be laid over" {
   set_time_limit(120s)
   tab = open_game(is_still: false)
-  wait(8400ms)
+  wait(11200ms)
   point_to(tab, 200.0, 100.0)
   tab.pointer_down()
   wait(1s)
-  expect has_streak(tab, streak(-142.0, 16.0, -247.0, -90.0), "#ff7a66")
+  expect has_streak(tab, streak(-138.0, -37.0, -212.0, -171.0), "#ff7a66")
 }
 
 test "a drag may end outside the canvas" {

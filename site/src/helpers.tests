@@ -2,13 +2,13 @@
 // a knot east and north.
 //
 //     crossing   wind             current    tub
-//     1          37, 89    NNE    67, -19    112, 13
-//     2          62, -62   SE     45, 49     101, 35
-//     3          -80, -33  WSW    -43, 30    -20, -50
-//     4          -33, 79   NNW    -49, 14    26, 50
-//     5          99, 41    ENE    -24, 71    12, 113
-//     6          -106, 44  WNW    18, 78     -23, 125
-//     7          80, -33   ESE    24, -45    64, 19
+//     1          30, 74    NNE    124, -13   83, -22
+//     2          73, -73   SE     100, 46    72, 4
+//     3          -66, -27  WSW    6, -124    -22, -66
+//     4          -20, 47   NNW    -124, -9   -58, 14
+//     5          73, 30    ENE    54, -91    77, -54
+//     6          -68, 28   WNW    52, 97     9, 57
+//     7          77, -32   ESE    51, 70     44, 20
 import test_tabs { BrowserTab, TestColor, css, open_blank_tab, wait }
 import ./vector { Streak, Vector }
 
@@ -42,7 +42,7 @@ pub fn has_color(tab: BrowserTab, at: Vector, hex: Str) -> Bool {
 // Whether the color shows anywhere near the outer half of a streak.
 pub fn has_streak(tab: BrowserTab, streak: Streak, hex: Str) -> Bool {
   List
-    .filled_by(30, i => streak.at(0.45 + F64(i) / 70.0, aside: F64(i % 3 - 1) * 2.0))
+    .filled_by(30, i => streak.at(0.45 + F64(i) / 67.0, aside: F64(i % 3 - 1) * 2.0))
     .any(at => has_color(tab, at, hex))
 }
 

@@ -3,6 +3,7 @@
 import ./arrow { Arrow, tenths_per_knot }
 import ./clues { Clue, Conditions }
 import ./crossing { Crossing }
+import ./kite { widest_sway }
 import ./vector { Streak, Vector }
 
 // Whatever the canvas's shape, it shows at least this far from the middle in every direction.
@@ -17,9 +18,11 @@ pub const half_tub = 40.0
 const run_length = 290.0
 const fade_length = 10.0
 
-// These are in radians. The bow is at least 20° off the wind, and the kite has to stay 34° off it.
-const kite_lean = 0.6
-const kite_swing = 0.3
+// The prompt is at least this far above or below the middle.
+const prompt_reach = 285.0
+
+// The room that's left round a clue, which is a little over a knot.
+const clearance = 15.0
 
 pub fn span_of(velocity: Arrow) -> Vector {
   Vector { x: F64(velocity.east), y: -F64(velocity.north) } * (units_per_knot / tenths_per_knot)
@@ -76,15 +79,11 @@ pub fn Scene.tub(self) -> Vector { @stern() + @heading() * half_tub }
 // How far round its figure of eight the kite has flown, in radians.
 pub fn Scene.swoop(self) -> F64 { @seconds * 0.9 }
 
-// The kite flies ahead of the bow. Where that would take it near the wind's own line, it leans the
-// other way, so that copying its string pays no better than copying a clue.
 pub fn Scene.kite_string(self) -> Streak {
-  (heading, wind) = (@heading(), @span(:smoke).unit())
-  is_running = heading.along(wind) > 0.5
-  lean = if is_running { -kite_lean * wind.along(heading.rightward()).sign() } else { 0.0 }
-  angle = heading.angle() + lean + kite_swing * @swoop().sin()
-  bow = @tub() + heading * (half_tub - 2.0)
-  Streak.from(bow, Vector.polar(angle, 88.0 + 8.0 * (@swoop() * 2.0).sin()))
+  sway = (F64(widest_sway) * @swoop().sin()).round().to_int_clamped()
+  way = span_of(kite.string_of(@conditions, sway)).unit()
+  bow = @tub() + @heading() * (half_tub - 2.0)
+  Streak.from(bow, way * (88.0 + 8.0 * (@swoop() * 2.0).sin()))
 }
 
 pub fn Scene.island(self) -> Vector { @place(-70.0, -225.0) }
@@ -102,14 +101,43 @@ pub fn Scene.streak(self, clue: Clue) -> Streak {
   }
 }
 
+// The ends of all the clues, just before and just after the tub starts its stretch again. That's
+// when its own clues go farthest.
+fn Scene.farthest_ends(self) -> List<Vector> {
+  restart = @seconds + (run_length - @sailed()) * streak_seconds / @span(:track).length()
+  scenes = [-0.001, 0.001].map(offset => Scene { ..self, seconds: restart + offset })
+  streaks = scenes.flat_map(scene => Clue.all.map(clue => scene.streak(clue)))
+  streaks.flat_map(streak => [streak.tail, streak.head])
+}
+
 // Whether a clue ever comes near the bottom of the bay, and nearer than any comes to the top.
 pub fn uses_bottom_edge(crossing: Crossing) -> Bool {
-  // The tub's clues go farthest just before and just after it starts its stretch again.
-  opening = Scene(crossing, 0.0)
-  restart = (run_length - opening.sailed()) * streak_seconds / opening.span(:track).length()
-  scenes = [-0.001, 0.001].map(offset => Scene(crossing, restart + offset))
-  streaks = scenes.flat_map(scene => Clue.all.map(clue => scene.streak(clue)))
-  ends = streaks.flat_map(streak => [streak.tail.y, streak.head.y])
+  ends = Scene(crossing, 0.0).farthest_ends().map(end => end.y)
   highest = ends.min() else panic("a scene has clues")
   ends.any(y => y > max(245.0, -highest))
+}
+
+// Whether the clues keep clear of the canvas's edge, the prompt and the tub's lane, all through its
+// stretch, both with smoke and without.
+pub fn has_room(conditions: Conditions) -> Bool {
+  scene = Scene { conditions, seconds: 0.0 }
+  ends = scene.farthest_ends()
+  smokeless_ends = Scene { ..scene, has_smoke: false }.farthest_ends()
+  fits_canvas = (ends + smokeless_ends).all(end => end.length() < reach - clearance)
+
+  // The prompt shows only on the first crossing, which has smoke, and can go at either edge.
+  fits_prompt = [1.0, -1.0].any(way => ends.all(end => end.y * way < prompt_reach - clearance))
+  fits_canvas and fits_prompt and scene.is_lane_clear()
+}
+
+// The flag and the spray sweep a lane along the tub's course. The smoke is on the island's side of
+// it. The foam and the ripples could be on either side, once there's no smoke.
+fn Scene.is_lane_clear(self) -> Bool {
+  across = @place(0.0, 1.0)
+  (flag, spray) = (@span(:flag).along(across), @span(:spray).along(across))
+  half_width = max(flag.abs(), spray.abs())
+  @streak(:smoke).head.along(across) < min(spray, 0.0) - clearance
+    and [@streak(:foam), @streak(:ripples)].all(streak => {
+      min(streak.tail.along(across), streak.head.along(across)) > half_width + clearance
+    })
 }

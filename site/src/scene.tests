@@ -1,4 +1,5 @@
 import ./clues { Velocity }
+import ./compass { point_of, turn_between }
 import ./crossing { Passage }
 import ./sketch { Sketch }
 import ./voyage { Outcome, Seed }
@@ -36,6 +37,42 @@ test "no clue ever runs off the canvas" (seed: u32, passage: Passage, tenths: u1
     streak = scene.streak(clue)
     expect streak.tail.length() < reach and streak.head.length() < reach
   }
+}
+
+test "weather has no room if a clue would run into another, the prompt or the canvas's edge" {
+  east = Arrow { east: 80 }
+  roomy = Conditions {
+    wind: Arrow { east: 60, north: 60 },
+    current: Arrow { north: 40 },
+    tub: east,
+  }
+
+  expect has_room(roomy)
+
+  // The flag reaches the ripples, the smoke reaches the spray, and the smoke blows off the canvas.
+  expect not has_room(Conditions { ..roomy, wind: Arrow { east: 60, north: 120 } })
+  expect not has_room(Conditions {
+    ..roomy,
+    wind: Arrow { north: 80 },
+    current: Arrow { north: -80 },
+  })
+
+  expect not has_room(Conditions { ..roomy, wind: Arrow { east: -140, north: 5 } })
+
+  // The track reaches one edge and the flag the other, which only matters at the top and bottom.
+  across = Conditions {
+    wind: Arrow { east: 200, north: 10 },
+    current: Arrow { east: 100, north: 40 },
+    tub: Arrow { east: 100 },
+  }
+
+  upward = Conditions {
+    wind: Arrow { north: 200, east: 10 },
+    current: Arrow { north: 100, east: 40 },
+    tub: Arrow { north: 100 },
+  }
+
+  expect has_room(across) and not has_room(upward)
 }
 
 // What a player wins by dragging their arrow along something in the picture.
@@ -101,6 +138,55 @@ test "all through voyage 777, the kite flies with the flag, and ahead of the bow
     expect string.span().along(scene.heading()) > 0.0
     expect ducks_for_copying(crossing, string) <= 1
   }
+}
+
+fn first_thousand_voyages() -> List<Crossing> {
+  List.filled_by(7000, i => Crossing(1 + i / 7, Passage.all[i % 7]))
+}
+
+const all_but_smoke = [Clue.flag, :ripples, :track, :foam, :spray]
+
+// The arrow that each habit draws. Following the bow is copying the spray backward.
+fn habits(scene: Scene) -> List<Vector> {
+  string = scene.kite_string().span()
+  mirrored = scene.heading() * (2.0 * string.along(scene.heading())) - string
+  copies = all_but_smoke.map(clue => scene.streak(clue).span()) + [string]
+  copies + copies.map(copied => copied * -1.0) + [mirrored]
+}
+
+test "over a thousand voyages, no habit of copying or mirroring averages more than 8 ducks" {
+  set_time_limit(120s)
+  var totals = List.filled(13, 0)
+  for crossing in first_thousand_voyages() {
+    // The kite begins at the middle of its swoop.
+    for i, arrow in habits(Scene(crossing, 0.0)) {
+      totals[i] += ducks_for_copying(crossing, Streak.from(Vector {}, arrow))
+    }
+  }
+
+  expect totals.filter(ducks => ducks > 8000) == []
+}
+
+// How many points clockwise of the wind each clue lies, from -7 to 8.
+fn shape_of(crossing: Crossing) -> List<Int> {
+  all_but_smoke.map(clue => {
+    point = point_of(crossing.conditions.reading(clue)) else panic("the clue has no length")
+    turn_between(crossing.answer(), point)
+  })
+}
+
+test "over a thousand voyages, no clue keeps its distance from the wind, and no shape is common" {
+  set_time_limit(120s)
+  var distances = Map<(Int, Int), Int>(), shapes = Map<List<Int>, Int>()
+  for crossing in first_thousand_voyages() {
+    shape = shape_of(crossing)
+    for clue, points in shape { distances.get_or_insert((clue, points.abs()), 0) += 1 }
+    mirrored = shape.map(points => if points == 8 { 8 } else { -points })
+    shapes.get_or_insert(min(shape, mirrored), 0) += 1
+  }
+
+  expect distances.values().filter(count => count > 5250) == []
+  expect shapes.values().filter(count => count > 700) == []
 }
 
 test "once the smoke is gone, where things lie says nothing about the wind" (
@@ -205,16 +291,16 @@ fn narrowest_gap(crossing: Crossing) -> F64 {
   gaps.min() else panic("the foam or the ripples are always there")
 }
 
-// Of all the voyages, 953,846 comes closest.
+// Of all the voyages, 136,179 comes closest.
 test "the smoke, the foam and the ripples stay a knot clear of every clue's whole path" {
   set_time_limit(120s)
-  for seed in List.filled_by(2000, i => i + 1) + [953_846] {
+  for seed in List.filled_by(2000, i => i + 1) + [136_179] {
     for passage in Passage.all { expect narrowest_gap(Crossing(seed, passage)) > 14.0 }
   }
 }
 
-test "on voyage 559,357, the flag doesn't run into the ripples" {
-  crossing = Crossing(559_357, :chimney)
+test "on voyage 18,276, the flag comes near the ripples, and doesn't run into them" {
+  crossing = Crossing(18_276, :chimney)
   for tenths in 0..=360 {
     scene = Scene(crossing, F64(tenths) / 10.0)
     expect distance_to(scene.streak(:ripples), scene.streak(:flag).head) > 14.0
@@ -222,10 +308,10 @@ test "on voyage 559,357, the flag doesn't run into the ripples" {
 }
 
 // The prompt shows on the first crossing, more than 285 units above or below the middle. Of all
-// the voyages, 281,726 comes closest to it, and the other two come near both edges.
+// the voyages, 101,213 comes closest to it, and the other two come near both edges.
 test "no clue ever comes within a knot of the prompt" {
   set_time_limit(120s)
-  for seed in List.filled_by(500, i => i + 1) + [281_726, 135_775, 795_481] {
+  for seed in List.filled_by(500, i => i + 1) + [101_213, 399_774, 681_337] {
     crossing = Crossing(seed, :breakfast)
     toward_prompt = if uses_bottom_edge(crossing) { -1.0 } else { 1.0 }
     for tenths in 0..=720 by 3 {

@@ -5,9 +5,9 @@ import ./vector { Vector }
 with test_tabs
 
 // The first crossing's track is its longest side, and reaches 255 units.
-const track = streak(0.0, 0.0, 253.0, -29.0)
-const flag = streak(253.0, -29.0, 84.0, -201.0)
-const wind = streak(0.0, 0.0, 84.0, -201.0)
+const track = streak(0.0, 0.0, 246.0, 65.0)
+const flag = streak(246.0, 65.0, 89.0, -220.0)
+const wind = streak(0.0, 0.0, 89.0, -220.0)
 
 test "the arrows arrive one at a time, and Replay or its key starts them again" {
   set_time_limit(120s)
@@ -39,9 +39,9 @@ test "the working gives each arrow's speed and point" {
   tab = open_game()
   call_wind(tab, 0.0)
   expect tab.texts(css(".working li")) == [
-    "Track 11.3 knots toward east (83°)",
-    "Flag 10.7 knots toward north-west (315°)",
-    "Wind 9.6 knots toward north-north-east (23°)",
+    "Track 8.6 knots toward east-south-east (105°)",
+    "Flag 11.0 knots toward north-north-west (331°)",
+    "Wind 8.0 knots toward north-north-east (22°)",
   ]
 }
 
@@ -52,11 +52,11 @@ test "the last crossing's working turns the spray round, and dots in the course"
   expect tab.texts(css(".recipe")) == ["Foam + Spray, reversed + Flag = Wind"]
   call_wind(tab, 0.0)
   expect tab.texts(css(".working li")) == [
-    "Foam 5.1 knots toward south-south-east (152°)",
-    "Spray, reversed 7.5 knots toward north-north-east (32°)",
-    "Flag 5.4 knots toward south-south-east (163°)",
-    "Wind 8.7 knots toward east-south-east (112°)",
+    "Foam 8.7 knots toward north-east (36°)",
+    "Spray, reversed 5.0 knots toward south (188°)",
+    "Flag 6.2 knots toward south-south-east (148°)",
+    "Wind 8.3 knots toward east-south-east (113°)",
   ]
   wait_for_paint()
-  expect has_streak(tab, streak(0.0, 0.0, 189.0, -56.0), "#ffb866")
+  expect has_streak(tab, streak(0.0, 0.0, 130.0, -59.0), "#ffb866")
 }

@@ -20,8 +20,9 @@ test "every clue can be read, and only the smoke points with the wind" (seed: u3
   }
 }
 
-test "the tub is never towed into the wind" (seed: u32, answer: Point) {
+// A strong current can turn the bow away from the true wind, but not from the wind over the water.
+test "the tub is never towed into the wind that blows over the water" (seed: u32, answer: Point) {
   var rng = random.new(seed)
-  conditions = conditions_for(answer, edit rng)
-  expect degrees_between(conditions.tub.minus(conditions.current), conditions.wind) < 90.0
+  day = conditions_for(answer, edit rng)
+  expect degrees_between(day.tub.minus(day.current), day.wind.minus(day.current)) < 90.0
 }

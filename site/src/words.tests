@@ -40,8 +40,8 @@ test "the clues as described add up to the wind, by every route that's in sight"
   }
 }
 
-// A route has at most three legs, and the lightest wind is 8 knots. It would take an error of a
-// knot and a half to push that out of its point.
+// A route has at most three legs, and the lightest wind is 5 knots. It would take an error of
+// nine tenths of a knot to push that out of its point.
 test "any velocity in words is within a fifth of a knot of the real one" (
   tenths_of_a_degree: u16,
   share: u8,

@@ -66,8 +66,9 @@ pub fn paint_kite(pen: Pen, scene: Scene) {
     pen.polygon([nose, left, tail, right], "rgb(4 24 48 / 0.16)")
   })
 
+  // The foam and the ripples can pass over the kite, and wouldn't show against a pale one.
   pen.placed(string.head, angle, () => {
-    pen.polygon([nose, left, tail, right], "#fff3d6")
+    pen.polygon([nose, left, tail, right], "#c2306b")
     pen.polygon([nose, left, xy(6.0, 0.0)], "#7d5bc7")
     pen.polygon([tail, right, xy(6.0, 0.0)], "#7d5bc7")
   })
