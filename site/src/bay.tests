@@ -133,8 +133,33 @@ test "the ripples have no gap while a new crest is setting out" {
 
 test "the spray doesn't hide the end of the track" { expect faults(866, :gull, desktop, 3) == [] }
 
-test "on a phone, the smoke's name doesn't hide the spray" {
-  expect faults(5, :breakfast, phone, 2) == []
+// On voyage 900 the two come very close.
+test "on a phone, neither the smoke nor the spray has the other's name in its way" {
+  expect faults(each(5, 900), :breakfast, phone, 2) == []
+}
+
+test "in a light wind, the smoke doesn't pile up past its end" {
+  (seed, seconds) = each((3005, 1), (3128, 0))
+  expect faults(seed, :breakfast, phone, seconds) == []
+}
+
+test "a short track has no gap" { expect faults(3022, :gull, desktop, 2) == [] }
+
+// Whether there's something much darker than the tub or the sea across the streak, at this share.
+fn Picture.is_edged(self, streak: Streak, share: F64) -> Bool {
+  List.filled_by(27, i => streak.at(share, aside: F64(i - 13))).any(place => {
+    spot = @middle + place * @scale
+    seen = @tab.color_at(css("canvas"), spot.x, spot.y)
+    seen.r + seen.g + seen.b < 220
+  })
+}
+
+// These are short, and lie about as near to the bow as any can.
+test "a flag or a track that lies over the tub stands out from it" {
+  (seed, clue) = each((1964, Clue.flag), (77, Clue.track))
+  picture = open_picture(seed, :breakfast, desktop, 0)
+  streak = Scene(Crossing(seed, :breakfast), 0.0).streak(clue)
+  expect List.filled_by(9, i => F64(i + 1) / 10.0).all(share => picture.is_edged(streak, share))
 }
 
 // The prompt lies over the canvas, so reading pixels can't tell what it hides. Voyage 58's ripples

@@ -8,6 +8,9 @@ import ../words { caption_of }
 import ./pen { Pen, scatter, xy }
 import ./sea { anywhere }
 
+// The flag and the track can lie over the tub, which is as pale as they are.
+const edge_color = "rgb(46 28 16 / 0.9)"
+
 pub fn paint_clue(pen: Pen, scene: Scene, clue: Clue) {
   (streak, color, seconds) = (scene.streak(clue), caption_of(clue).color, scene.seconds)
   match clue {
@@ -36,7 +39,10 @@ fn paint_smoke(pen: Pen, streak: Streak, color: Str, seconds: F64) {
       share = drift(i, 34, seconds)
       at = streak.at(share, aside: jitter(i, 30) * 8.0 * share) + offset
       size = 3.0 + share * (7.0 + 5.0 * scatter(i, 31))
-      pen.faded(solidity(share) * (0.9 - 0.35 * share), () => pen.disc(at, size, shade))
+
+      // A puff is wide, so it thins out as its front reaches the end, and not its middle.
+      front = share + 0.6 * size / streak.span().length()
+      pen.faded(solidity(front) * (0.9 - 0.35 * share), () => pen.disc(at, size, shade))
     }
   }
 }
@@ -58,6 +64,7 @@ fn paint_flag(pen: Pen, streak: Streak, color: Str, seconds: F64) {
     for stripe in stripes { pen.polygon(stripe, "rgb(4 24 48 / 0.18)") }
   })
 
+  for stripe in stripes { pen.line(stripe, edge_color, 3.5) }
   for i, stripe in stripes {
     pen.polygon(stripe, if i % 2 == 0 { color } else { "#fff1e6" })
   }
@@ -82,9 +89,9 @@ fn paint_ripples(pen: Pen, streak: Streak, color: Str, seconds: F64) {
 
 // The marks stay where the plug made them, so they run backward along a streak that moves on.
 fn paint_track(pen: Pen, streak: Streak, color: Str, seconds: F64) {
-  pen.line([streak.tail, streak.head], "rgb(70 45 20 / 0.3)", 7.0)
+  pen.line([streak.tail, streak.head], edge_color, 7.0)
   length = streak.span().length()
-  marks = (length / 15.0).to_int_clamped()
+  marks = (length / 15.0).ceil().to_int_clamped()
   for i in 0..marks {
     age = drift(i, marks, seconds)
     (tip, back) = (1.0 - age, 1.0 - age - 5.0 / length)
@@ -144,12 +151,17 @@ pub fn paint_stray_ripples(pen: Pen, scene: Scene) {
 
 // A name goes beyond the end of its clue that's in open water. The foam and the ripples have theirs
 // alongside, away from the middle of the bay, so that the flag's name doesn't run into them. The
-// smoke blows toward the tub's path, so its name goes behind the cottage.
+// smoke blows toward the tub's path, so its name goes behind the cottage, and the spray, which
+// streams toward the smoke, has its name alongside too.
 pub fn paint_name(pen: Pen, scene: Scene, clue: Clue) {
   streak = scene.streak(clue)
   (at, outward) = match clue {
     :smoke => (streak.tail - streak.span().unit() * 20.0, streak.span().unit() * -1.0)
-    :flag | :spray => (streak.head, streak.span().unit())
+    :flag => (streak.head, streak.span().unit())
+    :spray => {
+      side = streak.side_away_from(scene.streak(:track).tail)
+      (streak.at(0.7) + side * 6.0, side)
+    }
     :track => (streak.tail, streak.span().unit() * -1.0)
     :foam | :ripples => {
       side = streak.side_away_from(Vector {})
