@@ -1,9 +1,11 @@
 // Reads the clues back from the canvas's pixels, as a player would see them.
-import test_tabs { BrowserTab, css, open_blank_tab, wait }
+import test_tabs { BoundingBox, BrowserTab, css, open_blank_tab, wait }
 import ./clues { Clue }
+import ./compass { Point }
 import ./crossing { Crossing, Passage }
-import ./helpers { distance_between }
+import ./helpers { distance_between, distance_to }
 import ./scene { Scene }
+import ./triangle { Triangle }
 import ./vector { Streak }
 
 with test_tabs
@@ -12,12 +14,20 @@ with test_tabs
 data Picture { tab: BrowserTab, middle: Vector, scale: F64 }
 
 // Opens a crossing, and lets the bay run for a while. With no time at all, it's the still picture.
-fn open_picture(seed: Int, passage: Passage, window: (Int, Int), seconds: Int) -> Picture {
+fn open_picture(
+  seed: Int,
+  passage: Passage,
+  window: (Int, Int),
+  seconds: Int,
+  call: Point? = none,
+) -> Picture {
   tab = open_blank_tab()
   tab.resize(window.0, window.1, pixel_ratio: 2.0)
   tab.set_reduced_motion(seconds == 0)
   tab.set_frame_rate(4)
-  calls = List.filled(Int(passage), `"n"`).join(",")
+  var points = List.filled(Int(passage), Point.n)
+  if call is some(point) { points.push(point) }
+  calls = points.map(point => "\"{point.name}\"").join(",")
   voyage = `{"seed":` + "{seed},\"reached\":{Int(passage)},\"calls\":[{calls}]" + "}"
   tab.store(:local, "history", `{"best":0,"voyages":[` + voyage + "]}")
   tab.visit("/?voyage={seed}")
@@ -182,4 +192,65 @@ test "the prompt keeps to a strip that the clues don't use" {
       for end in [streak.tail, streak.head] { expect end.y < top - 14.0 or end.y > bottom + 14.0 }
     }
   }
+}
+
+// The arrows of a crossing's finished explanation, each with its color.
+fn explained_arrows(crossing: Crossing) -> List<(Streak, Text)> {
+  route = crossing.clues.route
+  corners = Triangle { scene: Scene(crossing, 0.0), route, seconds: 60.0 }.corners()
+  var arrows = List<(Streak, Text)>()
+  for i, leg in route.legs() {
+    arrows.push((Streak { tail: corners[i], head: corners[i + 1] }, colors_of(leg.clue)[0]))
+  }
+
+  if route.shortcut() is some(clue) {
+    arrows.push((Streak.from(Vector {}, corners[2]), colors_of(clue)[0]))
+  }
+
+  arrows + [(Streak.from(Vector {}, corners[route.legs().size]), "{words.wind_color}")]
+}
+
+// Where there's lettering in each arrow's color. Nothing else that's away from the arrows has those
+// colors, so long as the call was right. The rows are closer together than a letter is tall.
+fn Picture.lettering(self, arrows: [(Streak, Text)]) -> List<BoundingBox?> {
+  var spots = arrows.map(_ => List<Vector>())
+  size = (720.0 * @scale).to_int_clamped()
+  for y in 0..size by 5 {
+    for x in 0..size by 5 {
+      place = Vector { x: F64(x), y: F64(y) } / @scale - Vector { x: 360.0, y: 360.0 }
+      nearest = arrows.map(arrow => distance_to(arrow.0, place)).min() else panic("no arrows")
+      if not (17.0 < nearest < 150.0 / @scale) { continue }
+      spot = @middle + place * @scale
+      seen = @tab.color_at(css("canvas"), spot.x, spot.y)
+      if arrows.find_where(arrow => distance_between(seen, arrow.1) < 60) is some(i) {
+        spots[i].push(spot)
+      }
+    }
+  }
+
+  spots.map(found => box_round(found))
+}
+
+fn box_round(spots: [Vector]) -> BoundingBox? {
+  (xs, ys) = (spots.map(spot => spot.x), spots.map(spot => spot.y))
+  (x, y) = (try xs.min() - 2.0, try ys.min() - 2.0)
+  BoundingBox { x, y, width: try xs.max() + 2.0 - x, height: try ys.max() + 2.0 - y }
+}
+
+// The box round each arrow's name, once it's checked that each has one, and that none overlap.
+fn names_in(seed: Int, passage: Passage, window: (Int, Int)) -> List<BoundingBox> {
+  crossing = Crossing(seed, passage)
+  picture = open_picture(seed, passage, window, 0, call: crossing.answer())
+  arrows = explained_arrows(crossing)
+  names = picture.lettering(arrows).filter_map(box => box)
+  expect names.size == arrows.size
+  for name in names { expect names.count(other => other.overlaps(name)) == 1 }
+
+  names
+}
+
+test "on voyage 777's last crossing, all five arrows are named, and the spray's name is longer" {
+  set_time_limit(120s)
+  names = names_in(777, :night, each((1280, 760), phone))
+  expect names[1].width > 2.0 * names[0].width
 }

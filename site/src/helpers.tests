@@ -78,3 +78,8 @@ pub fn sail(tab: BrowserTab, bearings: [F64]) {
     tab.click(css(".helm .primary"))
   }
 }
+
+pub fn distance_to(streak: Streak, place: Vector) -> F64 {
+  share = (place - streak.tail).along(streak.span().unit()) / streak.span().length()
+  (place - streak.at(share.clamp(0.0, 1.0))).length()
+}

@@ -1,6 +1,7 @@
 import ./clues { Velocity }
 import ./compass { point_of, turn_between }
 import ./crossing { Passage }
+import ./helpers { distance_to }
 import ./sketch { Sketch }
 import ./voyage { Outcome, Seed }
 
@@ -225,11 +226,6 @@ test "in any weather and at any moment, each streak is its own velocity at that 
       1.4 * F64(past.north - thing.north),
     )
   }
-}
-
-fn distance_to(streak: Streak, place: Vector) -> F64 {
-  share = (place - streak.tail).along(streak.span().unit()) / streak.span().length()
-  (place - streak.at(share.clamp(0.0, 1.0))).length()
 }
 
 // Only another clue is ever painted over a clue. Three of them fan out from the stern.
