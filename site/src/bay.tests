@@ -237,11 +237,19 @@ fn box_round(spots: [Vector]) -> BoundingBox? {
   BoundingBox { x, y, width: try xs.max() + 2.0 - x, height: try ys.max() + 2.0 - y }
 }
 
-// The box round each arrow's name, once it's checked that each has one, and that none overlap.
+// The box round each arrow's name, once it's checked that each arrow shows its own color and has a
+// name in it, and that no names overlap.
 fn names_in(seed: Int, passage: Passage, window: (Int, Int)) -> List<BoundingBox> {
   crossing = Crossing(seed, passage)
   picture = open_picture(seed, passage, window, 0, call: crossing.answer())
   arrows = explained_arrows(crossing)
+  for (arrow, color) in arrows {
+    spots = List.filled_by(30, i => picture.middle + arrow.at(0.3 + F64(i) / 67.0) * picture.scale)
+    expect spots.any(
+      spot => distance_between(picture.tab.color_at(css("canvas"), spot.x, spot.y), color) < 60
+    )
+  }
+
   names = picture.lettering(arrows).filter_map(box => box)
   expect names.size == arrows.size
   for name in names { expect names.count(other => other.overlaps(name)) == 1 }
@@ -253,4 +261,10 @@ test "on voyage 777's last crossing, all five arrows are named, and the spray's 
   set_time_limit(120s)
   names = names_in(777, :night, each((1280, 760), phone))
   expect names[1].width > 2.0 * names[0].width
+}
+
+test "by each route to the wind, every arrow of a finished explanation can be told and is named" {
+  set_time_limit(120s)
+  passage = each(Passage.breakfast, :gull, :clear, :night)
+  _ = names_in(300 + Int(passage), passage, [phone, phone_on_its_side][Int(passage) % 2])
 }
