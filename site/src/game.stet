@@ -5,7 +5,7 @@ import ./clues { Clue }
 import ./history { History }
 import ./scene { Motion, Scene }
 import ./sketch { Sketch }
-import ./triangle { Triangle }
+import ./triangle { Triangle, finished_seconds }
 import ./vector { Vector }
 import ./voyage { Seed, Voyage }
 
@@ -130,7 +130,11 @@ pub fn pass_time(seconds: F64, prefers_stillness: Bool) {
   match @motion {
     :running => @bay_seconds += seconds
     :held => {}
-    :frozen => @explanation_seconds = if @is_still { 60.0 } else { @explanation_seconds + seconds }
+    :frozen => @explanation_seconds = if @is_still {
+      finished_seconds
+    } else {
+      @explanation_seconds + seconds
+    }
   }
 }
 

@@ -13,6 +13,9 @@ const growing_seconds = 0.6
 const flying_seconds = 0.9
 const leg_seconds = growing_seconds + flying_seconds
 
+// Any explanation has finished by now.
+pub const finished_seconds = 60.0
+
 // The explanation as it stands this many seconds after it began.
 pub data Triangle { scene: Scene, route: Route, seconds: F64 }
 
@@ -21,6 +24,8 @@ pub fn Triangle.corners(self) -> List<Vector> {
   farthest = corners.map(corner => corner.length()).max() else panic("a route has corners")
   corners.map(corner => corner * (triangle_reach / farthest))
 }
+
+pub fn Triangle.finished(self) -> Triangle { Triangle { ..self, seconds: finished_seconds } }
 
 // The corner that's opposite the wind.
 pub fn Triangle.elbow(self) -> Vector { @corners()[@route.legs().size - 1] }
@@ -51,7 +56,7 @@ pub fn Triangle.leg(self, index: Int) -> Streak {
   Streak { tail: whole.tail, head: whole.at(@progress(start_of(index), growing_seconds)) }
 }
 
-// Where a route has three legs, the first two fade once their sum has taken their place.
+// Where a route has three legs, the first two grow thin once their sum has taken their place.
 pub fn Triangle.retirement(self, leg: Int) -> F64 {
   if leg < 2 and @route.shortcut() is not none { @flight(2) } else { 0.0 }
 }

@@ -20,6 +20,11 @@ pub fn Vector.along(self, direction: Vector) -> F64 { @x * direction.x + @y * di
 
 pub fn Vector.mixed(self, other: Vector, share: F64) -> Vector { self + (other - self) * share }
 
+// The nearest place that's no farther from the middle than `room`, across or down.
+pub fn Vector.within(self, room: Vector) -> Vector {
+  Vector { x: max(-room.x, min(@x, room.x)), y: max(-room.y, min(@y, room.y)) }
+}
+
 // An arrow that lies at a particular place in the picture.
 pub data Streak { tail: Vector, head: Vector }
 
@@ -30,6 +35,7 @@ pub fn Streak.around(middle: Vector, span: Vector) -> Streak {
 }
 
 pub fn Streak.span(self) -> Vector { @head - @tail }
+pub fn Streak.middle(self) -> Vector { @tail.mixed(@head, 0.5) }
 
 // The place that's this share of the way from the tail, and this far to the right of the line.
 pub fn Streak.at(self, share: F64, aside: F64 = 0.0) -> Vector {

@@ -1,6 +1,7 @@
 // The triangle of arrows, on a compass that compares the player's call with the answer.
 import browser
 import ../compass { Point, degrees_per_point, turn_between }
+import ../labels { Label, places_for }
 import ../triangle { Triangle }
 import ../vector { Streak, Vector, angle_of }
 import ../voyage { Outcome }
@@ -69,37 +70,59 @@ fn paint_arrows(pen: Pen, triangle: Triangle) {
   }
 
   for i, leg in triangle.route.legs() {
-    pen.faded(1.0 - 0.6 * triangle.retirement(i), () => {
-      pen.arrow(triangle.leg(i), caption_of(leg.clue).color, 6.0)
-    })
+    pen.arrow(triangle.leg(i), caption_of(leg.clue).color, 6.0 - 2.5 * triangle.retirement(i))
   }
 
   pen.arrow(triangle.wind(), wind_color, 9.0)
 }
 
-// Each name goes outside its triangle, on the side that's away from the third corner.
-fn paint_names(pen: Pen, triangle: Triangle) {
-  corners = triangle.corners()
+data Name { text: Text, color: Literal, arrow: Streak, opacity: F64 }
+
+// Every arrow has a name, which fades in as the arrow arrives, and then stays.
+fn names_of(triangle: Triangle) -> List<Name> {
+  var names = List<Name>()
   for i, leg in triangle.route.legs() {
-    third = if i == 0 { corners[2 % corners.size] } else { Vector {} }
-    pen.faded(triangle.flight(i) - triangle.retirement(i), () => {
-      paint_name(pen, triangle.leg(i), words.name_of(leg), caption_of(leg.clue).color, third)
+    color = caption_of(leg.clue).color
+    names.push(Name {
+      text: words.name_of(leg),
+      color,
+      arrow: triangle.leg(i),
+      opacity: triangle.flight(i),
     })
   }
 
   if triangle.route.shortcut() is some(clue) {
-    shortcut = Streak { tail: Vector {}, head: triangle.elbow() }
-    name = if clue == :foam { "Current" } else { "Course" }
-    pen.faded(triangle.retirement(0), () => {
-      paint_name(pen, shortcut, name, caption_of(clue).color, corners[3])
+    names.push(Name {
+      text: if clue == :foam { "Current" } else { "Course" },
+      color: caption_of(clue).color,
+      arrow: Streak { tail: Vector {}, head: triangle.elbow() },
+      opacity: triangle.retirement(0),
     })
   }
 
-  pen.faded(triangle.closing(), () => {
-    paint_name(pen, triangle.wind(), "Wind", wind_color, triangle.elbow())
-  })
+  names + [
+    Name { text: "Wind", color: wind_color, arrow: triangle.wind(), opacity: triangle.closing() },
+  ]
 }
 
-fn paint_name(pen: Pen, arrow: Streak, name: Str, color: Str, away_from: Vector) {
-  pen.tag(name, arrow.at(0.5), color, outward: arrow.side_away_from(away_from))
+// The names are laid out for the finished picture, so that none jumps as its arrow moves.
+fn paint_names(pen: Pen, triangle: Triangle) {
+  labels = names_of(triangle.finished())
+    .map(name => Label { arrow: name.arrow, half: pen.half_tag(name.text) })
+  places = places_for(labels, pen.corner, inner_rim)
+  names = names_of(triangle)
+  shifts = List.filled_by(names.size, i => names[i].arrow.middle() - labels[i].arrow.middle())
+
+  // Among five arrows, a name may have to stand on the far side of another, so it gets a leader.
+  pen.faded(0.6 * triangle.closing(), () => {
+    if triangle.route.shortcut() is none { return }
+    for i, name in names {
+      leader = labels[i].leader(places[i])
+      pen.line([leader.tail + shifts[i], leader.head + shifts[i]], name.color, pen.pixel)
+    }
+  })
+
+  for i, name in names {
+    pen.faded(name.opacity, () => pen.tag(name.text, places[i] + shifts[i], name.color))
+  }
 }

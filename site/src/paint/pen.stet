@@ -119,17 +119,21 @@ pub fn Pen.write(self, text: Str, at: Vector, size: F64, color: Str) {
   @context.fill_text(text, at.x, at.y + size * 0.06)
 }
 
+// Half of the width and height of a name's lozenge.
+pub fn Pen.half_tag(self, text: Str) -> Vector {
+  size = @text_size()
+  @choose_font(size)
+  xy(@context.measure_text(text).width / 2.0 + size * 0.65, size * 0.82)
+}
+
 // A name on a dark lozenge. It stands clear of `at` in the direction `outward`, and stays on the
 // canvas.
 pub fn Pen.tag(self, text: Str, at: Vector, color: Str, outward: Vector = Vector {}) {
-  size = @text_size()
-  @choose_font(size)
-  half = xy(@context.measure_text(text).width / 2.0 + size * 0.65, size * 0.82)
+  half = @half_tag(text)
   wanted = at + xy(outward.x * (half.x + 14.0), outward.y * (half.y + 14.0))
-  room = @corner - half
-  middle = xy(max(-room.x, min(wanted.x, room.x)), max(-room.y, min(wanted.y, room.y)))
+  middle = wanted.within(@corner - half)
   @slab(middle, half.x * 2.0, half.y * 2.0, half.y, "rgb(8 26 44 / 0.78)")
-  @write(text, middle, size, color)
+  @write(text, middle, @text_size(), color)
 }
 
 pub fn xy(x: F64, y: F64) -> Vector { Vector { x, y } }

@@ -1,0 +1,87 @@
+// Finds a place for each of the explanation's names, beside its arrow and clear of the others.
+import ./vector { Streak, Vector }
+
+// A name that's wanted for an arrow. `half` is half of the name's width and height.
+pub data Label { arrow: Streak, half: Vector }
+
+// The room that's left between a name and its arrow.
+const gap = 9.0
+
+// The middle of each name. They stay on a canvas whose bottom right is `corner`, and within `rim`
+// of its middle if they can.
+pub fn places_for(labels: [Label], corner: Vector, rim: F64) -> List<Vector> {
+  var places = labels.map(label => label.arrow.middle())
+
+  // Each name in turn takes the best place that the others leave it, and then gets a second try.
+  for _ in 0..2 {
+    for i, label in labels {
+      best = label.choices(corner).min_by(place => trouble(labels, places, i, place, rim))
+      places[i] = best else panic("a label has choices")
+    }
+  }
+
+  places
+}
+
+// A line from the edge of a name to the middle part of its arrow.
+pub fn Label.leader(self, place: Vector) -> Streak {
+  span = @arrow.span()
+  share = (place - @arrow.tail).along(span) / span.along(span)
+  foot = @arrow.at(share.clamp(0.3, 0.7))
+  Streak { tail: place + (foot - place).within(@half), head: foot }
+}
+
+// Places along both sides of the arrow, and farther off for when those are taken.
+fn Label.choices(self, corner: Vector) -> List<Vector> {
+  across = square_to(@arrow)
+  var places = List<Vector>()
+  for rows in [0.0, 1.0, 2.0, 3.5, 5.0, 7.0, 10.0] {
+    for side in [across, across * -1.0] {
+      offset = side * (@extent(side) + gap + rows * @half.y)
+      for share in [0.5, 0.3, 0.7, 0.1, 0.9, -0.2, 1.2] {
+        places.push((@arrow.tail.mixed(@arrow.head, share) + offset).within(corner - @half))
+      }
+    }
+  }
+
+  places
+}
+
+fn square_to(arrow: Streak) -> Vector { arrow.span().rightward() / arrow.span().length() }
+
+// How far the name reaches from its middle in this direction.
+fn Label.extent(self, direction: Vector) -> F64 {
+  direction.x.abs() * @half.x + direction.y.abs() * @half.y
+}
+
+// How far the name would have to move to stop covering an arrow.
+fn Label.depth_over(self, place: Vector, arrow: Streak) -> F64 {
+  (offset, span) = (place - arrow.middle(), arrow.span())
+  across = square_to(arrow)
+  sideways = @extent(across) - offset.along(across).abs()
+  boxed = overlap(offset, @half + Vector { x: span.x.abs(), y: span.y.abs() } / 2.0)
+  max(min(sideways, boxed) + gap, 0.0)
+}
+
+// How deep two boxes overlap, given the sum of their halves. It's negative if they're apart.
+fn overlap(offset: Vector, halves: Vector) -> F64 {
+  min(halves.x - offset.x.abs(), halves.y - offset.y.abs())
+}
+
+// How bad a place is. Covering a name is far the worst, then an arrow, and then the compass. All
+// else being equal, a name goes by the middle of its arrow, on the outside of the figure.
+fn trouble(labels: [Label], places: [Vector], index: Int, place: Vector, rim: F64) -> Int {
+  label = labels[index]
+  farthest = Vector { x: place.x.abs(), y: place.y.abs() } + label.half
+  var total =
+    2.0 * max(farthest.length() - rim, 0.0) + 0.4 * (place - label.arrow.middle()).length()
+  for i, other in labels {
+    total += 100.0 * label.depth_over(place, other.arrow)
+    if i == index { continue }
+    total -= 0.05 * (place - other.arrow.middle()).length()
+    depth = overlap(place - places[i], label.half + other.half)
+    if depth > 0.0 { total += 100_000.0 + depth }
+  }
+
+  total.to_int_clamped()
+}
