@@ -101,14 +101,30 @@ pub fn Route.corners(self, conditions: Conditions) -> List<Arrow> {
 
 fn Route.survives(self, lost: [Clue]) -> Bool { @legs().all(leg => not lost.has(leg.clue)) }
 
-// The clues that a player can see. Other files can only remove one through `remove`, so no crossing
-// can be left without a route to the wind.
+// The clues that a player can see. Other files can only choose them through `only` and `remove`, so
+// no crossing can be left without a route to the wind.
 pub type Clues { lost: List<Clue>, pub readonly route: Route }
   claim @route.survives(@lost)
 
 pub fn Clues.all() -> Clues { Clues { lost: [], route: :track_flag } }
 
+// Just these clues, unless the wind couldn't be found from them.
+pub fn Clues.only(wanted: [Clue]) -> Clues? {
+  claim (result is not none) == any route: Route {
+    every leg in route.legs() { wanted.has(leg.clue) }
+  }
+
+  claim if result is some(clues) {
+    every clue: Clue { clues.has(clue) == wanted.has(clue) }
+  }
+
+  lost = Clue.all.filter(clue => not wanted.has(clue))
+  Clues { lost, route: try Route.all.first_where(way => way.survives(lost)) }
+}
+
 pub fn Clues.has(self, clue: Clue) -> Bool { not @lost.has(clue) }
+
+pub fn Clues.in_sight(self) -> List<Clue> { Clue.all.filter(clue => @has(clue)) }
 
 // Removes the clue, unless the wind couldn't be found without it.
 pub fn Clues.remove(edit self, clue: Clue) -> Bool {

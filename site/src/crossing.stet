@@ -59,6 +59,16 @@ pub fn Crossing.new(seed: Int, passage: Passage) -> Crossing {
   Crossing { passage, conditions: weather.conditions_for(answer, edit rng), clues }
 }
 
+// A round at the Practice Pond, which borrows the first passage's scenery. Its random numbers come
+// from a stream that the voyage of the same number doesn't use.
+pub fn Crossing.at_pond(number: Int, clues: Clues) -> Crossing {
+  claim result.clues == clues
+
+  var rng = random.stream(number, Passage.all.size + 1)
+  answer = Point.all[rng.below(Point.all.size)]
+  Crossing { passage: :breakfast, conditions: weather.conditions_for(answer, edit rng), clues }
+}
+
 // The point that the true wind blows toward.
 pub fn Crossing.answer(self) -> Point {
   claim result == point_of(@conditions.wind)

@@ -1,4 +1,4 @@
-import ./clues { Velocity }
+import ./clues { Clues, Velocity }
 import ./compass { point_of, turn_between }
 import ./crossing { Passage }
 import ./helpers { distance_to }
@@ -145,6 +145,12 @@ fn first_thousand_voyages() -> List<Crossing> {
   List.filled_by(7000, i => Crossing(1 + i / 7, Passage.all[i % 7]))
 }
 
+// The pond's rounds are taken seven at a time, as if they were voyages.
+fn seven_thousand_crossings(is_pond: Bool) -> List<Crossing> {
+  if not is_pond { return first_thousand_voyages() }
+  List.filled_by(7000, i => Crossing.at_pond(i + 1, Clues.all()))
+}
+
 const all_but_smoke = [Clue.flag, :ripples, :track, :foam, :spray]
 
 // The arrow that each habit draws. Following the bow is copying the spray backward.
@@ -158,7 +164,7 @@ fn habits(scene: Scene) -> List<Vector> {
 test "over a thousand voyages, no habit of copying or mirroring averages more than 8 ducks" {
   set_time_limit(120s)
   var totals = List.filled(13, 0)
-  for crossing in first_thousand_voyages() {
+  for crossing in seven_thousand_crossings(each(false, true)) {
     // The kite begins at the middle of its swoop.
     for i, arrow in habits(Scene(crossing, 0.0)) {
       totals[i] += ducks_for_copying(crossing, Streak.from(Vector {}, arrow))
@@ -179,7 +185,7 @@ fn shape_of(crossing: Crossing) -> List<Int> {
 test "over a thousand voyages, no clue keeps its distance from the wind, and no shape is common" {
   set_time_limit(120s)
   var distances = Map<(Int, Int), Int>(), shapes = Map<List<Int>, Int>()
-  for crossing in first_thousand_voyages() {
+  for crossing in seven_thousand_crossings(each(false, true)) {
     shape = shape_of(crossing)
     for clue, points in shape { distances.get_or_insert((clue, points.abs()), 0) += 1 }
     mirrored = shape.map(points => if points == 8 { 8 } else { -points })

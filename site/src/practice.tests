@@ -1,0 +1,32 @@
+import ./clues { Clue }
+import ./crossing { Passage }
+
+fn round_of(number: RoundNumber) -> Round { Round { number, clues: Clues.all() } }
+
+expect [1, 12, 999_998, 999_999].map(number => round_of(number).next().number)
+  == [2, 13, 999_999, 1]
+
+test "a round's weather doesn't depend on its clues" (number: RoundNumber, wanted: List<Clue>) {
+  clues = Clues.only(wanted + [:smoke]) else panic("the smoke is enough")
+  expect Round { number, clues }.crossing().conditions == round_of(number).crossing().conditions
+}
+
+test "over a thousand rounds, every point comes up, and no crossing of a voyage gives them away" {
+  set_time_limit(120s)
+  answers = List.filled_by(1000, i => round_of(i + 1).crossing().answer())
+  expect Set.of(answers).size == 16
+  for passage in Passage.all {
+    repeats = List.filled_by(1000, i => Crossing(i + 1, passage).answer() == answers[i])
+    expect repeats.count(is_same => is_same) <= 100
+  }
+}
+
+test "a round takes one call, and can't be left for the next until it has it" {
+  var practice = Practice(round_of(12))
+  practice.next_round()
+  practice.call(:n)
+  practice.call(:s)
+  expect practice.round.number == 12 and practice.outcome()?.guess == Point.n
+  practice.next_round()
+  expect practice.round.number == 13 and practice.outcome() is none
+}
