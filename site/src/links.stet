@@ -1,0 +1,26 @@
+// How an address names a round, as in ?practice=12&clues=flag,foam,spray.
+import ./clues { Clue, Clues }
+import ./practice { Round, RoundNumber }
+
+pub fn address_of(round: Round) -> Href {
+  names = round.clues.in_sight().map(clue => clue.name)
+  if names.size == Clue.all.size { return "?practice={round.number}" }
+
+  // An Href in quotes would escape the commas.
+  safe_href("?practice={round.number}&clues={names.join(",")}") else panic("a query is a safe link")
+}
+
+pub fn number_in(text: Str) -> RoundNumber? { RoundNumber.of(try text.to_int()) }
+
+// The round that a link's two parameters name, unless the link is no good.
+pub fn round_in(number: Str, names: Str?) -> Round? {
+  Round { number: try number_in(number), clues: try clues_in(names) }
+}
+
+fn clues_in(names: Str?) -> Clues? {
+  listed = names else return Clues.all()
+  var wanted = List<Clue>()
+  for name in listed.split(',') { wanted.push(try Clue.from_name(name)) }
+
+  Clues.only(wanted)
+}
