@@ -37,16 +37,18 @@
   grid-area: masthead;
   display: flex;
   align-items: center;
-  gap: 0.5rem;
-  padding: 0.375rem 1rem 0.375rem 1.5rem;
+  gap: 0.375rem;
+  padding: 0.375rem 0.5rem 0.375rem 1.5rem;
   border-bottom: 1px solid var(--border);
 }
 
 .masthead h1 {
-  font-size: 1.25rem;
+  font-size: 1.125rem;
   font-style: italic;
   margin: 0 auto 0 0;
 }
+
+.masthead button { flex: none }
 
 .score {
   display: flex;
@@ -118,6 +120,8 @@
 .stages span { width: 1.125rem; height: 0.375rem; border-radius: 1rem; background: var(--border) }
 .stages .past { background: var(--muted-foreground) }
 .stages .present { background: #ffd23f }
+
+.pond-heading { display: flex; flex-wrap: wrap; align-items: center; justify-content: space-between; gap: 0.5rem }
 
 .panel h2 {
   margin: 0;
@@ -204,6 +208,7 @@
 .logbook { flex: none; font-size: 0.8125rem }
 .logbook :is(th, td) { padding-inline: 0.375rem; white-space: nowrap }
 .logbook tbody tr > :first-child { white-space: normal }
+.logbook .link { text-align: start; white-space: normal }
 
 .helm {
   grid-area: helm;

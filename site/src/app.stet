@@ -2,6 +2,7 @@ import widgets/toasts
 import widgets/tooltips
 import ./bay { Bay }
 import ./briefing { Briefing }
+import ./clues { Clues }
 import ./crossing { Passage }
 import ./ducks { Duck }
 import ./game
@@ -9,6 +10,7 @@ import ./helm { ExplanationControls, GuessControls, HomeControls }
 import ./help { Help }
 import ./keys
 import ./logbook { Logbook }
+import ./pond { PondHeading }
 import ./verdict { Verdict }
 import ./voyage { crossing_count }
 
@@ -19,7 +21,10 @@ view Page() {
   <main class="game dark" on.keydown={keys.press(event)}>
     <header class="masthead" id="masthead">
       <h1>"Read the Wind by Eye"</h1>
-      <p class="score"><Duck/>{game.ducks_won}<span class="sr-only">" won"</span></p>
+      if game.pond is none {
+        <p class="score"><Duck/>{game.ducks_won}<span class="sr-only">" won"</span></p>
+        <button class="small" on.click={game.start_practice(Clues.all())}>"Practice"</button>
+      }
       <Help/>
     </header>
     <Bay/>
@@ -27,7 +32,7 @@ view Page() {
       if game.phase == :home {
         <Logbook/>
       } else {
-        <Heading/>
+        if game.pond is some(pond) { <PondHeading round={pond.round}/> } else { <Heading/> }
         if game.outcome is some(outcome) { <Verdict outcome={outcome}/> } else { <Briefing/> }
       }
     </div>

@@ -22,7 +22,8 @@ pub view Bay() {
       on.pointerup={game.finish_arrow(event.id)}
       on.pointercancel={game.cancel_arrow(event.id)}
     ></canvas>
-    if game.voyage.calls.is_empty() and game.sketch.arrow() is none {
+    // The pond has no prompt, since the weather leaves room for one only where there's smoke.
+    if game.pond is none and game.voyage.calls.is_empty() and game.sketch.arrow() is none {
       <p class="prompt" class.high={uses_bottom_edge(game.crossing)}>
         "Drag anywhere to draw the wind"
       </p>

@@ -5,7 +5,9 @@ import ./game
 import ./words { caption_of }
 
 pub view Briefing() {
-  <p class="story">{words.story_of(game.crossing.passage)}</p>
+  if game.pond is none {
+    <p class="story">{words.story_of(game.crossing.passage)}</p>
+  }
   <Recipe route={game.crossing.clues.route}/>
   <ul class="clues" aria-label="Clues">
     for clue in Clue.all { <li><ClueButton clue={clue}/></li> }

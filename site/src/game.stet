@@ -1,8 +1,10 @@
 // The state of the game, and all the ways that it can change.
 import router
 import storage
-import ./clues { Clue }
+import ./clues { Clue, Clues }
 import ./history { History }
+import ./links
+import ./practice { Practice, Round }
 import ./scene { Motion, Scene }
 import ./sketch { Sketch }
 import ./triangle { Triangle, finished_seconds }
@@ -13,13 +15,19 @@ live history = storage.slot("history", History(), on.outside_change: catch_up())
 pub live best = @history.value.best
 
 pub var voyage = opening_voyage()
-pub live crossing = @voyage.crossing()
-pub live phase = @voyage.phase()
 pub live outcomes = @voyage.outcomes()
-pub live outcome = @voyage.outcome()
 pub live ducks_won = @voyage.ducks()
 
+// While the player is at the pond, the bay shows its round, and the voyage waits.
+pub var pond: Practice? = none
+pub live crossing = @pond?.round.crossing() else @voyage.crossing()
+pub live phase = @pond?.phase() else @voyage.phase()
+pub live outcome = if @pond is some(pond) { pond.outcome() } else { @voyage.outcome() }
+
 pub var sketch = Sketch()
+
+// The arrow that was on the voyage's crossing when the player went to the pond.
+var waiting_sketch = Sketch()
 
 // The clue that the player has asked to see by itself.
 pub var spotlight: Clue? = none
@@ -44,23 +52,54 @@ fn opening_voyage() -> Voyage {
 
 fn voyage_for(seed: Seed) -> Voyage { @history.value.find(seed) else Voyage(seed) }
 
-// The address always names the voyage that's showing, so that a reload or Back returns to it.
+// The address always names the voyage or round that's showing, so that a reload or Back returns to
+// it.
 task follow_address {
-  restart on linked_seed()
+  restart on router.url
 
-  match linked_seed() {
-    none => router.replace("?voyage={@voyage.seed}")
-    some(seed) => if seed != @voyage.seed {
-      @voyage = voyage_for(seed)
-      turn_page()
-    }
+  match router.query("practice") {
+    some(number) => follow_practice_link(number)
+    none => follow_voyage_link()
   }
+}
+
+fn follow_voyage_link() {
+  seed = linked_seed() else (@history.value.voyages.last()?.seed else @voyage.seed)
+  was_at_pond = @pond.take() is not none
+  if seed != @voyage.seed {
+    @voyage = voyage_for(seed)
+    turn_page()
+  } else if was_at_pond {
+    turn_page()
+    @sketch = @waiting_sketch
+  }
+
+  if linked_seed() is none { router.replace("?voyage={seed}") }
+}
+
+fn follow_practice_link(number: Str) {
+  linked = links.round_in(number, router.query("clues"))
+  round = linked
+    else Round { number: links.number_in(number) else random_number(), clues: Clues.all() }
+  if round != @pond?.round {
+    if @pond is none { @waiting_sketch = @sketch.at_rest() }
+    @pond = Practice(round)
+    turn_page()
+  }
+
+  if linked is none { show_round_in_address() }
+}
+
+// A visit to the pond is one step in the browser's history, however many rounds it has.
+fn show_round_in_address() {
+  if @pond is some(pond) { router.replace(links.address_of(pond.round)) }
 }
 
 // An address such as ?voyage=42 names a voyage, so that friends can sail the same winds.
 fn linked_seed() -> Seed? { Seed.of(try (try router.query("voyage")).to_int()) }
 
-fn random_seed() -> Seed { @history.value.unsailed_seed(1 + Random.below(999_999)) }
+fn random_number() -> Seed { 1 + Random.below(999_999) }
+fn random_seed() -> Seed { @history.value.unsailed_seed(random_number()) }
 
 pub fn toggle_spotlight(clue: Clue) {
   @spotlight = if @spotlight == clue or not @crossing.clues.has(clue) { none } else { clue }
@@ -80,9 +119,14 @@ pub fn turn_arrow(steps: Int) {
 
 pub fn call_wind() {
   guess = @sketch.point() else return
-  @voyage.call(guess)
+  if edit @pond is some(pond) {
+    pond.call(guess)
+  } else {
+    @voyage.call(guess)
+    save()
+  }
+
   @called_at = Clock.monotonic()
-  save()
   turn_page()
 }
 
@@ -91,12 +135,25 @@ pub fn has_just_called() -> Bool {
 }
 
 pub fn sail_on() {
-  @voyage.sail_on()
-  save()
+  if edit @pond is some(pond) {
+    pond.next_round()
+    show_round_in_address()
+  } else {
+    @voyage.sail_on()
+    save()
+  }
+
   turn_page()
 }
 
 pub fn start_voyage() { router.push("?voyage={random_seed()}") }
+
+pub fn start_practice(clues: Clues) {
+  router.push(links.address_of(Round { number: random_number(), clues }))
+}
+
+// This goes Back if the player came from a voyage, and otherwise to an address that names none.
+pub fn leave_pond() { router.return_to("?") }
 
 // A tab that was asleep may only find out here that another has already called this crossing.
 fn save() {
@@ -109,7 +166,7 @@ fn catch_up() {
   standing = @history.value.standing(@voyage)
   if standing == @voyage { return }
   @voyage = standing
-  turn_page()
+  if @pond is none { turn_page() } else { @waiting_sketch = Sketch() }
 }
 
 // Clears away what belonged to the last stage. An explanation begins from the bay as it stood.

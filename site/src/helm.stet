@@ -43,11 +43,16 @@ pub view GuessControls() {
   </div>
 }
 
+fn way_on() -> Str {
+  if game.pond is not none { return "Next round" }
+  if game.voyage.calls.size < crossing_count { "Sail on" } else { "Go ashore" }
+}
+
 pub view ExplanationControls() {
   <div class="buttons">
     <button class="replay" on.click={game.replay()}><Icon name={icons.repeat}/>"Replay"</button>
     <button class="primary" autofocus aria-describedby="verdict" on.click={game.sail_on()}>
-      if game.voyage.calls.size < crossing_count { "Sail on" } else { "Go ashore" }
+      {way_on()}
       <Icon name={icons.arrow_right}/>
     </button>
   </div>

@@ -1,6 +1,7 @@
 // The end of a voyage: a rank, and a row for each crossing.
 import fields
 import extra/data_table
+import ./crossing { Crossing, Passage }
 import ./ducks { Ducks }
 import ./game
 import ./voyage { Outcome, crossing_count, most_ducks }
@@ -48,7 +49,24 @@ pub view Logbook() {
   </p>
   <data_table.Table table={@log} label="Logbook" cards={false} class="logbook">
     view cell(entry, field) {
-      if field == "ducks" { <Ducks count={entry.ducks}/> } else { "{@log.cell_text(entry, field)}" }
+      match field {
+        "crossing" => <PracticeLink title={entry.crossing}/>
+        "ducks" => <Ducks count={entry.ducks}/>
+        else => "{@log.cell_text(entry, field)}"
+      }
     }
   </data_table.Table>
+  <p class="muted">"Press a crossing’s name to practice with its clues."</p>
+}
+
+view PracticeLink(title: Str) {
+  passage = Passage.all.first_where(other => other.title == title) else panic("no such passage")
+
+  <button
+    class="link"
+    aria-label="Practice {title}"
+    on.click={game.start_practice(Crossing(game.voyage.seed, passage).clues)}
+  >
+    {title}
+  </button>
 }

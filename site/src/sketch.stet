@@ -21,6 +21,9 @@ pub fn Sketch.arrow(self) -> Streak? {
   @kept
 }
 
+// The sketch as it would be if any drag were interrupted.
+pub fn Sketch.at_rest(self) -> Sketch { Sketch { kept: @kept } }
+
 pub fn Sketch.is_dragging(self) -> Bool { @drag is not none }
 
 // The compass point that the arrow is assigned to.

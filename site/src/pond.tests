@@ -1,0 +1,134 @@
+// Most of these play rounds 12 to 15, whose velocities are these, in tenths of a knot east and
+// north.
+//
+//     round   wind           current    tub
+//     12      48, 48   NE    -76, 94    -7, 46
+//     13      28, 68   NNE   122, -28   75, 4
+//     14      0, 68    N     -132, 35   -88, -2
+//     15      -23, 55  NNW   -88, -63   -86, 6
+import test_tabs { BrowserTab, css, wait }
+import ./clues { Clue }
+import ./helpers { call_wind, draw_arrow, open_game, sail }
+import ./words { caption_of }
+
+with test_tabs
+
+fn heading(tab: BrowserTab) -> Text { tab.texts(css("h2")).join("") }
+
+fn clues_shown(tab: BrowserTab) -> List<Clue> {
+  label = tab.name_of(css("canvas"))
+  Clue.all.filter(clue => label.contains("{caption_of(clue).name}: "))
+}
+
+// All that tells one voyage and stage from another.
+fn position(tab: BrowserTab) -> List<Text> {
+  [tab.address(), tab.name_of(css("canvas"))] + tab.texts(css("h2, .score, .story"))
+}
+
+test "a round is played, scored and explained, and a reload starts it afresh" {
+  tab = open_game("/?practice=12&clues=ripples,foam")
+  expect heading(tab) == "Round 12" and not tab.is_visible(css(".prompt"))
+  call_wind(tab, 22.0)
+  expect tab.name_of(css(".verdict .ducks")) == "2 ducks"
+  expect tab.texts(css(".working li")) == [
+    "Foam 12.1 knots toward north-west (321°)",
+    "Ripples 13.2 knots toward east-south-east (110°)",
+    "Wind 6.8 knots toward north-east (45°)",
+  ]
+  tab.reload()
+  expect heading(tab) == "Round 12" and tab.is_disabled("Call the wind")
+  expect tab.stored_keys(:local) == []
+}
+
+test "the next round keeps the clues, and 1 follows 999,999" {
+  tab = open_game("/?practice=999999&clues=smoke")
+  call_wind(tab, 67.0)
+  tab.click("Next round")
+  expect heading(tab) == "Round 1" and clues_shown(tab) == [:smoke]
+  expect tab.address() == "/?practice=1&clues=smoke" and tab.is_disabled("Call the wind")
+}
+
+test "a round can be played with the keys alone, and two quick Enters don't skip its explanation" {
+  tab = open_game("/?practice=14")
+  for key in ["right", "enter", "enter"] { tab.press(key) }
+  expect heading(tab) == "Round 14" and tab.is_visible("Dead on!")
+  wait(1s)
+  tab.press("enter")
+  expect heading(tab) == "Round 15" and tab.stored_keys(:local) == []
+}
+
+// The voyage that was sailed last is another, so that it can't be mistaken for the one that's left.
+test "from any screen of a voyage, both ways back return to it, even after a reload" {
+  set_time_limit(120s)
+  stage = each(0..3)
+  tab = open_game()
+  if stage > 0 { sail(tab, List.filled(6, 22.0)) }
+  if stage > 0 { call_wind(tab, 22.0) }
+  if stage > 1 { tab.click("Go ashore") }
+  other = open_game("/?voyage=7")
+  call_wind(other, 0.0)
+  other.close()
+  (before, saved) = (position(tab), tab.stored(:local, "history"))
+  for (is_reloaded, is_by_button) in [(false, true), (false, false), (true, true), (true, false)] {
+    wait(1s)
+    tab.click("Practice")
+    expect heading(tab).starts_with("Round ") and clues_shown(tab) == Clue.all
+    sail(tab, [0.0])
+    if is_reloaded { tab.reload() }
+    draw_arrow(tab, 90.0)
+    if is_by_button { tab.click("Back to the voyage") } else { tab.back() }
+    expect position(tab) == before and tab.stored(:local, "history") == saved
+    expect stage > 0 or tab.is_disabled("Call the wind")
+  }
+}
+
+test "an arrow that was left on a crossing waits there, and doesn't come to the pond" {
+  tab = open_game()
+  draw_arrow(tab, 90.0)
+  tab.click("Practice")
+  expect tab.is_disabled("Call the wind")
+  draw_arrow(tab, 180.0)
+  tab.click("Back to the voyage")
+  expect tab.texts(css(".readout b")) == ["east"]
+}
+
+test "after a practice link, the way back takes up the voyage that was sailed last, or a new one" {
+  tab = open_game("/?voyage=7")
+  tab.visit("/?practice=12")
+  has_sailed = each(true, false)
+  if has_sailed { sail(open_game(), [22.0]) }
+  tab.click("Back to the voyage")
+  expect heading(tab) == if has_sailed { "Cold Chimney" } else { "Breakfast Bay" }
+  expect tab.address().starts_with("/?voyage=") and tab.address() != "/?voyage=7"
+  expect (tab.address() == "/?voyage=42") == has_sailed
+}
+
+test "another tab can sail on meanwhile, without disturbing the round" {
+  (tab, other) = (open_game(), open_game())
+  draw_arrow(tab, 180.0)
+  tab.click("Practice")
+  draw_arrow(tab, 90.0)
+  sail(other, [22.0])
+  wait(1s)
+  expect heading(tab).starts_with("Round ") and tab.is_enabled("Call the wind")
+  tab.click("Back to the voyage")
+  expect heading(tab) == "Cold Chimney" and tab.is_disabled("Call the wind")
+}
+
+test "one Back undoes 25 rounds, and the logbook opens a round with a crossing's clues" {
+  set_time_limit(120s)
+  tab = open_game("/?voyage=777")
+  call_wind(tab, 22.0)
+  saved = tab.stored(:local, "history")
+  tab.click("Practice")
+  sail(tab, List.filled(25, 0.0))
+  tab.back()
+  expect heading(tab) == "Breakfast Bay" and tab.name_of(css(".verdict .ducks")) == "1 duck"
+  expect tab.stored_keys(:local) == ["history"] and tab.stored(:local, "history") == saved
+
+  tab.click("Sail on")
+  sail(tab, List.filled(6, 22.0))
+  tab.click("Practice Clearwater Race")
+  expect clues_shown(tab) == [:ripples, :track, :spray]
+  expect tab.address().ends_with("&clues=ripples,track,spray")
+}
