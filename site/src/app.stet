@@ -29,6 +29,7 @@ view Page() {
     </header>
     <Bay/>
     <div class="panel" key={game.phase}>
+      if game.was_link_bad { <BadLink/> }
       if game.phase == :home {
         <Logbook/>
       } else {
@@ -46,6 +47,12 @@ view Page() {
     <toasts.ToastList/>
     <tooltips.Tooltips/>
   </main>
+}
+
+view BadLink() {
+  instead = if game.pond is none { "another voyage" } else { "a round with all six clues" }
+
+  <p class="alert warning" role="alert">"That link was no good, so here’s {instead}."</p>
 }
 
 view Heading() {

@@ -32,6 +32,9 @@ var waiting_sketch = Sketch()
 // The clue that the player has asked to see by itself.
 pub var spotlight: Clue? = none
 
+// The page says so until it's next turned.
+pub var was_link_bad = false
+
 var called_at: MonotonicTime? = none
 
 // The bay's clock stops while an answer is explained, and the explanation's clock runs.
@@ -74,7 +77,10 @@ fn follow_voyage_link() {
     @sketch = @waiting_sketch
   }
 
-  if linked_seed() is none { router.replace("?voyage={seed}") }
+  if linked_seed() is none {
+    @was_link_bad = router.query("voyage") is not none
+    router.replace("?voyage={seed}")
+  }
 }
 
 fn follow_practice_link(number: Str) {
@@ -87,7 +93,10 @@ fn follow_practice_link(number: Str) {
     turn_page()
   }
 
-  if linked is none { show_round_in_address() }
+  if linked is none {
+    @was_link_bad = true
+    show_round_in_address()
+  }
 }
 
 // A visit to the pond is one step in the browser's history, however many rounds it has.
@@ -173,6 +182,7 @@ fn catch_up() {
 fn turn_page() {
   @sketch = Sketch()
   @spotlight = none
+  @was_link_bad = false
   if @phase == :explaining { replay() } else { @bay_seconds = 0.0 }
 
   // On a phone, the top of the words may have been scrolled out of sight.

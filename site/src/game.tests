@@ -1,6 +1,6 @@
 // A voyage that's under way can always be come back to.
 import random
-import test_tabs { BrowserTab, css, open_tab }
+import test_tabs { BrowserTab, css, open_tab, role }
 
 with test_tabs
 
@@ -33,6 +33,17 @@ test "a reload before the first call keeps the puzzle" {
   before = position(tab)
   tab.reload()
   expect position(tab) == before
+}
+
+test "a bad voyage link takes up the voyage that was sailed last, and says that it was no good" {
+  tab = open_tab("/?voyage=42")
+  call_north(tab)
+  (address, is_bad) = each(("/?voyage=1000000", true), ("/?voyage=", true), ("/", false))
+  tab.visit(address)
+  expect tab.address() == "/?voyage=42"
+  expect tab.is_visible("That link was no good, so here’s another voyage.") == is_bad
+  tab.click("Sail on")
+  expect tab.count(role(:alert)) == 0
 }
 
 test "Back returns to the voyage that a new one interrupted" {

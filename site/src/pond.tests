@@ -6,7 +6,7 @@
 //     13      28, 68   NNE   122, -28   75, 4
 //     14      0, 68    N     -132, 35   -88, -2
 //     15      -23, 55  NNW   -88, -63   -86, 6
-import test_tabs { BrowserTab, css, wait }
+import test_tabs { BrowserTab, css, role, wait }
 import ./clues { Clue }
 import ./helpers { call_wind, draw_arrow, open_game, sail }
 import ./words { caption_of }
@@ -131,4 +131,16 @@ test "one Back undoes 25 rounds, and the logbook opens a round with a crossing's
   tab.click("Practice Clearwater Race")
   expect clues_shown(tab) == [:ripples, :track, :spray]
   expect tab.address().ends_with("&clues=ripples,track,spray")
+}
+
+test "a bad practice link opens a round with all six clues, says so, and is put right" {
+  query =
+    each("12&clues=flag,ripples,spray", "12&clues=", "12&clues=smoke,kite", "0", "&clues=smoke")
+  tab = open_game("/?practice={query}")
+  round = heading(tab)
+  expect clues_shown(tab) == Clue.all and (round == "Round 12") == query.starts_with("12")
+  expect tab.texts(role(:alert)) == ["That link was no good, so here’s a round with all six clues."]
+  expect tab.address() == "/?practice={round.replace("Round ", "")}"
+  if each(true, false) { tab.reload() } else { call_wind(tab, 0.0) }
+  expect heading(tab) == round and tab.count(role(:alert)) == 0
 }
