@@ -135,6 +135,10 @@
   line-height: 1.5;
 }
 
+.switches { display: grid; grid-template-columns: repeat(auto-fit, minmax(5.75rem, 1fr)); gap: 0 0.25rem }
+.switches label { gap: 0.375rem; padding-block: 0.375rem; font-size: 0.8125rem; font-weight: 600 }
+.needed { margin: 0; color: #ffd23f; font-size: 0.875rem }
+
 .recipe {
   padding: 0.625rem 0.75rem;
   border: 1px solid var(--border);

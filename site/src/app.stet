@@ -10,7 +10,7 @@ import ./helm { ExplanationControls, GuessControls, HomeControls }
 import ./help { Help }
 import ./keys
 import ./logbook { Logbook }
-import ./pond { PondHeading }
+import ./pond { PondHeading, Switches }
 import ./verdict { Verdict }
 import ./voyage { crossing_count }
 
@@ -28,12 +28,18 @@ view Page() {
       <Help/>
     </header>
     <Bay/>
-    <div class="panel" key={game.phase}>
+    <div class="panel" id="panel">
       if game.was_link_bad { <BadLink/> }
       if game.phase == :home {
         <Logbook/>
       } else {
-        if game.pond is some(pond) { <PondHeading round={pond.round}/> } else { <Heading/> }
+        if game.pond is some(pond) {
+          <PondHeading round={pond.round}/>
+          <Switches clues={pond.round.clues}/>
+        } else {
+          <Heading/>
+        }
+
         if game.outcome is some(outcome) { <Verdict outcome={outcome}/> } else { <Briefing/> }
       }
     </div>

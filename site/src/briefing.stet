@@ -10,7 +10,7 @@ pub view Briefing() {
   }
   <Recipe route={game.crossing.clues.route}/>
   <ul class="clues" aria-label="Clues">
-    for clue in Clue.all { <li><ClueButton clue={clue}/></li> }
+    for clue in Clue.all if game.pond is none or game.crossing.clues.has(clue) { <li><ClueButton clue={clue}/></li> }
   </ul>
   <p class="muted">"The longer a clue, the faster. Press a name to pick one out."</p>
 }

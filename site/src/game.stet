@@ -32,8 +32,9 @@ var waiting_sketch = Sketch()
 // The clue that the player has asked to see by itself.
 pub var spotlight: Clue? = none
 
-// The page says so until it's next turned.
+// The page says that a link was no good, or that a clue can't be spared, until the next stage.
 pub var was_link_bad = false
+pub var needed_clue: Clue? = none
 
 var called_at: MonotonicTime? = none
 
@@ -164,6 +165,16 @@ pub fn start_practice(clues: Clues) {
 // This goes Back if the player came from a voyage, and otherwise to an address that names none.
 pub fn leave_pond() { router.return_to("?") }
 
+// This doesn't scroll, so that the next switch is still at hand.
+pub fn switch_clue(clue: Clue) {
+  if edit @pond is some(pond) and pond.switch(clue) {
+    show_round_in_address()
+    clear_stage()
+  } else {
+    @needed_clue = clue
+  }
+}
+
 // A tab that was asleep may only find out here that another has already called this crossing.
 fn save() {
   latest = @voyage
@@ -178,15 +189,21 @@ fn catch_up() {
   if @pond is none { turn_page() } else { @waiting_sketch = Sketch() }
 }
 
-// Clears away what belonged to the last stage. An explanation begins from the bay as it stood.
 fn turn_page() {
+  clear_stage()
+
+  // The top of the words may have been scrolled out of sight, in their panel or with a phone's page.
+  Window.scroll("panel", 0, 0)
+  Window.scroll_into_view("masthead")
+}
+
+// Clears away what belonged to the last stage. An explanation begins from the bay as it stood.
+fn clear_stage() {
   @sketch = Sketch()
   @spotlight = none
   @was_link_bad = false
+  @needed_clue = none
   if @phase == :explaining { replay() } else { @bay_seconds = 0.0 }
-
-  // On a phone, the top of the words may have been scrolled out of sight.
-  Window.scroll_into_view("masthead")
 }
 
 pub fn replay() { @explanation_seconds = 0.0 }

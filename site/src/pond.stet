@@ -1,7 +1,9 @@
 // The parts of the page that only the Practice Pond has.
 import icons { Icon }
+import ./clues { Clue, Clues }
 import ./game
 import ./practice { Round }
+import ./words { caption_of }
 
 pub view PondHeading(round: Round) {
   <div class="pond-heading">
@@ -12,5 +14,28 @@ pub view PondHeading(round: Round) {
     <button class="small" on.click={game.leave_pond()}>
       <Icon name={icons.arrow_left}/>"Back to the voyage"
     </button>
+  </div>
+}
+
+pub view Switches(clues: Clues) {
+  <div>
+    <div class="switches" role="group" aria-label="Clues to practice with">
+      for clue in Clue.all {
+        <label style.color={caption_of(clue).color}>
+          <input
+            type="checkbox"
+            role="switch"
+            checked={clues.has(clue)}
+            on.change={game.switch_clue(clue)}
+          />
+          {caption_of(clue).name}
+        </label>
+      }
+    </div>
+    <p class="needed" role="status">
+      if game.needed_clue is some(clue) {
+        "That clue is needed: without the {clue.name}, the rest wouldn’t give the wind."
+      }
+    </p>
   </div>
 }

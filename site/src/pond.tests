@@ -144,3 +144,58 @@ test "a bad practice link opens a round with all six clues, says so, and is put 
   if each(true, false) { tab.reload() } else { call_wind(tab, 0.0) }
   expect heading(tab) == round and tab.count(role(:alert)) == 0
 }
+
+fn switch_for(name: Str) -> Text { role(:switch, name) }
+
+test "each switch moves on a round, and a clue that's needed can't be switched off" {
+  tab = open_game("/?practice=12")
+  for name in ["Smoke", "Track", "Ripples"] { tab.click(switch_for(name)) }
+  expect heading(tab) == "Round 15" and tab.address() == "/?practice=15&clues=flag,foam,spray"
+  expect tab.texts(css(".clues b")) == ["Flag", "Foam", "Spray"]
+  before = position(tab)
+  tab.reload()
+  expect position(tab) == before and clues_shown(tab) == [:flag, :foam, :spray]
+  expect Clue.all.filter(clue => tab.is_checked(switch_for(caption_of(clue).name)))
+    == clues_shown(tab)
+
+  draw_arrow(tab, 90.0)
+  for name in ["Flag", "Foam", "Spray"] {
+    tab.click(switch_for(name))
+    expect tab.texts(css(".needed"))
+      == ["That clue is needed: without the {name.lower_ascii()}, the rest wouldn’t give the wind."]
+
+    expect position(tab) == before and tab.is_checked(switch_for(name))
+    expect tab.texts(css(".readout b")) == ["east"]
+  }
+
+  tab.click(switch_for("Smoke"))
+  expect heading(tab) == "Round 16" and clues_shown(tab) == [:smoke, :flag, :foam, :spray]
+  expect tab.is_disabled("Call the wind") and not tab.has_text(css(".panel"), "needed")
+}
+
+test "a switch works by keyboard during an explanation, and keeps the focus" {
+  tab = open_game()
+  tab.click("Practice")
+  call_wind(tab, 0.0)
+  expect tab.is_focused("Next round")
+  wait(1s)
+  tab.press_in(switch_for("Foam"), "space")
+  expect tab.is_visible("Call the wind") and not clues_shown(tab).has(:foam)
+  expect tab.is_focused(switch_for("Foam"))
+  tab.back()
+  expect tab.address() == "/?voyage=42"
+}
+
+test "in a short window, the verdict and each new round begin at the top of the words" {
+  tab = open_game(each("/?practice=12", "/?voyage=42"))
+  tab.resize(800, 320)
+  top = tab.bounding_box(css("h2")).y
+  for button in ["Call the wind", css(".helm .primary")] {
+    tab.press("right")
+    tab.scroll_by(css(".panel"), 0.0, 900.0)
+    wait(1s)
+    expect tab.bounding_box(css("h2")).y < top
+    tab.click(button)
+    expect tab.bounding_box(css("h2")).y == top
+  }
+}

@@ -1,5 +1,5 @@
 // A visit to the Practice Pond: the round that's under way, and how it stands.
-import ./clues { Clues }
+import ./clues { Clue, Clues, Route }
 import ./compass { Point, point_of }
 import ./crossing { Crossing }
 import ./voyage { Outcome, Phase }
@@ -54,4 +54,25 @@ pub fn Practice.next_round(edit self) {
   }
 
   if @guess is not none { self = Practice { round: @round.next() } }
+}
+
+// Switches a clue on or off, and moves on a round. It's refused just when the clue is needed.
+pub fn Practice.switch(edit self, clue: Clue) -> Bool {
+  spec was = old @round
+  claim result == any route: Route {
+    every leg in route.legs() { was.clues.has(leg.clue) != (leg.clue == clue) }
+  }
+
+  claim if result {
+    @round.number == was.next().number and @guess is none and every other: Clue {
+      @round.clues.has(other) == (was.clues.has(other) != (other == clue))
+    }
+  } else {
+    was.clues.has(clue) and identical(self, old self)
+  }
+
+  wanted = Clue.all.filter(other => @round.clues.has(other) != (other == clue))
+  clues = Clues.only(wanted) else return false
+  self = Practice(Round { number: @round.next().number, clues })
+  true
 }
