@@ -148,6 +148,7 @@
 }
 
 .recipe b { color: white }
+.recipe, .show-sum { flex: none; min-height: 2.625rem; outline-offset: 0 }
 
 .clues {
   margin: 0 -0.5rem;

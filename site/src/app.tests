@@ -107,6 +107,21 @@ test "a clue that's been removed is struck out, and is neither painted nor descr
   }
 }
 
+test "only The Deeps hides its sum, and only until it's asked for" {
+  set_time_limit(120s)
+  tab = open_game()
+  for passage in Passage.all {
+    expect tab.is_visible("Show the sum") == (passage == :deeps)
+    expect tab.has_text(css(".panel"), "= Wind") == (passage != :deeps)
+    if passage == :deeps {
+      tab.click("Show the sum")
+      expect tab.texts(css(".recipe")) == ["Foam + Ripples = Wind"]
+    }
+
+    sail(tab, [0.0])
+  }
+}
+
 test "on the sixth crossing, the kite is painted well away from the wind" {
   set_time_limit(120s)
   tab = open_game()

@@ -8,16 +8,23 @@ pub view Briefing() {
   if game.pond is none {
     <p class="story">{words.story_of(game.crossing.passage)}</p>
   }
-  <Recipe route={game.crossing.clues.route}/>
+  if game.shows_sum {
+    <Recipe route={game.crossing.clues.route}/>
+  } else {
+    <button class="show-sum" on.click={game.show_sum()}>"Show the sum"</button>
+  }
   <ul class="clues" aria-label="Clues">
-    for clue in Clue.all if game.pond is none or game.crossing.clues.has(clue) { <li><ClueButton clue={clue}/></li> }
+    for clue in Clue.all if game.pond is none or game.crossing.clues.has(clue) {
+      <li><ClueButton clue={clue}/></li>
+    }
   </ul>
   <p class="muted">"The longer a clue, the faster. Press a name to pick one out."</p>
 }
 
-// The sum that gives the wind, such as "Track + Flag = Wind".
+// The sum that gives the wind, such as "Track + Flag = Wind". It takes the focus from the button
+// that showed it.
 pub view Recipe(route: Route) {
-  <p class="recipe">
+  <p class="recipe" tabindex={if game.has_hidden_sum { -1 }} autofocus={game.has_hidden_sum}>
     for i, leg in route.legs() key i {
       if i > 0 { " + " }
       <b style.color={caption_of(leg.clue).color}>{words.name_of(leg)}</b>

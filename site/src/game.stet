@@ -32,6 +32,11 @@ var waiting_sketch = Sketch()
 // The clue that the player has asked to see by itself.
 pub var spotlight: Clue? = none
 
+// The pond keeps its sums back until they're asked for, and so does the crossing that's a riddle.
+var has_asked_for_sum = false
+pub live has_hidden_sum = @pond is not none or @crossing.passage == :deeps
+pub live shows_sum = @has_asked_for_sum or not @has_hidden_sum
+
 // The page says that a link was no good, or that a clue can't be spared, until the next stage.
 pub var was_link_bad = false
 pub var needed_clue: Clue? = none
@@ -115,6 +120,8 @@ pub fn toggle_spotlight(clue: Clue) {
   @spotlight = if @spotlight == clue or not @crossing.clues.has(clue) { none } else { clue }
 }
 
+pub fn show_sum() { @has_asked_for_sum = true }
+
 pub fn start_arrow(pointer: Int, at: Vector) {
   if @phase == :guessing { @sketch.press(pointer, at) }
 }
@@ -192,7 +199,8 @@ fn catch_up() {
 fn turn_page() {
   clear_stage()
 
-  // The top of the words may have been scrolled out of sight, in their panel or with a phone's page.
+  // The top of the words may have been scrolled out of sight, in their panel or with a phone's
+  // page.
   Window.scroll("panel", 0, 0)
   Window.scroll_into_view("masthead")
 }
@@ -201,6 +209,7 @@ fn turn_page() {
 fn clear_stage() {
   @sketch = Sketch()
   @spotlight = none
+  @has_asked_for_sum = false
   @was_link_bad = false
   @needed_clue = none
   if @phase == :explaining { replay() } else { @bay_seconds = 0.0 }

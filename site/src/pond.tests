@@ -199,3 +199,14 @@ test "in a short window, the verdict and each new round begin at the top of the 
     expect tab.bounding_box(css("h2")).y == top
   }
 }
+
+test "the sum is hidden in each round until it's asked for" {
+  tab = open_game("/?practice=12&clues=flag,track,foam")
+  for is_by_switch in [true, false, true] {
+    expect not tab.has_text(css(".panel"), "= Wind")
+    wait(1s)
+    tab.press_in("Show the sum", "enter")
+    expect tab.texts(css(".recipe")) == ["Track + Flag = Wind"] and tab.is_focused(css(".recipe"))
+    if is_by_switch { tab.click(switch_for("Foam")) } else { sail(tab, [0.0]) }
+  }
+}
