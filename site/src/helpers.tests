@@ -10,6 +10,8 @@
 //     6          -68, 28   WNW    52, 97     9, 57
 //     7          77, -32   ESE    51, 70     44, 20
 import test_tabs { BrowserTab, TestColor, css, open_blank_tab, wait }
+import ./chain { Chain }
+import ./clues { Clue, Leg }
 import ./vector { Streak, Vector }
 
 // In this window the canvas is 720 pixels square, so a pixel is one of the picture's units.
@@ -82,4 +84,21 @@ pub fn sail(tab: BrowserTab, bearings: [F64]) {
 pub fn distance_to(streak: Streak, place: Vector) -> F64 {
   share = (place - streak.tail).along(streak.span().unit()) / streak.span().length()
   (place - streak.at(share.clamp(0.0, 1.0))).length()
+}
+
+// Every chain of one, two or three clues.
+pub fn every_chain() -> List<Chain> {
+  legs = Clue.all.flat_map(clue => [Leg { clue }, Leg { clue, is_reversed: true }])
+  var chains: List<Chain> = [Chain()], next = 0
+  while next < chains.size {
+    for leg in legs {
+      var longer = copy chains[next]
+      longer.lay(leg)
+      if longer != chains[next] { chains.push(longer) }
+    }
+
+    next += 1
+  }
+
+  chains[1..]
 }

@@ -1,6 +1,7 @@
 // What the page calls things, and the colors that go with the names.
 import ./arrow { Arrow }
-import ./clues { Clue, Leg, Route }
+import ./chain { Chain, wind }
+import ./clues { Clue, Conditions, Leg, Route }
 import ./compass { point_of }
 import ./crossing { Crossing, Passage }
 
@@ -76,6 +77,14 @@ pub fn moral_of(route: Route) -> Str {
     :foam_spray_flag => "The foam and the reversed spray give the tub’s course, which is the dotted line. That and the flag make a second triangle, and the true wind closes it."
     :smoke_alone => "The chimney stands still, so its smoke needs no correction."
   }
+}
+
+pub fn what_it_makes(chain: Chain) -> Text {
+  claim (result == "the wind") == every day: Conditions { chain.total(day) == day.wind }
+
+  leg = chain.makes() else return "no clue"
+  if leg == wind { return "the wind" }
+  if leg.is_reversed { "the {leg.clue.name}, reversed" } else { "the {leg.clue.name}" }
 }
 
 // A velocity in words, such as "7.2 knots toward south-east (131°)". Whole knots and points alone
