@@ -156,24 +156,30 @@
   list-style: none;
 }
 
-.clues li { margin: 0 }
+.clues li { display: flex; align-items: center; gap: 0.25rem; margin: 0 }
 
-.clues button {
+.clues .plain {
   display: grid;
   grid-template-columns: 5.75rem 1fr;
   align-items: center;
-  width: 100%;
+  flex: 1;
   padding: 0.4rem 0.5rem;
   border-radius: 8px;
   text-align: start;
 }
 
-.clues button:enabled:hover, .clues button[aria-pressed="true"] { background: var(--card) }
-.clues button[aria-pressed="true"] { box-shadow: inset 0 0 0 1px var(--muted-foreground) }
-.clues button:disabled { opacity: 0.6 }
-.clues button:disabled .clue-name { filter: grayscale(1); text-decoration: line-through }
-.clues button:disabled small { font-style: italic }
+.clues .plain:enabled:hover, .clues .plain[aria-pressed="true"] { background: var(--card) }
+.clues .plain[aria-pressed="true"] { box-shadow: inset 0 0 0 1px var(--muted-foreground) }
+.clues .plain:disabled { opacity: 0.6 }
+.clues .plain:disabled .clue-name { filter: grayscale(1); text-decoration: line-through }
+.clues .plain:disabled small { font-style: italic }
 .clues small { color: var(--muted-foreground); font-size: 0.8125rem }
+
+/* At the pond, a clue's meaning goes under its name, to leave room for laying it. */
+.clues li:has(.small) .plain { grid-template-columns: 1fr; gap: 0; padding-block: 0.1875rem }
+.clues li:has(.small) { padding-inline-end: 0.5rem }
+.clues li:has(.small) small { font-size: 0.75rem; line-height: 1.3 }
+.clues .small, .chain button { flex: none; min-width: 2.75rem; height: 2.25rem; background: var(--secondary) }
 
 .clue-name {
   display: flex;
@@ -226,6 +232,10 @@
 
 .toasts { --toasts-inset: auto 1rem 6rem auto }
 
+.chain { display: flex; align-items: center; justify-content: space-between; gap: 0.5rem }
+.chain p { margin: 0; color: var(--muted-foreground); font-size: 0.875rem; line-height: 1.3 }
+.chain b { color: white }
+
 .readout { margin: 0; color: var(--muted-foreground); font-size: 0.9375rem }
 .readout b { color: #ffd23f }
 
@@ -265,6 +275,9 @@
   .stage { position: sticky; top: 0; z-index: 1; height: min(100vw, 56dvh) }
   .panel { flex: 1 }
   .helm { position: sticky; bottom: 0; padding-block: 0.625rem }
+
+  /* A control that gets the focus is brought out from under the two. */
+  .panel :is(button, input) { scroll-margin-block: calc(min(100vw, 56dvh) + 0.5rem) 10.5rem }
 }
 
 /* In a window that's short too, as when it's zoomed, the buttons would leave the words no room, and
@@ -272,6 +285,13 @@
 @media (max-width: 35rem) and (max-height: 28rem) {
   .helm { position: static }
   .prompt { display: none }
+}
+
+/* In a short window the chain takes the place of the readout, which the arrow's own name repeats. */
+@media (max-height: 40rem) {
+  .helm:has(.chain) { gap: 0.375rem; padding-block: 0.5rem }
+  .chain p { font-size: 0.75rem }
+  .chain + .readout { position: absolute; width: 1px; height: 1px; overflow: hidden; clip-path: inset(50%) }
 }
 
 /* On a small screen the prompt keeps to the very edge, so that it doesn't cover a clue. */

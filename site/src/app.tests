@@ -169,7 +169,6 @@ fn is_prompt_among_the_clues(tab: BrowserTab) -> Bool {
   (from_middle - prompt.height / 2.0) * 720.0 / min(bay.width, bay.height) <= 285.0
 }
 
-// The widths and heights lie on both sides of each of the style sheet's changes.
 test "in any window from 320 by 240 up, the bay and the words have room, and nothing is cut off" {
   set_time_limit(120s)
   stage = each(0..4)
@@ -178,6 +177,19 @@ test "in any window from 320 by 240 up, the bay and the words have room, and not
   if stage > 1 { call_wind(tab, 22.0) }
   if stage > 2 { tab.click("Go ashore") }
 
+  expect cramped_windows(tab) == []
+}
+
+test "the pond fits those windows too, with its longest chain or its explanation" {
+  set_time_limit(120s)
+  tab = open_game("/?practice=999999")
+  for name in ["ripples", "spray", "track"] { tab.click("Lay the {name} reversed") }
+  if each(true, false) { call_wind(tab, 0.0) }
+  expect cramped_windows(tab) == []
+}
+
+// The widths and heights lie on both sides of each of the style sheet's changes.
+fn cramped_windows(tab: BrowserTab) -> List<Text> {
   var faults = List<Text>()
   for width in [320, 400, 512, 560, 561, 640, 832, 833, 1400] {
     for height in [240, 320, 480, 560, 840] {
@@ -192,5 +204,5 @@ test "in any window from 320 by 240 up, the bay and the words have room, and not
     }
   }
 
-  expect faults == []
+  faults
 }

@@ -1,7 +1,8 @@
 // What the player reads while they study the bay.
 import icons { Icon }
-import ./clues { Clue, Route }
+import ./clues { Clue, Leg, Route }
 import ./game
+import ./pond { LayButtons }
 import ./words { caption_of }
 
 pub view Briefing() {
@@ -14,8 +15,12 @@ pub view Briefing() {
     <button class="show-sum" on.click={game.show_sum()}>"Show the sum"</button>
   }
   <ul class="clues" aria-label="Clues">
-    for clue in Clue.all if game.pond is none or game.crossing.clues.has(clue) {
-      <li><ClueButton clue={clue}/></li>
+    if game.pond is some(pond) {
+      for clue in pond.round.clues.in_sight() {
+        <li><ClueButton clue={clue}/><LayButtons clue={clue} can_lay={pond.can_lay(clue)}/></li>
+      }
+    } else {
+      for clue in Clue.all { <li><ClueButton clue={clue}/></li> }
     }
   </ul>
   <p class="muted">"The longer a clue, the faster. Press a name to pick one out."</p>
@@ -25,13 +30,17 @@ pub view Briefing() {
 // that showed it.
 pub view Recipe(route: Route) {
   <p class="recipe" tabindex={if game.has_hidden_sum { -1 }} autofocus={game.has_hidden_sum}>
-    for i, leg in route.legs() key i {
-      if i > 0 { " + " }
-      <b style.color={caption_of(leg.clue).color}>{words.name_of(leg)}</b>
-    }
+    <Terms legs={route.legs()}/>
     " = "
     <b>"Wind"</b>
   </p>
+}
+
+pub view Terms(legs: [Leg]) {
+  for i, leg in legs key i {
+    if i > 0 { " + " }
+    <b style.color={caption_of(leg.clue).color}>{words.name_of(leg)}</b>
+  }
 }
 
 table icon_of(clue: Clue) -> icons.Drawing {

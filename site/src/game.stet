@@ -1,7 +1,7 @@
 // The state of the game, and all the ways that it can change.
 import router
 import storage
-import ./clues { Clue, Clues }
+import ./clues { Clue, Clues, Leg }
 import ./history { History }
 import ./links
 import ./practice { Practice, Round }
@@ -180,6 +180,14 @@ pub fn switch_clue(clue: Clue) {
   } else {
     @needed_clue = clue
   }
+}
+
+pub fn lay(leg: Leg) {
+  if edit @pond is some(pond) { pond.lay(leg) }
+}
+
+pub fn take_back() {
+  if edit @pond is some(pond) { pond.take_back() }
 }
 
 // A tab that was asleep may only find out here that another has already called this crossing.

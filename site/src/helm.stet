@@ -3,9 +3,11 @@ import browser
 import icons { Icon }
 import widgets/toasts
 import ./game
+import ./pond { ChainReadout }
 import ./voyage { crossing_count }
 
 pub view GuessControls() {
+  if game.pond is some(pond) { <ChainReadout chain={pond.chain}/> }
   <p class="readout" role="status">
     if game.sketch.point() is some(point) {
       "Your arrow points " <b>{point.title}</b>

@@ -1,6 +1,8 @@
 // The parts of the page that only the Practice Pond has.
 import icons { Icon }
-import ./clues { Clue, Clues }
+import ./briefing { Terms }
+import ./chain { Chain }
+import ./clues { Clue, Clues, Leg }
 import ./game
 import ./practice { Round }
 import ./words { caption_of }
@@ -37,5 +39,43 @@ pub view Switches(clues: Clues) {
         "That clue is needed: without the {clue.name}, the rest wouldn’t give the wind."
       }
     </p>
+  </div>
+}
+
+// These and "Take back" are never really disabled, since they would then drop the keyboard's focus.
+pub view LayButtons(clue: Clue, can_lay: Bool) {
+  <button
+    class="small"
+    aria-label="Lay the {clue.name}"
+    aria-disabled={not can_lay}
+    on.click={game.lay(Leg { clue })}
+  >
+    "Lay"
+  </button>
+  <button
+    class="small"
+    aria-label="Lay the {clue.name} reversed"
+    aria-disabled={not can_lay}
+    on.click={game.lay(Leg { clue, is_reversed: true })}
+  >
+    "Reversed"
+  </button>
+}
+
+pub view ChainReadout(chain: Chain) {
+  <div class="chain">
+    <p role="status">
+      if chain.legs.is_empty() {
+        "Lay up to three clues head to tail, to see what they make."
+      } else {
+        <Terms legs={chain.legs}/>
+        " makes "
+        <b>{words.what_it_makes(chain)}</b>
+        "."
+      }
+    </p>
+    <button class="small" aria-disabled={chain.legs.is_empty()} on.click={game.take_back()}>
+      <Icon name={icons.undo_2}/>"Take back"
+    </button>
   </div>
 }

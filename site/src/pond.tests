@@ -210,3 +210,56 @@ test "the sum is hidden in each round until it's asked for" {
     if is_by_switch { tab.click(switch_for("Foam")) } else { sail(tab, [0.0]) }
   }
 }
+
+fn chain_in(tab: BrowserTab) -> Text { tab.texts(css(".chain [role=status]")).join("") }
+
+const no_chain = "Lay up to three clues head to tail, to see what they make."
+
+test "clues are laid and taken back by keyboard, and the page says what they make" {
+  tab = open_game("/?practice=12&clues=flag,foam,spray")
+  expect tab.is_visible("Lay the foam") and not tab.is_visible("Lay the track")
+  tab.press_in("Lay the foam", "enter")
+  tab.press_in("Lay the spray reversed", "space")
+  expect chain_in(tab) == "Foam + Spray, reversed makes the track."
+  expect tab.is_focused("Lay the spray reversed") and tab.is_disabled("Lay the spray")
+  tab.press_in("Lay the flag", "enter")
+  expect chain_in(tab) == "Foam + Spray, reversed + Flag makes the wind."
+  expect tab.is_disabled("Call the wind")
+
+  for _ in 0..2 { tab.press_in("Take back", "enter") }
+  expect chain_in(tab) == "Foam makes the foam."
+  for name in ["spray", "flag"] { tab.press_in("Lay the {name}", "enter") }
+  expect chain_in(tab) == "Foam + Spray + Flag makes no clue."
+}
+
+test "no fourth clue can be laid, and a call or a switch clears the chain" {
+  tab = open_game("/?practice=12")
+  for name in ["track", "spray", "foam reversed"] { tab.click("Lay the {name}") }
+  expect tab.count(css(".clues .small[aria-disabled=true]")) == 12
+  tab.focus("Lay the smoke")
+  tab.press("enter")
+  expect chain_in(tab) == "Track + Spray + Foam, reversed makes no clue."
+  if each(true, false) { sail(tab, [0.0]) } else { tab.click(switch_for("Smoke")) }
+  expect chain_in(tab) == no_chain and tab.is_disabled("Take back")
+}
+
+test "a voyage has no laying" {
+  tab = open_game()
+  tab.click("Practice")
+  tab.click("Lay the flag")
+  tab.click("Back to the voyage")
+  expect not tab.is_visible("Lay the flag") and not tab.is_visible("Take back")
+}
+
+test "on a phone, the bay, the button in use and the chain's words stay in view while laying" {
+  tab = open_game("/?practice=12")
+  tab.resize(390, 800)
+  for name in ["spray reversed", "smoke reversed", "ripples reversed"] {
+    tab.press_in("Lay the {name}", "enter")
+    wait(1s)
+    (bay, helm) = (tab.bounding_box(css("canvas")), tab.bounding_box(css(".helm")))
+    button = tab.bounding_box("Lay the {name}")
+    expect bay.y >= 0.0 and bay.height == 390.0 and helm.y + helm.height < 801.0
+    expect bay.y + bay.height <= button.y <= helm.y - button.height
+  }
+}

@@ -1,5 +1,6 @@
 // A visit to the Practice Pond: the round that's under way, and how it stands.
-import ./clues { Clue, Clues, Route }
+import ./chain { Chain }
+import ./clues { Clue, Clues, Leg, Route }
 import ./compass { Point, point_of }
 import ./crossing { Crossing }
 import ./voyage { Outcome, Phase }
@@ -18,7 +19,14 @@ fn Round.next(self) -> Round {
   Round { ..copy self, number: @number % 999_999 + 1 }
 }
 
-pub type Practice { pub readonly round: Round, pub readonly guess: Point? = none }
+pub type Practice {
+  pub readonly round: Round,
+  pub readonly guess: Point? = none,
+  pub readonly chain: Chain = Chain(),
+}
+  // Only clues that are in sight are laid, and only before the call.
+  claim every leg in @chain.legs { @round.clues.has(leg.clue) }
+  claim @guess is none or @chain.legs.is_empty()
 
 pub fn Practice.new(round: Round) -> Practice { Practice { round } }
 
@@ -38,12 +46,31 @@ pub fn Practice.outcome(self) -> Outcome? {
   Outcome { passage: crossing.passage, guess, answer: crossing.answer() }
 }
 
+pub fn Practice.can_lay(self, clue: Clue) -> Bool {
+  @guess is none and @round.clues.has(clue) and @chain.has_room_for(clue)
+}
+
+pub fn Practice.lay(edit self, leg: Leg) {
+  claim @round == old @round and @guess == old @guess
+  claim if (old self).can_lay(leg.clue) {
+    @chain.legs == old @chain.legs + [leg]
+  } else {
+    identical(self, old self)
+  }
+
+  if @can_lay(leg.clue) { @chain.lay(leg) }
+}
+
+pub fn Practice.take_back(edit self) { @chain.take_back() }
+
 // A round takes one call, as a crossing does.
 pub fn Practice.call(edit self, guess: Point) {
   claim @round == old @round
   claim if old @guess is none { @guess == guess } else { identical(self, old self) }
 
-  if @guess is none { @guess = guess }
+  if @guess is not none { return }
+  @chain = Chain()
+  @guess = guess
 }
 
 pub fn Practice.next_round(edit self) {

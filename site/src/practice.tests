@@ -30,3 +30,14 @@ test "a round takes one call, and can't be left for the next until it has it" {
   practice.next_round()
   expect practice.round.number == 13 and practice.outcome() is none
 }
+
+test "a clue that's out of sight can't be laid, and nor can any after the call" {
+  var practice = Practice(round_of(12))
+  expect practice.switch(:track)
+  practice.lay(Leg { clue: :track })
+  practice.lay(Leg { clue: :flag })
+  expect practice.chain.legs == [Leg { clue: :flag }]
+  practice.call(:n)
+  practice.lay(Leg { clue: :foam })
+  expect practice.chain.legs == []
+}
