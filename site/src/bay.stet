@@ -4,6 +4,7 @@ import ./game
 import ./paint/compass_rose
 import ./paint/explanation
 import ./paint/harbor
+import ./paint/laid_clues
 import ./paint/pen { Pen }
 import ./paint/picture
 import ./scene { reach, uses_bottom_edge }
@@ -32,6 +33,10 @@ pub view Bay() {
 }
 
 fn description() -> Text {
+  if game.pond is some(pond) and not pond.chain.legs.is_empty() {
+    return "{words.describe(game.crossing)} {words.describe_chain(pond.chain, game.crossing)}"
+  }
+
   if game.phase != :home { return words.describe(game.crossing) }
   "The tub at rest, with {game.ducks_won.with_noun("rubber duck", "rubber ducks")} paddling round it."
 }
@@ -64,6 +69,7 @@ fn paint(pen: Pen) {
 
   picture.paint_bay(pen, game.crossing, scene)
   if game.spotlight is some(clue) { picture.paint_spotlight(pen, scene, clue) }
+  if game.pond is some(pond) { laid_clues.paint_chain(pen, pond.chain, scene.conditions) }
   if (game.sketch.arrow(), game.sketch.point()) is (some(arrow), some(point)) {
     compass_rose.paint_sketch(pen, arrow, point)
   }

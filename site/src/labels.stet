@@ -1,4 +1,5 @@
-// Finds a place for each of the explanation's names, beside its arrow and clear of the others.
+// Finds a place for each name of an explanation or a chain, beside its arrow and clear of the
+// others.
 import ./vector { Streak, Vector }
 
 // A name that's wanted for an arrow. `half` is half of the name's width and height.

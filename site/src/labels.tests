@@ -1,5 +1,7 @@
+import ./clues { Clues }
 import ./crossing { Crossing, Passage }
-import ./helpers { distance_to }
+import ./helpers { distance_to, every_chain }
+import ./laying
 import ./scene { Scene }
 import ./triangle { Triangle }
 import ./voyage { Seed }
@@ -16,10 +18,11 @@ fn labels_of(crossing: Crossing, size: F64, letter: F64) -> List<Label> {
   }
 
   named.push((triangle.wind(), "Wind"))
-  named.map(((arrow, name)) => Label {
-    arrow,
-    half: Vector { x: F64(name.size) * letter / 2.0 + 0.65, y: 0.82 } * size,
-  })
+  named.map(((arrow, name)) => label_for(arrow, name, size, letter))
+}
+
+fn label_for(arrow: Streak, name: Str, size: F64, letter: F64) -> Label {
+  Label { arrow, half: Vector { x: F64(name.size) * letter / 2.0 + 0.65, y: 0.82 } * size }
 }
 
 fn is_inside(spot: Vector, middle: Vector, half: Vector) -> Bool {
@@ -42,8 +45,26 @@ test "in any window and font, every name is on the canvas, and none covers anoth
   is_wide: Bool,
 ) {
   labels = labels_of(Crossing(seed, passage), screen.size, if is_wide { 0.7 } else { 0.5 })
+  expect_clear(labels, screen, 296.0)
+}
+
+test "so is every name of every chain" {
+  set_time_limit(120s)
+  (screen, letter) = (Screen.all[each(0..5)], each(0.5, 0.7))
+  day = Crossing.at_pond(12 + Int(screen), Clues.all()).conditions
+  for chain in every_chain() {
+    arrows = laying.arrows_of(chain, day)
+    labels = List.filled_by(
+      arrows.size,
+      i => label_for(arrows[i], words.name_of(chain.legs[i]), screen.size, letter),
+    )
+    expect_clear(labels, screen, 360.0)
+  }
+}
+
+fn expect_clear(labels: [Label], screen: Screen, rim: F64) {
   corner = Vector { x: screen.right, y: 360.0 }
-  places = places_for(labels, corner, 296.0)
+  places = places_for(labels, corner, rim)
   for i, label in labels {
     expect is_inside(places[i], Vector {}, corner - label.half + Vector { x: 0.01, y: 0.01 })
     for j in 0..i {

@@ -8,7 +8,10 @@
 //     15      -23, 55  NNW   -88, -63   -86, 6
 import test_tabs { BrowserTab, css, role, wait }
 import ./clues { Clue }
-import ./helpers { call_wind, draw_arrow, open_game, sail }
+import ./helpers {
+  call_wind, draw_arrow, has_color, open_game, point_to, sail, streak, wait_for_paint,
+}
+import ./vector { Vector }
 import ./words { caption_of }
 
 with test_tabs
@@ -239,6 +242,7 @@ test "no fourth clue can be laid, and a call or a switch clears the chain" {
   tab.focus("Lay the smoke")
   tab.press("enter")
   expect chain_in(tab) == "Track + Spray + Foam, reversed makes no clue."
+  expect tab.name_of(css("canvas")).ends_with("The chain ends where it began.")
   if each(true, false) { sail(tab, [0.0]) } else { tab.click(switch_for("Smoke")) }
   expect chain_in(tab) == no_chain and tab.is_disabled("Take back")
 }
@@ -262,4 +266,45 @@ test "on a phone, the bay, the button in use and the chain's words stay in view 
     expect bay.y >= 0.0 and bay.height == 390.0 and helm.y + helm.height < 801.0
     expect bay.y + bay.height <= button.y <= helm.y - button.height
   }
+}
+
+// Round 12's foam, reversed spray and flag, worked out by hand at 14 units to the knot.
+const laid_arrows = [
+  (streak(0.0, 0.0, -106.4, -131.6), "#9df5c4"),
+  (streak(-106.4, -131.6, -9.8, -64.4), "#ffb3e1"),
+  (streak(-9.8, -64.4, 67.2, -67.2), "#ff7a66"),
+]
+
+// Each name is on a lozenge of its own color, which is broader than any arrow or clue.
+fn has_lozenge_near(tab: BrowserTab, middle: Vector, color: Str) -> Bool {
+  spots = List.filled_by(
+    400,
+    i => middle + Vector { x: F64(i % 10 - 5) * 24.0, y: F64(i / 10 - 20) * 3.0 },
+  )
+  spots.any(
+    spot => [(0.0, 0.0), (12.0, 0.0), (-12.0, 0.0), (0.0, 17.0), (12.0, 17.0)].all(
+      ((x, y)) => has_color(tab, spot + Vector { x, y }, color)
+    )
+  )
+}
+
+test "the chain is painted head to tail and named, and an arrow from end to end wins three ducks" {
+  set_time_limit(120s)
+  tab = open_game("/?practice=12&clues=flag,foam,spray", is_still: each(true, false))
+  for (arrow, color) in laid_arrows { expect not has_lozenge_near(tab, arrow.middle(), color) }
+  for name in ["foam", "spray reversed", "flag"] { tab.click("Lay the {name}") }
+  wait_for_paint()
+  for (arrow, color) in laid_arrows {
+    expect [0.3, 0.5, 0.8].all(share => has_color(tab, arrow.at(share), color))
+    expect has_lozenge_near(tab, arrow.middle(), color)
+  }
+
+  expect tab.name_of(css("canvas")).ends_with("last head is 6.8 knots toward north-east (45°).")
+  point_to(tab, 0.0, 0.0)
+  tab.pointer_down()
+  point_to(tab, 67.0, -67.0)
+  tab.pointer_up()
+  tab.click("Call the wind")
+  expect tab.name_of(css(".verdict .ducks")) == "3 ducks"
+  expect not tab.name_of(css("canvas")).contains("chain")
 }

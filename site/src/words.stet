@@ -102,3 +102,10 @@ pub fn describe(crossing: Crossing) -> Text {
 
   "The bay from above. {sentences.join(" ")}"
 }
+
+// Where the chain ends, which someone who can see it would read from the picture.
+pub fn describe_chain(chain: Chain, crossing: Crossing) -> Text {
+  total = chain.total(crossing.conditions)
+  if total.is_zero() { return "The chain ends where it began." }
+  "From the chain’s first tail to its last head is {speed_and_way(total)}."
+}
