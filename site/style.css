@@ -57,7 +57,10 @@
   margin: 0;
   font-size: 1.125rem;
   font-weight: 700;
+  white-space: nowrap;
 }
+
+.score small { color: var(--muted-foreground); font-size: 0.75rem; font-weight: 400 }
 
 .ducks { display: inline-flex; gap: 0.25em; vertical-align: middle }
 .duck { width: 1.3em }

@@ -10,7 +10,7 @@ import ./helm { ExplanationControls, GuessControls, HomeControls }
 import ./help { Help }
 import ./keys
 import ./logbook { Logbook }
-import ./pond { PondHeading, Switches }
+import ./pond { PondHeading, PondScore, Switches }
 import ./verdict { Verdict }
 import ./voyage { crossing_count }
 
@@ -21,7 +21,9 @@ view Page() {
   <main class="game dark" on.keydown={keys.press(event)}>
     <header class="masthead" id="masthead">
       <h1>"Read the Wind by Eye"</h1>
-      if game.pond is none {
+      if game.pond is some(pond) {
+        <PondScore tally={pond.tally}/>
+      } else {
         <p class="score"><Duck/>{game.ducks_won}<span class="sr-only">" won"</span></p>
         <button class="small" on.click={game.start_practice(Clues.all())}>"Practice"</button>
       }

@@ -3,9 +3,21 @@ import icons { Icon }
 import ./briefing { Terms }
 import ./chain { Chain }
 import ./clues { Clue, Clues, Leg }
+import ./ducks { Duck }
 import ./game
-import ./practice { Round }
+import ./practice { Round, Tally }
 import ./words { caption_of }
+
+pub view PondScore(tally: Tally) {
+  <p class="score">
+    <Duck is_won={tally.possible > 0}/>
+    if tally.possible == 0 {
+      <small>"No tally yet"</small>
+    } else {
+      "{tally.won} of {tally.possible} " <small>"by eye"</small>
+    }
+  </p>
+}
 
 pub view PondHeading(round: Round) {
   <div class="pond-heading">

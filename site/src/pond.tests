@@ -308,3 +308,40 @@ test "the chain is painted head to tail and named, and an arrow from end to end 
   expect tab.name_of(css(".verdict .ducks")) == "3 ducks"
   expect not tab.name_of(css("canvas")).contains("chain")
 }
+
+fn tally_in(tab: BrowserTab) -> Text { tab.texts(css(".score")).join("") }
+
+test "the tally counts a round whose sum was shown, and not one in which a clue was laid" {
+  tab = open_game("/?practice=12")
+  expect tally_in(tab) == "No tally yet"
+  tab.click("Show the sum")
+  sail(tab, [45.0])
+  call_wind(tab, 0.0)
+  expect tally_in(tab) == "5 of 6 by eye" and not tab.has_text(css(".verdict"), "tally")
+  tab.click("Next round")
+  tab.click("Lay the flag")
+  tab.click("Take back")
+  call_wind(tab, 0.0)
+  expect tab.name_of(css(".verdict .ducks")) == "3 ducks" and tally_in(tab) == "5 of 6 by eye"
+  expect tab.has_text(css(".verdict"), "this round isn’t in the tally")
+  tab.click(switch_for("Smoke"))
+  expect tally_in(tab) == "No tally yet"
+}
+
+test "leaving or reloading clears the tally, and a switch that's refused doesn't" {
+  tab = open_game()
+  tab.click("Practice")
+  for name in ["Smoke", "Flag"] { tab.click(switch_for(name)) }
+  sail(tab, [0.0])
+  tab.click(switch_for("Ripples"))
+  expect tally_in(tab).ends_with(" of 3 by eye")
+  if each(true, false) {
+    tab.reload()
+  } else {
+    tab.click("Back to the voyage")
+    expect tally_in(tab) == "0 won"
+    tab.forward()
+  }
+
+  expect tally_in(tab) == "No tally yet"
+}

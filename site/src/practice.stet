@@ -3,7 +3,7 @@ import ./chain { Chain }
 import ./clues { Clue, Clues, Leg, Route }
 import ./compass { Point, point_of }
 import ./crossing { Crossing }
-import ./voyage { Outcome, Phase }
+import ./voyage { Outcome, Phase, most_ducks }
 
 pub type RoundNumber = Int where 1 <= it <= 999_999
 
@@ -19,14 +19,26 @@ fn Round.next(self) -> Round {
   Round { ..copy self, number: @number % 999_999 + 1 }
 }
 
+// The ducks that were won by eye, and the most that could have been.
+pub data Tally { won: Int = 0, possible: Int = 0 }
+
+// A round is by eye until a clue is laid in it.
 pub type Practice {
   pub readonly round: Round,
   pub readonly guess: Point? = none,
   pub readonly chain: Chain = Chain(),
+  pub readonly is_by_eye: Bool = true,
+  pub readonly tally: Tally = Tally {},
 }
   // Only clues that are in sight are laid, and only before the call.
   claim every leg in @chain.legs { @round.clues.has(leg.clue) }
   claim @guess is none or @chain.legs.is_empty()
+  claim not @is_by_eye or @chain.legs.is_empty()
+  claim 0 <= @tally.won <= @tally.possible
+  // Nothing makes a round count again once a clue has been laid in it, or adds it to the tally.
+  claim every method {
+    if not old @is_by_eye and @round == old @round { not @is_by_eye and @tally == old @tally }
+  }
 
 pub fn Practice.new(round: Round) -> Practice { Practice { round } }
 
@@ -51,14 +63,16 @@ pub fn Practice.can_lay(self, clue: Clue) -> Bool {
 }
 
 pub fn Practice.lay(edit self, leg: Leg) {
-  claim @round == old @round and @guess == old @guess
+  claim @round == old @round and @guess == old @guess and @tally == old @tally
   claim if (old self).can_lay(leg.clue) {
     @chain.legs == old @chain.legs + [leg]
   } else {
     identical(self, old self)
   }
 
-  if @can_lay(leg.clue) { @chain.lay(leg) }
+  if not @can_lay(leg.clue) { return }
+  @is_by_eye = false
+  @chain.lay(leg)
 }
 
 pub fn Practice.take_back(edit self) { @chain.take_back() }
@@ -67,23 +81,32 @@ pub fn Practice.take_back(edit self) { @chain.take_back() }
 pub fn Practice.call(edit self, guess: Point) {
   claim @round == old @round
   claim if old @guess is none { @guess == guess } else { identical(self, old self) }
+  claim if old @guess is none and old @is_by_eye {
+    @outcome() is some(outcome)
+      and @tally.won == old @tally.won + outcome.ducks()
+      and @tally.possible == old @tally.possible + 3
+  }
 
   if @guess is not none { return }
   @chain = Chain()
   @guess = guess
+  if @is_by_eye and @outcome() is some(outcome) {
+    @tally = Tally { won: @tally.won + outcome.ducks(), possible: @tally.possible + most_ducks }
+  }
 }
 
 pub fn Practice.next_round(edit self) {
   claim if old @guess is none {
     identical(self, old self)
   } else {
-    @round == (old @round).next() and @guess is none
+    @round == (old @round).next() and @guess is none and @is_by_eye and @tally == old @tally
   }
 
-  if @guess is not none { self = Practice { round: @round.next() } }
+  if @guess is not none { self = Practice { round: @round.next(), tally: @tally } }
 }
 
-// Switches a clue on or off, and moves on a round. It's refused just when the clue is needed.
+// Switches a clue on or off, and moves on a round with a clear tally. It's refused just when the
+// clue is needed.
 pub fn Practice.switch(edit self, clue: Clue) -> Bool {
   spec was = old @round
   claim result == any route: Route {
@@ -91,9 +114,12 @@ pub fn Practice.switch(edit self, clue: Clue) -> Bool {
   }
 
   claim if result {
-    @round.number == was.next().number and @guess is none and every other: Clue {
-      @round.clues.has(other) == (was.clues.has(other) != (other == clue))
-    }
+    @round.number == was.next().number
+      and @guess is none
+      and @tally == Tally {}
+      and every other: Clue {
+        @round.clues.has(other) == (was.clues.has(other) != (other == clue))
+      }
   } else {
     was.clues.has(clue) and identical(self, old self)
   }

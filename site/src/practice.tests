@@ -41,3 +41,30 @@ test "a clue that's out of sight can't be laid, and nor can any after the call" 
   practice.lay(Leg { clue: :foam })
   expect practice.chain.legs == []
 }
+
+type Step = call(Point) | next | switch(Clue) | lay(Leg) | take_back
+
+// `counted` has the ducks of each round that was called without a clue being laid in it.
+test "whatever a player does, the tally has just the rounds that were won by eye" (
+  number: RoundNumber,
+  steps: List<Step>,
+) {
+  var practice = Practice(round_of(number)), counted = List<Int>(), has_laid = false
+  for step in steps {
+    before = copy practice
+    match step {
+      :call(point) => practice.call(point)
+      :next => practice.next_round()
+      :switch(clue) => if practice.switch(clue) { counted.clear() }
+      :lay(leg) => practice.lay(leg)
+      :take_back => practice.take_back()
+    }
+
+    has_laid = (has_laid and practice.round == before.round) or not practice.chain.legs.is_empty()
+    if before.outcome() is none and practice.outcome() is some(outcome) and not has_laid {
+      counted.push(outcome.ducks())
+    }
+
+    expect practice.tally == Tally { won: counted.sum(), possible: 3 * counted.size }
+  }
+}

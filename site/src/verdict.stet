@@ -31,6 +31,9 @@ pub view Verdict(outcome: Outcome) {
         ", {miss(outcome)}."
       }
     </p>
+    if game.pond?.is_by_eye == false {
+      <p class="muted">"You laid a clue, so this round isn’t in the tally."</p>
+    }
   </div>
   <Working crossing={game.crossing}/>
 }
