@@ -60,6 +60,7 @@
   white-space: nowrap;
 }
 
+.tally { display: grid; line-height: 1 }
 .score small { color: var(--muted-foreground); font-size: 0.75rem; font-weight: 400 }
 
 .ducks { display: inline-flex; gap: 0.25em; vertical-align: middle }
@@ -132,6 +133,8 @@
   font-size: 2rem;
   line-height: 1.1;
 }
+
+.pond-heading h2 { font-size: 1.625rem }
 
 .story {
   font-size: 1rem;

@@ -14,7 +14,7 @@ pub view PondScore(tally: Tally) {
     if tally.possible == 0 {
       <small>"No tally yet"</small>
     } else {
-      "{tally.won} of {tally.possible} " <small>"by eye"</small>
+      <span class="tally">"{tally.won} of {tally.possible} " <small>"by eye"</small></span>
     }
   </p>
 }
