@@ -1,9 +1,9 @@
 // Reads the clues back from the canvas's pixels, as a player would see them.
 import test_tabs { BoundingBox, BrowserTab, css, open_blank_tab, wait }
-import ./clues { Clue }
+import ./clues { Clue, Clues }
 import ./compass { Point }
 import ./crossing { Crossing, Passage }
-import ./helpers { distance_between, distance_to }
+import ./helpers { distance_between, distance_to, point_to }
 import ./scene { Scene }
 import ./triangle { Triangle }
 import ./vector { Streak }
@@ -22,15 +22,19 @@ fn open_picture(
   call: Point? = none,
 ) -> Picture {
   tab = open_blank_tab()
-  tab.resize(window.0, window.1, pixel_ratio: 2.0)
-  tab.set_reduced_motion(seconds == 0)
-  tab.set_frame_rate(4)
   var points = List.filled(Int(passage), Point.n)
   if call is some(point) { points.push(point) }
   calls = points.map(point => "\"{point.name}\"").join(",")
   voyage = `{"seed":` + "{seed},\"reached\":{Int(passage)},\"calls\":[{calls}]" + "}"
   tab.store(:local, "history", `{"best":0,"voyages":[` + voyage + "]}")
-  tab.visit("/?voyage={seed}")
+  picture_at(tab, "/?voyage={seed}", window, seconds)
+}
+
+fn picture_at(tab: BrowserTab, address: Str, window: (Int, Int), seconds: Int) -> Picture {
+  tab.resize(window.0, window.1, pixel_ratio: 2.0)
+  tab.set_reduced_motion(seconds == 0)
+  tab.set_frame_rate(4)
+  tab.visit(address)
   wait(1s * max(seconds, 1) + 100ms)
   box = tab.bounding_box(css("canvas"))
   Picture {
@@ -108,6 +112,14 @@ test "as the tub sails, each crossing's clues show from end to end, and no furth
   passage = Passage.all[each(0..7)]
   window = [phone, phone_on_its_side, desktop][Int(passage) % 3]
   expect faults(200 + Int(passage), passage, window, 1 + Int(passage) % 5) == []
+}
+
+test "so do a round's, with the smoke or without it" {
+  set_time_limit(120s)
+  (number, names) = each((12, "smoke,flag,spray"), (13, "flag,ripples,track,foam,spray"))
+  picture = picture_at(open_blank_tab(), "/?practice={number}&clues={names}", phone, number - 12)
+  clues = Clues.only(Clue.all.filter(clue => names.contains(clue.name))) else panic("too few")
+  expect faults_in(picture, Crossing.at_pond(number, clues), F64(number - 12)) == []
 }
 
 // A voyage whose tub is at its faintest this long into the crossing.
@@ -267,4 +279,25 @@ test "by each route to the wind, every arrow of a finished explanation can be to
   set_time_limit(120s)
   passage = each(Passage.breakfast, :gull, :clear, :night)
   _ = names_in(300 + Int(passage), passage, [phone, phone_on_its_side][Int(passage) % 2])
+}
+
+test "tracing the smoke alone wins three ducks, and its explanation names the smoke and the wind" {
+  set_time_limit(120s)
+  picture = picture_at(open_blank_tab(), "/?practice=999999&clues=smoke", desktop, 0)
+  tab = picture.tab
+  clues = Clues.only([:smoke]) else panic("the smoke is enough")
+  crossing = Crossing.at_pond(999_999, clues)
+  smoke = Scene(crossing, 0.0).streak(:smoke)
+  point_to(tab, smoke.tail.x, smoke.tail.y)
+  tab.pointer_down()
+  point_to(tab, smoke.head.x, smoke.head.y)
+  tab.pointer_up()
+  tab.click("Call the wind")
+  wait(1s)
+  expect tab.name_of(css(".verdict .ducks")) == "3 ducks"
+  expect tab.texts(css(".working b")) == ["Smoke", "Wind"]
+
+  arrows = explained_arrows(crossing)
+  expect picture.lettering(arrows) is [some(smoke_name), some(wind_name)]
+    and not smoke_name.overlaps(wind_name)
 }

@@ -48,6 +48,11 @@ test "in any window and font, every name is on the canvas, and none covers anoth
   expect_clear(labels, screen, 296.0)
 }
 
+test "so are the smoke's and the wind's, when they share an arrow" (seed: Seed, screen: Screen) {
+  clues = Clues.only([:smoke]) else panic("the smoke is enough")
+  expect_clear(labels_of(Crossing.at_pond(seed, clues), screen.size, 0.7), screen, 296.0)
+}
+
 test "so is every name of every chain" {
   set_time_limit(120s)
   (screen, letter) = (Screen.all[each(0..5)], each(0.5, 0.7))
