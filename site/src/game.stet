@@ -192,6 +192,9 @@ pub fn take_back() {
 
 // A tab that was asleep may only find out here that another has already called this crossing.
 fn save() {
+  // Nothing is saved from the pond, by any handler.
+  proved require @pond is none
+
   latest = @voyage
   @voyage = @history.change(it => it.record(latest))
 }
@@ -207,8 +210,7 @@ fn catch_up() {
 fn turn_page() {
   clear_stage()
 
-  // The top of the words may have been scrolled out of sight, in their panel or with a phone's
-  // page.
+  // The words may have been scrolled, in their own panel or with the whole of a phone's page.
   Window.scroll("panel", 0, 0)
   Window.scroll_into_view("masthead")
 }

@@ -1,9 +1,10 @@
 // A visit to the Practice Pond: the round that's under way, and how it stands.
 import ./chain { Chain }
-import ./clues { Clue, Clues, Leg, Route }
+import ./clues { Clue, Clues, Conditions, Leg, Route, clues_determine_the_wind }
 import ./compass { Point, point_of }
 import ./crossing { Crossing }
 import ./voyage { Outcome, Phase, most_ducks }
+import ./words { what_it_makes }
 
 pub type RoundNumber = Int where 1 <= it <= 999_999
 
@@ -128,4 +129,28 @@ pub fn Practice.switch(edit self, clue: Clue) -> Bool {
   clues = Clues.only(wanted) else return false
   self = Practice(Round { number: @round.next().number, clues })
   true
+}
+
+// However a round was reached, any weather that gives its clues the same arrows has the same wind.
+pub proof fn round_determines_the_wind(round: Round, day: Conditions) {
+  require round.crossing() returns _
+  require every clue: Clue {
+    if round.clues.has(clue) {
+      day.reading(clue) == round.crossing().conditions.reading(clue)
+    }
+  }
+
+  claim day.wind == round.crossing().conditions.wind
+
+  clues_determine_the_wind(round.clues, day, round.crossing().conditions)
+}
+
+// A chain that's said to make the wind runs from its first tail to exactly that round's wind.
+pub proof fn chain_ends_at_the_wind(practice: Practice) {
+  require what_it_makes(practice.chain) == "the wind"
+
+  claim if practice.round.crossing() returns shown
+      and practice.chain.corners(shown.conditions) returns corners {
+    corners.last() == shown.conditions.wind
+  }
 }
