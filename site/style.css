@@ -253,6 +253,7 @@
 
 .help { width: min(34rem, 100vw - 1.5rem); font-size: 0.9375rem }
 .help h2 { font-family: var(--font-heading); font-size: 1.5rem; outline: none }
+.help h3 { font-size: 1rem }
 .help p { color: var(--foreground) }
 .help footer button { flex: auto }
 .help .shortcuts { font-size: 0.8125rem }

@@ -30,6 +30,7 @@ pub view Help() {
     >
       <h2 id="help-title" tabindex="-1" autofocus>"How to read the wind"</h2>
       <Instructions/>
+      <AboutThePond/>
       <shortcuts.Sheet commands={keys.commands} class="wide-only"/>
       <footer>
         <button
@@ -62,6 +63,20 @@ view Instructions() {
     <li><Ducks count={2}/>"1 point off"</li>
     <li><Ducks count={1}/>"2 points off"</li>
   </ul>
+}
+
+view AboutThePond() {
+  <h3>"The Practice Pond"</h3>
+  <p>
+    "Press Practice, or a crossing’s name in the logbook, to play rounds that don’t touch your "
+    "voyage. Switch clues on and off as you like, so long as the rest still give the wind. Each "
+    "change starts the next round."
+  </p>
+  <p>
+    "Before you call, you can lay up to three clues head to tail, each forward or reversed, to see "
+    "what they make. Then draw your own arrow. The tally counts only rounds in which you laid "
+    "nothing, but showing the sum is free. Changing the clues or leaving clears it."
+  </p>
 }
 
 view Example() {

@@ -60,6 +60,14 @@ test "a round can be played with the keys alone, and two quick Enters don't skip
   expect heading(tab) == "Round 15" and tab.stored_keys(:local) == []
 }
 
+test "Enter calls an arrow that was dragged, whatever had the focus before" {
+  tab = open_game("/?practice=14")
+  for button in each(List<Text>(), ["Show the sum"], ["Lay the smoke"]) { tab.click(button) }
+  draw_arrow(tab, 0.0)
+  tab.press("enter")
+  expect tab.is_visible("Dead on!")
+}
+
 // The voyage that was sailed last is another, so that it can't be mistaken for the one that's left.
 test "from any screen of a voyage, both ways back return to it, even after a reload" {
   set_time_limit(120s)
@@ -344,4 +352,27 @@ test "leaving or reloading clears the tally, and a switch that's refused doesn't
   }
 
   expect tally_in(tab) == "No tally yet"
+}
+
+test "the help describes the pond, and can start a new voyage from it" {
+  tab = open_game("/?practice=12")
+  tab.press("?")
+  expect tab.is_visible("The Practice Pond")
+  tab.click("Start a new voyage")
+  expect heading(tab) == "Breakfast Bay" and tab.address().starts_with("/?voyage=")
+}
+
+test "a double click on the way back doesn't go back twice" {
+  tab = open_game("/?voyage=7")
+  tab.visit("/?voyage=42")
+  tab.double_click("Practice")
+  wait(1s)
+  tab.double_click("Back to the voyage")
+  wait(1s)
+  expect tab.address() == "/?voyage=42"
+}
+
+test "nothing that's pressed at random breaks the pond" {
+  set_time_limit(120s)
+  open_game("/?practice=12").run_random_steps(60)
 }
