@@ -16,7 +16,12 @@ pub fn places_for(labels: [Label], corner: Vector, rim: F64) -> List<Vector> {
   // Each name in turn takes the best place that the others leave it, and then gets a second try.
   for _ in 0..2 {
     for i, label in labels {
-      best = label.choices(corner).min_by(place => trouble(labels, places, i, place, rim))
+      var choices = label.choices(corner)
+      if choices.all(place => covers_a_name(labels, places, i, place)) {
+        choices += label.rows(corner)
+      }
+
+      best = choices.min_by(place => trouble(labels, places, i, place, rim))
       places[i] = best else panic("a label has choices")
     }
   }
@@ -46,6 +51,24 @@ fn Label.choices(self, corner: Vector) -> List<Vector> {
   }
 
   places
+}
+
+// As a last resort, seven places from the top of the canvas to the bottom. Another name can block
+// only two of them, so each of a chain's three names finds room.
+fn Label.rows(self, corner: Vector) -> List<Vector> {
+  List.filled_by(7, row => {
+    Vector { x: @arrow.middle().x, y: corner.y * F64(row - 3) / 3.5 }.within(corner - @half)
+  })
+}
+
+fn covers_a_name(labels: [Label], places: [Vector], index: Int, place: Vector) -> Bool {
+  for i, other in labels {
+    if i != index and overlap(place - places[i], labels[index].half + other.half) > 0.0 {
+      return true
+    }
+  }
+
+  false
 }
 
 fn square_to(arrow: Streak) -> Vector { arrow.span().rightward() / arrow.span().length() }

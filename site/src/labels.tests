@@ -1,4 +1,5 @@
-import ./clues { Clues }
+import ./chain { Chain }
+import ./clues { Clues, Conditions }
 import ./crossing { Crossing, Passage }
 import ./helpers { distance_to, every_chain }
 import ./laying
@@ -58,13 +59,23 @@ test "so is every name of every chain" {
   (screen, letter) = (Screen.all[each(0..5)], each(0.5, 0.7))
   day = Crossing.at_pond(12 + Int(screen), Clues.all()).conditions
   for chain in every_chain() {
-    arrows = laying.arrows_of(chain, day)
-    labels = List.filled_by(
-      arrows.size,
-      i => label_for(arrows[i], words.name_of(chain.legs[i]), screen.size, letter),
-    )
-    expect_clear(labels, screen, 360.0)
+    expect_clear(chain_labels(chain, day, screen, letter), screen, 360.0)
   }
+}
+
+test "on round 67,455, a chain's long names leave no place beside its arrows, and still keep apart" {
+  day = Crossing.at_pond(67_455, Clues.all()).conditions
+  for chain in every_chain() {
+    expect_clear(chain_labels(chain, day, :smallest, 0.7), :smallest, 360.0)
+  }
+}
+
+fn chain_labels(chain: Chain, day: Conditions, screen: Screen, letter: F64) -> List<Label> {
+  arrows = laying.arrows_of(chain, day)
+  List.filled_by(
+    arrows.size,
+    i => label_for(arrows[i], words.name_of(chain.legs[i]), screen.size, letter),
+  )
 }
 
 fn expect_clear(labels: [Label], screen: Screen, rim: F64) {
