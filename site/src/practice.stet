@@ -41,7 +41,12 @@ pub type Practice {
     if not old @is_by_eye and @round == old @round { not @is_by_eye and @tally == old @tally }
   }
 
-pub fn Practice.new(round: Round) -> Practice { Practice { round } }
+pub fn Practice.new(round: Round) -> Practice {
+  claim result.round == round and result.guess is none
+  claim result.is_by_eye and result.tally == Tally {}
+
+  Practice { round }
+}
 
 pub fn Practice.phase(self) -> Phase {
   if @guess is none { :guessing } else { :explaining }
@@ -76,7 +81,11 @@ pub fn Practice.lay(edit self, leg: Leg) {
   @chain.lay(leg)
 }
 
-pub fn Practice.take_back(edit self) { @chain.take_back() }
+pub fn Practice.take_back(edit self) {
+  claim identical(self, Practice { ..old self, chain: @chain })
+
+  @chain.take_back()
+}
 
 // A round takes one call, as a crossing does.
 pub fn Practice.call(edit self, guess: Point) {
@@ -117,6 +126,7 @@ pub fn Practice.switch(edit self, clue: Clue) -> Bool {
   claim if result {
     @round.number == was.next().number
       and @guess is none
+      and @is_by_eye
       and @tally == Tally {}
       and every other: Clue {
         @round.clues.has(other) == (was.clues.has(other) != (other == clue))
