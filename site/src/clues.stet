@@ -23,6 +23,9 @@ pub table Clue | from: Body | to: Body {
   spray        | :tub       | :water
 }
 
+// The order in which the night and the fog go for the clues.
+pub const easiest_first: List<Clue> = [:smoke, :track, :ripples, :flag, :foam, :spray]
+
 fn Conditions.velocity(self, body: Body) -> Arrow {
   match body {
     :land => Arrow {}
@@ -140,6 +143,15 @@ pub fn Clues.remove(edit self, clue: Clue) -> Bool {
   route = Route.all.first_where(way => way.survives(lost)) else return false
   self = Clues { lost, route }
   true
+}
+
+// Removes the easiest clue that can be spared, if there is one, and says which it was.
+pub fn Clues.remove_easiest(edit self) -> Clue? {
+  for clue in easiest_first {
+    if @has(clue) and @remove(clue) { return clue }
+  }
+
+  none
 }
 
 // Whatever has been removed, the clues that remain determine the wind: two days on which they look

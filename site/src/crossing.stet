@@ -1,6 +1,6 @@
 // The seven crossings of a voyage, and the puzzle that each one sets.
 import random
-import ./clues { Clue, Clues, Conditions }
+import ./clues { Clue, Clues, Conditions, easiest_first }
 import ./compass { Point, point_of, points_apart }
 import ./kite { Sway }
 import ./scene { has_room }
@@ -26,7 +26,7 @@ fn Passage.threats(self) -> List<Clue> {
     :gull => [:smoke, :flag]
     :deeps => [:smoke, :flag, :track]
     :clear => [:smoke, :flag, :foam]
-    :night => [:smoke, :track, :ripples, :flag, :foam, :spray]
+    :night => easiest_first
   }
 }
 
@@ -68,6 +68,9 @@ pub fn Crossing.at_pond(number: Int, clues: Clues) -> Crossing {
   answer = Point.all[rng.below(Point.all.size)]
   Crossing { passage: :breakfast, conditions: weather.conditions_for(answer, edit rng), clues }
 }
+
+// The same weather, with other clues in sight.
+pub fn Crossing.showing(self, clues: Clues) -> Crossing { Crossing { ..self, clues } }
 
 // The point that the true wind blows toward.
 pub fn Crossing.answer(self) -> Point {

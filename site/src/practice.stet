@@ -8,9 +8,10 @@ import ./words { what_it_makes }
 
 pub type RoundNumber = Int where 1 <= it <= 999_999
 
-// All that an address says about a round.
-pub data Round { number: RoundNumber, clues: Clues }
+// All that an address says about a round. `clues` are those that are switched on.
+pub data Round { number: RoundNumber, clues: Clues, has_fog: Bool = false }
 
+// The round as it begins, before the fog has taken anything.
 pub fn Round.crossing(self) -> Crossing { Crossing.at_pond(@number, @clues) }
 
 fn Round.next(self) -> Round {
@@ -23,16 +24,18 @@ fn Round.next(self) -> Round {
 // The ducks that were won by eye, and the most that could have been.
 pub data Tally { won: Int = 0, possible: Int = 0 }
 
-// A round is by eye until a clue is laid in it.
+// A round is by eye until a clue is laid in it. `clues` are those that the fog has left in sight.
 pub type Practice {
   pub readonly round: Round,
+  pub readonly clues: Clues,
+  pub readonly last_taken: Clue? = none,
   pub readonly guess: Point? = none,
   pub readonly chain: Chain = Chain(),
   pub readonly is_by_eye: Bool = true,
   pub readonly tally: Tally = Tally {},
 }
   // Only clues that are in sight are laid, and only before the call.
-  claim every leg in @chain.legs { @round.clues.has(leg.clue) }
+  claim every leg in @chain.legs { @clues.has(leg.clue) }
   claim @guess is none or @chain.legs.is_empty()
   claim not @is_by_eye or @chain.legs.is_empty()
   claim 0 <= @tally.won <= @tally.possible
@@ -45,8 +48,11 @@ pub fn Practice.new(round: Round) -> Practice {
   claim result.round == round and result.guess is none
   claim result.is_by_eye and result.tally == Tally {}
 
-  Practice { round }
+  Practice { round, clues: round.clues }
 }
+
+// The round as the player sees it now.
+pub fn Practice.crossing(self) -> Crossing { @round.crossing().showing(@clues) }
 
 pub fn Practice.phase(self) -> Phase {
   if @guess is none { :guessing } else { :explaining }
@@ -64,8 +70,15 @@ pub fn Practice.outcome(self) -> Outcome? {
   Outcome { passage: crossing.passage, guess, answer: crossing.answer() }
 }
 
+// A call, or a clue that's laid, stops the fog for the rest of the round.
+pub fn Practice.is_fog_rolling(self) -> Bool { @round.has_fog and @guess is none and @is_by_eye }
+
+pub fn Practice.thicken_fog(edit self) {
+  if @is_fog_rolling() and @clues.remove_easiest() is some(clue) { @last_taken = clue }
+}
+
 pub fn Practice.can_lay(self, clue: Clue) -> Bool {
-  @guess is none and @round.clues.has(clue) and @chain.has_room_for(clue)
+  @guess is none and @clues.has(clue) and @chain.has_room_for(clue)
 }
 
 pub fn Practice.lay(edit self, leg: Leg) {
@@ -112,7 +125,7 @@ pub fn Practice.next_round(edit self) {
     @round == (old @round).next() and @guess is none and @is_by_eye and @tally == old @tally
   }
 
-  if @guess is not none { self = Practice { round: @round.next(), tally: @tally } }
+  if @guess is not none { self = Practice { ..Practice(@round.next()), tally: @tally } }
 }
 
 // Switches a clue on or off, and moves on a round with a clear tally. It's refused just when the
@@ -137,8 +150,13 @@ pub fn Practice.switch(edit self, clue: Clue) -> Bool {
 
   wanted = Clue.all.filter(other => @round.clues.has(other) != (other == clue))
   clues = Clues.only(wanted) else return false
-  self = Practice(Round { number: @round.next().number, clues })
+  self = Practice(Round { ..@round.next(), clues })
   true
+}
+
+// Switches the fog on or off, and moves on a round with a clear tally.
+pub fn Practice.switch_fog(edit self) {
+  self = Practice(Round { ..@round.next(), has_fog: not @round.has_fog })
 }
 
 // However a round was reached, any weather that gives its clues the same arrows has the same wind.

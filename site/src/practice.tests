@@ -42,7 +42,7 @@ test "a clue that's out of sight can't be laid, and nor can any after the call" 
   expect practice.chain.legs == []
 }
 
-type Step = call(Point) | next | switch(Clue) | lay(Leg) | take_back
+type Step = call(Point) | next | switch(Clue) | lay(Leg) | take_back | switch_fog | thicken_fog
 
 // `counted` has the ducks of each round that was called without a clue being laid in it.
 test "whatever a player does, the tally has just the rounds that were won by eye" (
@@ -58,6 +58,11 @@ test "whatever a player does, the tally has just the rounds that were won by eye
       :switch(clue) => if practice.switch(clue) { counted.clear() }
       :lay(leg) => practice.lay(leg)
       :take_back => practice.take_back()
+      :switch_fog => {
+        practice.switch_fog()
+        counted.clear()
+      }
+      :thicken_fog => practice.thicken_fog()
     }
 
     has_laid = (has_laid and practice.round == before.round) or not practice.chain.legs.is_empty()
@@ -67,4 +72,65 @@ test "whatever a player does, the tally has just the rounds that were won by eye
 
     expect practice.tally == Tally { won: counted.sum(), possible: 3 * counted.size }
   }
+}
+
+fn in_fog(wanted: [Clue]) -> Practice {
+  Practice(Round { number: 12, clues: Clues.only(wanted) else panic("too few"), has_fog: true })
+}
+
+// The clue that goes at each of the fog's first six turns, or a dash if none does.
+fn taken_from(wanted: [Clue]) -> Text {
+  var practice = in_fog(wanted), turns = List<Text>()
+  for _ in 0..6 {
+    before = practice.clues.in_sight()
+    practice.thicken_fog()
+    gone = before.filter(clue => not practice.clues.has(clue)).map(clue => clue.name)
+    turns.push(if gone.is_empty() { "-" } else { gone.join("+") })
+  }
+
+  turns.join(" ")
+}
+
+test "the fog takes the easiest clue in sight, until none can be spared" {
+  expect taken_from(Clue.all) == "smoke track ripples - - -"
+  expect taken_from([:flag, :ripples, :track, :foam, :spray]) == "track ripples - - - -"
+  expect taken_from([:flag, :foam, :spray]) == "- - - - - -"
+  expect taken_from([:smoke]) == "- - - - - -"
+}
+
+test "the fog passes over a clue that's needed, without losing its turn" {
+  expect taken_from([:flag, :ripples, :track, :foam]) == "track flag - - - -"
+  expect taken_from([:smoke, :flag, :ripples, :spray]) == "ripples flag spray - - -"
+  expect taken_from([:smoke, :flag, :track, :foam]) == "smoke foam - - - -"
+}
+
+test "a call stops the fog until the next round, and so does a clue that's laid and taken back" {
+  var practice = in_fog(Clue.all)
+  practice.thicken_fog()
+  if each(true, false) { practice.call(:n) } else { practice.lay(Leg { clue: :flag }) }
+  practice.take_back()
+  practice.thicken_fog()
+  expect practice.clues.in_sight().size == 5 and practice.last_taken == Clue.smoke
+
+  practice.call(:n)
+  practice.next_round()
+  expect practice.clues.in_sight() == Clue.all and practice.last_taken is none
+  practice.thicken_fog()
+  expect practice.last_taken == Clue.smoke
+}
+
+test "a clue that the fog has taken can't be laid, and trying doesn't stop the fog" {
+  var practice = in_fog(Clue.all)
+  practice.thicken_fog()
+  practice.lay(Leg { clue: :smoke })
+  practice.thicken_fog()
+  expect practice.chain.legs == [] and practice.last_taken == Clue.track
+}
+
+test "a clue's switch goes by the other switches, and not by what the fog has left" {
+  var practice = in_fog(Clue.all)
+  for _ in 0..3 { practice.thicken_fog() }
+  clue = each(Clue.smoke, :flag)
+  expect practice.switch(clue) and practice.round.has_fog
+  expect practice.clues.in_sight() == Clue.all.filter(other => other != clue)
 }
