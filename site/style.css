@@ -100,12 +100,13 @@
 .prompt.high { inset: 1rem 0 auto }
 
 .panel {
+  --panel-gap: 0.875rem;
   grid-area: panel;
   padding: 1.25rem 1.5rem;
   overflow-y: auto;
   display: flex;
   flex-direction: column;
-  gap: 0.875rem;
+  gap: var(--panel-gap);
 }
 
 .panel > * { margin-block: 0 }
@@ -142,8 +143,10 @@
 }
 
 .switches { display: grid; grid-template-columns: repeat(auto-fit, minmax(5.75rem, 1fr)); gap: 0 0.25rem }
-.switches label { gap: 0.375rem; padding-block: 0.375rem; font-size: 0.8125rem; font-weight: 600 }
+.switches label, .fog label { gap: 0.375rem; padding-block: 0.375rem; font-size: 0.8125rem; font-weight: 600 }
 .needed { margin: 0; color: #ffd23f; font-size: 0.875rem }
+
+.fog { display: flex; align-items: center; gap: 0.75rem; margin-top: calc(-1 * var(--panel-gap)) }
 
 .recipe {
   padding: 0.625rem 0.75rem;
@@ -308,7 +311,7 @@
 }
 
 @media (max-width: 32rem), (max-height: 32rem) {
-  .panel { padding-top: 0.75rem; gap: 0.625rem }
+  .panel { padding-top: 0.75rem; --panel-gap: 0.625rem }
   .panel h2 { font-size: 1.625rem }
   .story { font-size: 0.9375rem; line-height: 1.4 }
 }

@@ -90,7 +90,7 @@ fn follow_voyage_link() {
 }
 
 fn follow_practice_link(number: Str) {
-  linked = links.round_in(number, router.query("clues"))
+  linked = links.round_in(number, router.query("clues"), fog: router.query("fog"))
   round = linked
     else Round { number: links.number_in(number) else random_number(), clues: Clues.all() }
   if round != @pond?.round {
@@ -179,6 +179,14 @@ pub fn switch_clue(clue: Clue) {
     clear_stage()
   } else {
     @needed_clue = clue
+  }
+}
+
+pub fn switch_fog() {
+  if edit @pond is some(pond) {
+    pond.switch_fog()
+    show_round_in_address()
+    clear_stage()
   }
 }
 

@@ -9,10 +9,11 @@
 //     5          73, 30    ENE    54, -91    77, -54
 //     6          -68, 28   WNW    52, 97     9, 57
 //     7          77, -32   ESE    51, 70     44, 20
-import test_tabs { BrowserTab, TestColor, css, open_blank_tab, wait }
+import test_tabs { BrowserTab, TestColor, css, open_blank_tab, role, wait }
 import ./chain { Chain }
 import ./clues { Clue, Leg }
 import ./vector { Streak, Vector }
+import ./words { caption_of }
 
 // In this window the canvas is 720 pixels square, so a pixel is one of the picture's units.
 pub fn open_game(address: Str = "/?voyage=42", is_still: Bool = true) -> BrowserTab {
@@ -26,6 +27,17 @@ pub fn open_game(address: Str = "/?voyage=42", is_still: Bool = true) -> Browser
 }
 
 pub fn wait_for_paint() { wait(200ms) }
+
+pub fn heading(tab: BrowserTab) -> Text { tab.texts(css("h2")).join("") }
+
+pub fn clues_shown(tab: BrowserTab) -> List<Clue> {
+  label = tab.name_of(css("canvas"))
+  Clue.all.filter(clue => label.contains("{caption_of(clue).name}: "))
+}
+
+pub fn switch_for(name: Str) -> Text { role(:switch, name) }
+
+pub fn tally_in(tab: BrowserTab) -> Text { tab.texts(css(".score")).join("") }
 
 // The canvas's color at a place that's measured from its middle.
 pub fn color_of(tab: BrowserTab, at: Vector) -> TestColor {

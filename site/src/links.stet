@@ -1,20 +1,23 @@
-// How an address names a round, as in ?practice=12&clues=flag,foam,spray.
+// How an address names a round, as in ?practice=12&clues=flag,foam,spray&fog=1.
 import ./clues { Clue, Clues }
 import ./practice { Round, RoundNumber }
 
 pub fn address_of(round: Round) -> Href {
   names = round.clues.in_sight().map(clue => clue.name)
-  if names.size == Clue.all.size { return "?practice={round.number}" }
+  clues = if names.size == Clue.all.size { "" } else { "&clues={names.join(",")}" }
+  fog = if round.has_fog { "&fog=1" } else { "" }
 
   // An Href in quotes would escape the commas.
-  safe_href("?practice={round.number}&clues={names.join(",")}") else panic("a query is a safe link")
+  safe_href("?practice={round.number}{clues}{fog}") else panic("a query is a safe link")
 }
 
 pub fn number_in(text: Str) -> RoundNumber? { RoundNumber.of(try text.to_int()) }
 
-// The round that a link's two parameters name, unless the link is no good.
-pub fn round_in(number: Str, names: Str?) -> Round? {
-  Round { number: try number_in(number), clues: try clues_in(names) }
+// The round that a link's three parameters name, unless the link is no good.
+pub fn round_in(number: Str, names: Str?, fog: Str? = none) -> Round? {
+  has_fog = fog is not none
+  if has_fog and fog != "1" { return none }
+  Round { number: try number_in(number), clues: try clues_in(names), has_fog }
 }
 
 fn clues_in(names: Str?) -> Clues? {

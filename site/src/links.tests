@@ -27,3 +27,10 @@ test "of the 64 sets of clues, 48 open as linked, and their addresses read back"
 
   expect good == 48
 }
+
+test "the fog comes last in an address, and any value but 1 is no good" {
+  expect round_in("12", none, fog: "1").map(round => "{address_of(round)}") == "?practice=12&fog=1"
+  expect round_in("12", "track,flag", fog: "1").map(round => "{address_of(round)}")
+    == "?practice=12&clues=flag,track&fog=1"
+  expect round_in("12", none, fog: each("", "0", "2", "01", "+1", "1 ", "yes", "true")) is none
+}

@@ -54,6 +54,15 @@ pub view Switches(clues: Clues) {
   </div>
 }
 
+pub view Fog(is_on: Bool) {
+  <div class="fog">
+    <label>
+      <input type="checkbox" role="switch" checked={is_on} on.change={game.switch_fog()}/>
+      "Fog"
+    </label>
+  </div>
+}
+
 // These and "Take back" are never really disabled, since they would then drop the keyboard's focus.
 pub view LayButtons(clue: Clue, can_lay: Bool) {
   <button

@@ -9,19 +9,13 @@
 import test_tabs { BrowserTab, css, role, wait }
 import ./clues { Clue }
 import ./helpers {
-  call_wind, draw_arrow, has_color, open_game, point_to, sail, streak, wait_for_paint,
+  call_wind, clues_shown, draw_arrow, has_color, heading, open_game, point_to, sail, streak,
+  switch_for, tally_in, wait_for_paint,
 }
 import ./vector { Vector }
 import ./words { caption_of }
 
 with test_tabs
-
-fn heading(tab: BrowserTab) -> Text { tab.texts(css("h2")).join("") }
-
-fn clues_shown(tab: BrowserTab) -> List<Clue> {
-  label = tab.name_of(css("canvas"))
-  Clue.all.filter(clue => label.contains("{caption_of(clue).name}: "))
-}
 
 // All that tells one voyage and stage from another.
 fn position(tab: BrowserTab) -> List<Text> {
@@ -155,8 +149,6 @@ test "a bad practice link opens a round with all six clues, says so, and is put 
   if each(true, false) { tab.reload() } else { call_wind(tab, 0.0) }
   expect heading(tab) == round and tab.count(role(:alert)) == 0
 }
-
-fn switch_for(name: Str) -> Text { role(:switch, name) }
 
 test "each switch moves on a round, and a clue that's needed can't be switched off" {
   tab = open_game("/?practice=12")
@@ -316,8 +308,6 @@ test "the chain is painted head to tail and named, and an arrow from end to end 
   expect tab.name_of(css(".verdict .ducks")) == "3 ducks"
   expect not tab.name_of(css("canvas")).contains("chain")
 }
-
-fn tally_in(tab: BrowserTab) -> Text { tab.texts(css(".score")).join("") }
 
 test "the tally counts a round whose sum was shown, and not one in which a clue was laid" {
   tab = open_game("/?practice=12")
