@@ -122,6 +122,16 @@ test "so do a round's, with the smoke or without it" {
   expect faults_in(picture, Crossing.at_pond(number, clues), F64(number - 12)) == []
 }
 
+// Round 12's smoke blows toward the tub's path, and the other two's away from it.
+test "so do a foggy round's" {
+  set_time_limit(120s)
+  (number, window, seconds) =
+    each((12, desktop, 0), (13, phone, 2), (641_873, phone_on_its_side, 0))
+  picture = picture_at(open_blank_tab(), "/?practice={number}&fog=1", window, seconds)
+  crossing = Crossing.at_pond(number, Clues.all(), has_fog: true)
+  expect faults_in(picture, crossing, F64(seconds)) == []
+}
+
 // A voyage whose tub is at its faintest this long into the crossing.
 fn seed_that_fades(passage: Passage, seconds: F64) -> Int {
   List

@@ -34,6 +34,7 @@ pub type Crossing {
   pub readonly passage: Passage,
   pub readonly conditions: Conditions,
   pub readonly clues: Clues,
+  pub readonly has_fog: Bool = false,
 }
   // Every clue points somewhere, and none but the smoke points within one point of the wind.
   claim point_of(@conditions.wind) is some(wind) and every clue: Clue {
@@ -61,12 +62,13 @@ pub fn Crossing.new(seed: Int, passage: Passage) -> Crossing {
 
 // A round at the Practice Pond, which borrows the first passage's scenery. Its random numbers come
 // from a stream that the voyage of the same number doesn't use.
-pub fn Crossing.at_pond(number: Int, clues: Clues) -> Crossing {
-  claim result.clues == clues
+pub fn Crossing.at_pond(number: Int, clues: Clues, has_fog: Bool = false) -> Crossing {
+  claim result.clues == clues and result.has_fog == has_fog
 
   var rng = random.stream(number, Passage.all.size + 1)
   answer = Point.all[rng.below(Point.all.size)]
-  Crossing { passage: :breakfast, conditions: weather.conditions_for(answer, edit rng), clues }
+  conditions = weather.conditions_for(answer, edit rng)
+  Crossing { passage: :breakfast, conditions, clues, has_fog }
 }
 
 // The same weather, with other clues in sight.

@@ -12,7 +12,7 @@ pub type RoundNumber = Int where 1 <= it <= 999_999
 pub data Round { number: RoundNumber, clues: Clues, has_fog: Bool = false }
 
 // The round as it begins, before the fog has taken anything.
-pub fn Round.crossing(self) -> Crossing { Crossing.at_pond(@number, @clues) }
+pub fn Round.crossing(self) -> Crossing { Crossing.at_pond(@number, @clues, has_fog: @has_fog) }
 
 fn Round.next(self) -> Round {
   claim result.number == if @number == 999_999 { 1 } else { @number + 1 }

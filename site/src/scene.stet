@@ -34,24 +34,26 @@ pub type Motion = running | held | frozen
 pub data Scene {
   conditions: Conditions,
   seconds: F64,
-  has_smoke: Bool = true,
+  keeps_island_upwind: Bool = true,
   motion: Motion = :running,
 }
 
 pub fn Scene.new(crossing: Crossing, seconds: F64, motion: Motion = :running) -> Scene {
-  Scene { conditions: crossing.conditions, seconds, has_smoke: crossing.clues.has(:smoke), motion }
+  // A foggy bay is laid out as if its smoke had already gone, so that nothing jumps when it does.
+  keeps_island_upwind = crossing.clues.has(:smoke) and not crossing.has_fog
+  Scene { conditions: crossing.conditions, seconds, keeps_island_upwind, motion }
 }
 
 pub fn Scene.span(self, clue: Clue) -> Vector { span_of(@conditions.reading(clue)) }
 
 // The tub sails through the middle of the bay, and everything else keeps out of its way. So places
 // are given by how far they are along its course, and how far to the side that's away from the
-// island. Smoke needs the island upwind, to have room. Without smoke it's always to port, or it
+// island. Smoke has most room with the island upwind. Without smoke it's always to port, or it
 // would give away the wind.
 pub fn Scene.place(self, ahead: F64, aside: F64) -> Vector {
   course = @span(:track).unit()
   starboard = course.rightward()
-  side = if @has_smoke { @span(:smoke).along(starboard).sign() } else { 1.0 }
+  side = if @keeps_island_upwind { @span(:smoke).along(starboard).sign() } else { 1.0 }
   course * ahead + starboard * aside * side
 }
 
@@ -122,7 +124,7 @@ pub fn uses_bottom_edge(crossing: Crossing) -> Bool {
 pub fn has_room(conditions: Conditions) -> Bool {
   scene = Scene { conditions, seconds: 0.0 }
   ends = scene.farthest_ends()
-  smokeless_ends = Scene { ..scene, has_smoke: false }.farthest_ends()
+  smokeless_ends = Scene { ..scene, keeps_island_upwind: false }.farthest_ends()
   fits_canvas = (ends + smokeless_ends).all(end => end.length() < reach - clearance)
 
   // The prompt shows only on the first crossing, which has smoke, and can go at either edge.

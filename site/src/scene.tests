@@ -214,9 +214,9 @@ test "once the smoke is gone, where things lie says nothing about the wind" (
 test "in any weather and at any moment, each streak is its own velocity at that scale" (
   conditions: Conditions,
   tenths: u16,
-  has_smoke: Bool,
+  keeps_island_upwind: Bool,
 ) {
-  scene = Scene { conditions, seconds: F64(tenths) / 10.0, has_smoke }
+  scene = Scene { conditions, seconds: F64(tenths) / 10.0, keeps_island_upwind }
   (wind, current, tub, land) = (conditions.wind, conditions.current, conditions.tub, Arrow {})
   for (clue, thing, past) in [
     (Clue.smoke, wind, land),
@@ -298,6 +298,29 @@ test "the smoke, the foam and the ripples stay a knot clear of every clue's whol
   set_time_limit(120s)
   for seed in List.filled_by(2000, i => i + 1) + [136_179] {
     for passage in Passage.all { expect narrowest_gap(Crossing(seed, passage)) > 14.0 }
+  }
+}
+
+test "in fog, nothing moves when the smoke goes, and where things lie says nothing about the wind" (
+  number: Seed,
+  wind: Velocity,
+) {
+  crossing = Crossing.at_pond(number, Clues.all(), has_fog: true)
+  var clues = Clues.all()
+  expect clues.remove(:smoke)
+  (before, after) = (Scene(crossing, 5.0), Scene(crossing.showing(clues), 5.0))
+  for clue in Clue.all { expect after.streak(clue) == before.streak(clue) }
+
+  other = Scene { ..after, conditions: Conditions { ..after.conditions, wind } }
+  expect other.island() == before.island()
+}
+
+// Of all the rounds, 641,873 has its smoke farthest out, and none has a narrower gap than 324.
+test "in fog, the smoke stays on the canvas and clear of the other clues, whichever way it blows" {
+  for number in List.filled_by(2000, i => i + 1) + [641_873] {
+    crossing = Crossing.at_pond(number, Clues.all(), has_fog: true)
+    expect Scene(crossing, 0.0).streak(:smoke).head.length() < 346.0
+    expect narrowest_gap(crossing) > 14.0
   }
 }
 

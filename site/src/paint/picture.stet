@@ -5,8 +5,9 @@ import ../scene { Scene }
 import ./streaks { paint_clue, paint_name, paint_stray_foam, paint_stray_ripples }
 import ./compass_rose { paint_north }
 import ./land { paint_headlands, paint_island }
+import ./mist { paint_fog_bank, paint_mist }
 import ./pen { Pen }
-import ./sea { light_on, paint_sea }
+import ./sea { foggy_light, light_on, paint_sea }
 import ./sights { paint_sights_above, paint_sights_below }
 import ./tub { paint_kite, paint_tub }
 
@@ -41,14 +42,16 @@ pub fn paint_bay(pen: Pen, crossing: Crossing, scene: Scene) {
 }
 
 fn paint_scenery(pen: Pen, crossing: Crossing, scene: Scene) {
-  light = light_on(crossing.passage)
+  light = if crossing.has_fog { foggy_light } else { light_on(crossing.passage) }
   paint_sea(pen, light, scene.seconds)
   paint_sights_below(pen, crossing.passage, scene.seconds)
+  if crossing.has_fog { paint_mist(pen, scene.seconds) }
   if crossing.clues.has(:foam) { paint_stray_foam(pen, scene) }
   if crossing.clues.has(:ripples) { paint_stray_ripples(pen, scene) }
   paint_headlands(pen, scene.seconds)
   paint_island(pen, scene.island(), scene.seconds)
   pen.wash(light.tint)
+  if crossing.has_fog { paint_fog_bank(pen) }
   paint_sights_above(pen, crossing.passage, scene.seconds)
   paint_north(pen)
   pen.faded(scene.tub_opacity(), () => {

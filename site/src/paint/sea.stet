@@ -18,6 +18,9 @@ pub table light_on(passage: Passage) -> Light {
   :night     => Light { near: "#1d4577", far: "#0d1f45", tint: "rgb(6 12 48 / 0.52)" }
 }
 
+// The water under the mist is dark, so that the pale clues still stand out.
+pub const foggy_light = Light { near: "#4b6975", far: "#425b6a", tint: "transparent" }
+
 pub fn paint_sea(pen: Pen, light: Light, seconds: F64) {
   depth = pen.context.create_radial_gradient(0, 0, 40, 0, 0, pen.corner.length())
   depth.add_color_stop(0, light.near)

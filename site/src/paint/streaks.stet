@@ -152,18 +152,21 @@ pub fn paint_stray_ripples(pen: Pen, scene: Scene) {
 // A name goes beyond the end of its clue that's in open water. The foam and the ripples have theirs
 // alongside, away from the middle of the bay, so that the flag's name doesn't run into them. The
 // smoke blows toward the tub's path, so its name goes behind the cottage, and the spray, which
-// streams toward the smoke, has its name alongside too.
+// streams toward the smoke, has its name alongside too. So does smoke that blows away from the
+// tub's path, as it can in fog.
 pub fn paint_name(pen: Pen, scene: Scene, clue: Clue) {
   streak = scene.streak(clue)
   (at, outward) = match clue {
-    :smoke => (streak.tail - streak.span().unit() * 20.0, streak.span().unit() * -1.0)
+    :smoke if streak.span().along(scene.place(0.0, 1.0)) > 0.0 => {
+      (streak.tail - streak.span().unit() * 20.0, streak.span().unit() * -1.0)
+    }
     :flag => (streak.head, streak.span().unit())
     :spray => {
       side = streak.side_away_from(scene.streak(:track).tail)
       (streak.at(0.7) + side * 6.0, side)
     }
     :track => (streak.tail, streak.span().unit() * -1.0)
-    :foam | :ripples => {
+    :foam | :ripples | :smoke => {
       side = streak.side_away_from(Vector {})
       (streak.at(0.5) + side * 10.0, side)
     }
