@@ -143,10 +143,10 @@
 }
 
 .switches { display: grid; grid-template-columns: repeat(auto-fit, minmax(5.75rem, 1fr)); gap: 0 0.25rem }
-.switches label, .fog label { gap: 0.375rem; padding-block: 0.375rem; font-size: 0.8125rem; font-weight: 600 }
+.switches label, .fog { gap: 0.375rem; padding-block: 0.375rem; font-size: 0.8125rem; font-weight: 600 }
 .needed { margin: 0; color: #ffd23f; font-size: 0.875rem }
 
-.fog { display: flex; align-items: center; gap: 0.75rem; margin-top: calc(-1 * var(--panel-gap)) }
+.fog { align-self: start; margin-top: calc(-1 * var(--panel-gap)) }
 
 .recipe {
   padding: 0.625rem 0.75rem;
@@ -177,11 +177,11 @@
   text-align: start;
 }
 
-.clues .plain:enabled:hover, .clues .plain[aria-pressed="true"] { background: var(--card) }
+.clues .plain[aria-disabled="false"]:hover, .clues .plain[aria-pressed="true"] { background: var(--card) }
 .clues .plain[aria-pressed="true"] { box-shadow: inset 0 0 0 1px var(--muted-foreground) }
-.clues .plain:disabled { opacity: 0.6 }
-.clues .plain:disabled .clue-name { filter: grayscale(1); text-decoration: line-through }
-.clues .plain:disabled small { font-style: italic }
+.clues .plain[aria-disabled="true"] { opacity: 0.6 }
+.clues .plain[aria-disabled="true"] .clue-name { filter: grayscale(1); text-decoration: line-through }
+.clues .plain[aria-disabled="true"] small { font-style: italic }
 .clues small { color: var(--muted-foreground); font-size: 0.8125rem }
 
 /* At the pond, a clue's meaning goes under its name, to leave room for laying it. */
@@ -240,6 +240,11 @@
 }
 
 .toasts { --toasts-inset: auto 1rem 6rem auto }
+
+.fog-news { margin: -0.25rem 0; color: #ffd23f; font-size: 0.875rem; line-height: 1.3 }
+
+/* It takes no room until there's news, but stays on the page so that a screen reader hears it. */
+.fog-news:empty { position: absolute }
 
 .chain { display: flex; align-items: center; justify-content: space-between; gap: 0.5rem }
 .chain p { margin: 0; color: var(--muted-foreground); font-size: 0.875rem; line-height: 1.3 }

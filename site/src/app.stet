@@ -10,7 +10,7 @@ import ./helm { ExplanationControls, GuessControls, HomeControls }
 import ./help { Help }
 import ./keys
 import ./logbook { Logbook }
-import ./pond { Fog, PondHeading, PondScore, Switches }
+import ./pond { FogSwitch, PondHeading, PondScore, Switches }
 import ./verdict { Verdict }
 import ./voyage { crossing_count }
 
@@ -38,7 +38,7 @@ view Page() {
         if game.pond is some(pond) {
           <PondHeading round={pond.round}/>
           <Switches clues={pond.round.clues}/>
-          <Fog is_on={pond.round.has_fog}/>
+          <FogSwitch is_on={pond.round.has_fog}/>
         } else {
           <Heading/>
         }

@@ -16,6 +16,7 @@ pub view Briefing() {
   }
   <ul class="clues" aria-label="Clues">
     if game.pond is some(pond) {
+      // A clue that the fog takes is struck out where it is, so no button moves under the pointer.
       for clue in pond.round.clues.in_sight() {
         <li><ClueButton clue={clue}/><LayButtons clue={clue} can_lay={pond.can_lay(clue)}/></li>
       }
@@ -52,13 +53,16 @@ table icon_of(clue: Clue) -> icons.Drawing {
   :spray   => icons.bubbles
 }
 
+// At the pond this is never really disabled, since the fog would then take the keyboard's focus.
 view ClueButton(clue: Clue) {
   caption = caption_of(clue)
   is_in_sight = game.crossing.clues.has(clue)
+  excuse = if game.crossing.has_fog { "Lost in the fog" } else { caption.excuse }
 
   <button
     class="plain"
-    disabled={not is_in_sight}
+    disabled={not is_in_sight and game.pond is none}
+    aria-disabled={not is_in_sight}
     aria-pressed={game.spotlight == clue}
     on.click={game.toggle_spotlight(clue)}
   >
@@ -66,7 +70,7 @@ view ClueButton(clue: Clue) {
       <Icon name={icon_of(clue)}/><b>{caption.name}</b>
     </span>
     <small>
-      if is_in_sight { {caption.meaning} } else { {caption.excuse} }
+      if is_in_sight { {caption.meaning} } else { {excuse} }
     </small>
   </button>
 }

@@ -1,7 +1,9 @@
 // The state of the game, and all the ways that it can change.
 import router
 import storage
+import tab
 import ./clues { Clue, Clues, Leg }
+import ./help
 import ./history { History }
 import ./links
 import ./practice { Practice, Round }
@@ -20,7 +22,7 @@ pub live ducks_won = @voyage.ducks()
 
 // While the player is at the pond, the bay shows its round, and the voyage waits.
 pub var pond: Practice? = none
-pub live crossing = @pond?.round.crossing() else @voyage.crossing()
+pub live crossing = @pond?.crossing() else @voyage.crossing()
 pub live phase = @pond?.phase() else @voyage.phase()
 pub live outcome = if @pond is some(pond) { pond.outcome() } else { @voyage.outcome() }
 
@@ -53,6 +55,11 @@ live motion: Motion = match @phase {
   :explaining => :frozen
   else => if @is_still or @sketch.is_dragging() { :held } else { :running }
 }
+
+// The fog has a clock of its own, which shows how long it has been closing on its next clue.
+const fog_time_per_clue = 5s
+const fog_tick = 50ms
+var fog_time = 0s
 
 fn opening_voyage() -> Voyage {
   if linked_seed() is some(seed) { return voyage_for(seed) }
@@ -117,7 +124,7 @@ fn random_number() -> Seed { 1 + Random.below(999_999) }
 fn random_seed() -> Seed { @history.value.unsailed_seed(random_number()) }
 
 pub fn toggle_spotlight(clue: Clue) {
-  @spotlight = if @spotlight == clue or not @crossing.clues.has(clue) { none } else { clue }
+  if @crossing.clues.has(clue) { @spotlight = if @spotlight == clue { none } else { clue } }
 }
 
 pub fn show_sum() { @has_asked_for_sum = true }
@@ -190,6 +197,26 @@ pub fn switch_fog() {
   }
 }
 
+task roll_fog {
+  run while @pond?.is_fog_rolling() == true and tab.visible and not help.is_open
+  restart on @pond?.round
+
+  loop {
+    last_tick = Clock.monotonic()
+    await sleep(fog_tick)
+    @fog_time += Clock.monotonic() - last_tick
+    if @fog_time >= fog_time_per_clue { thicken_fog() }
+  }
+}
+
+fn thicken_fog() {
+  @fog_time = 0s
+  if edit @pond is some(pond) {
+    pond.thicken_fog()
+    if @spotlight == pond.last_taken { @spotlight = none }
+  }
+}
+
 pub fn lay(leg: Leg) {
   if edit @pond is some(pond) { pond.lay(leg) }
 }
@@ -230,6 +257,7 @@ fn clear_stage() {
   @has_asked_for_sum = false
   @was_link_bad = false
   @needed_clue = none
+  @fog_time = 0s
   if @phase == :explaining { replay() } else { @bay_seconds = 0.0 }
 }
 

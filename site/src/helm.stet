@@ -3,11 +3,14 @@ import browser
 import icons { Icon }
 import widgets/toasts
 import ./game
-import ./pond { ChainReadout }
+import ./pond { ChainReadout, FogNews }
 import ./voyage { crossing_count }
 
 pub view GuessControls() {
-  if game.pond is some(pond) { <ChainReadout chain={pond.chain}/> }
+  if game.pond is some(pond) {
+    <FogNews last_taken={pond.last_taken}/>
+    <ChainReadout chain={pond.chain}/>
+  }
   <p class="readout" role="status">
     if game.sketch.point() is some(point) {
       "Your arrow points " <b>{point.title}</b>

@@ -7,7 +7,7 @@ import ./game
 import ./keys
 import ./words { caption_of }
 
-var is_open = false
+pub var is_open = false
 
 pub fn open() { @is_open = true }
 

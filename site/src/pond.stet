@@ -54,13 +54,17 @@ pub view Switches(clues: Clues) {
   </div>
 }
 
-pub view Fog(is_on: Bool) {
-  <div class="fog">
-    <label>
-      <input type="checkbox" role="switch" checked={is_on} on.change={game.switch_fog()}/>
-      "Fog"
-    </label>
-  </div>
+pub view FogSwitch(is_on: Bool) {
+  <label class="fog">
+    <input type="checkbox" role="switch" checked={is_on} on.change={game.switch_fog()}/>
+    "Fog"
+  </label>
+}
+
+pub view FogNews(last_taken: Clue?) {
+  <p class="fog-news" role="status">
+    if last_taken is some(clue) { "The fog has taken the {clue.name}" }
+  </p>
 }
 
 // These and "Take back" are never really disabled, since they would then drop the keyboard's focus.
