@@ -189,6 +189,7 @@ test "the fog waits while the help is open or the tab is hidden, and goes on fro
   }
 
   if is_helped {
+    expect tab.has_text(role(:dialog), "Switch on the fog")
     wait(20s)
     tab.press("escape")
   }

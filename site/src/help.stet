@@ -75,7 +75,12 @@ view AboutThePond() {
   <p>
     "Before you call, you can lay up to three clues head to tail, each forward or reversed, to see "
     "what they make. Then draw your own arrow. The tally counts only rounds in which you laid "
-    "nothing, but showing the sum is free. Changing the clues or leaving clears it."
+    "nothing, but showing the sum is free. Changing a switch or leaving clears it."
+  </p>
+  <p>
+    "Switch on the fog to race the clock. Every five seconds it takes the easiest clue that can be "
+    "spared: smoke, track, ripples, flag, foam, spray. It waits while you read this, and stops for "
+    "the round once you call the wind or lay a clue. The wind and the ducks stay the same."
   </p>
 }
 
