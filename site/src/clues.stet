@@ -145,8 +145,33 @@ pub fn Clues.remove(edit self, clue: Clue) -> Bool {
   true
 }
 
+pub spec fn Clues.can_spare(self, clue: Clue) -> Bool {
+  @has(clue) and any route: Route {
+    every leg in route.legs() { leg.clue != clue and @has(leg.clue) }
+  }
+}
+
+// The order as the help gives it.
+spec fn hardness(clue: Clue) -> Int {
+  match clue {
+    :smoke => 1
+    :track => 2
+    :ripples => 3
+    :flag => 4
+    :foam => 5
+    :spray => 6
+  }
+}
+
 // Removes the easiest clue that can be spared, if there is one, and says which it was.
 pub fn Clues.remove_easiest(edit self) -> Clue? {
+  spec was = old self
+  claim every clue: Clue { @has(clue) == (was.has(clue) and result != clue) }
+  claim if result is some(taken) { was.can_spare(taken) }
+  claim every clue: Clue {
+    if was.can_spare(clue) { result is some(taken) and hardness(taken) <= hardness(clue) }
+  }
+
   for clue in easiest_first {
     if @has(clue) and @remove(clue) { return clue }
   }

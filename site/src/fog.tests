@@ -120,6 +120,22 @@ test "the fog takes a clue every five seconds, and the weather, switches and add
   expect tab.address() == "/?practice=12&fog=1"
 }
 
+test "the picture, the list and the label agree in every second, as the fog passes over the smoke" {
+  set_time_limit(120s)
+  tab = open_game("/?practice=12&clues=smoke,flag,ripples,spray&fog=1")
+  stages: List<List<Clue>> = [
+    [:smoke, :flag, :ripples, :spray],
+    [:smoke, :flag, :spray],
+    [:smoke, :spray],
+    [:smoke],
+    [:smoke],
+  ]
+  for second in 0..22 {
+    expect in_sight(tab) == stages[second / 5]
+    wait(1s)
+  }
+}
+
 test "the sum follows the fog, and the call is scored, tallied and explained by what's left" {
   set_time_limit(120s)
   tab = open_game("/?practice=12&fog=1")

@@ -34,6 +34,9 @@ var waiting_sketch = Sketch()
 // The clue that the player has asked to see by itself.
 pub var spotlight: Clue? = none
 
+// The spotlight paints its clue, so it would bring back one that had gone.
+tested claim if @spotlight is some(clue) { @crossing.clues.has(clue) }
+
 // The pond keeps its sums back until they're asked for, and so does the crossing that's a riddle.
 var has_asked_for_sum = false
 pub live has_hidden_sum = @pond is not none or @crossing.passage == :deeps
@@ -124,7 +127,9 @@ fn random_number() -> Seed { 1 + Random.below(999_999) }
 fn random_seed() -> Seed { @history.value.unsailed_seed(random_number()) }
 
 pub fn toggle_spotlight(clue: Clue) {
-  if @crossing.clues.has(clue) { @spotlight = if @spotlight == clue { none } else { clue } }
+  if @crossing.clues.has(clue) {
+    @spotlight = if @spotlight == clue { none } else { clue }
+  }
 }
 
 pub fn show_sum() { @has_asked_for_sum = true }

@@ -16,7 +16,7 @@ pub fn Round.crossing(self) -> Crossing { Crossing.at_pond(@number, @clues, has_
 
 fn Round.next(self) -> Round {
   claim result.number == if @number == 999_999 { 1 } else { @number + 1 }
-  claim result.clues == @clues
+  claim result.clues == @clues and result.has_fog == @has_fog
 
   Round { ..copy self, number: @number % 999_999 + 1 }
 }
@@ -34,6 +34,19 @@ pub type Practice {
   pub readonly is_by_eye: Bool = true,
   pub readonly tally: Tally = Tally {},
 }
+  // A clue that's switched off is never in sight, and without fog all the others are.
+  claim every clue: Clue {
+    if @clues.has(clue) { @round.clues.has(clue) }
+  }
+  claim @round.has_fog or @clues == @round.clues
+  // The fog is said to have taken only a clue that was there, and has gone.
+  claim if @last_taken is some(clue) { @round.clues.has(clue) and not @clues.has(clue) }
+  // Once the wind is called or a clue is laid, the same clues stay in sight for the whole round.
+  claim every method {
+    if (old @guess is not none or not old @is_by_eye) and @round == old @round {
+      @clues == old @clues
+    }
+  }
   // Only clues that are in sight are laid, and only before the call.
   claim every leg in @chain.legs { @clues.has(leg.clue) }
   claim @guess is none or @chain.legs.is_empty()
@@ -45,14 +58,18 @@ pub type Practice {
   }
 
 pub fn Practice.new(round: Round) -> Practice {
-  claim result.round == round and result.guess is none
+  claim result.round == round and result.clues == round.clues and result.guess is none
   claim result.is_by_eye and result.tally == Tally {}
 
   Practice { round, clues: round.clues }
 }
 
 // The round as the player sees it now.
-pub fn Practice.crossing(self) -> Crossing { @round.crossing().showing(@clues) }
+pub fn Practice.crossing(self) -> Crossing {
+  claim result.clues == @clues and result.conditions == @round.crossing().conditions
+
+  @round.crossing().showing(@clues)
+}
 
 pub fn Practice.phase(self) -> Phase {
   if @guess is none { :guessing } else { :explaining }
@@ -74,6 +91,12 @@ pub fn Practice.outcome(self) -> Outcome? {
 pub fn Practice.is_fog_rolling(self) -> Bool { @round.has_fog and @guess is none and @is_by_eye }
 
 pub fn Practice.thicken_fog(edit self) {
+  spec was = old @clues
+  claim identical(self, Practice { ..old self, clues: @clues, last_taken: @last_taken })
+  claim every clue: Clue { @clues.has(clue) == (was.has(clue) and @last_taken != clue) }
+  claim (@last_taken != old @last_taken)
+    == (@round.has_fog and @guess is none and @is_by_eye and any clue: Clue { was.can_spare(clue) })
+
   if @is_fog_rolling() and @clues.remove_easiest() is some(clue) { @last_taken = clue }
 }
 
@@ -125,6 +148,8 @@ pub fn Practice.next_round(edit self) {
     @round == (old @round).next() and @guess is none and @is_by_eye and @tally == old @tally
   }
 
+  claim old @guess is none or @clues == @round.clues
+
   if @guess is not none { self = Practice { ..Practice(@round.next()), tally: @tally } }
 }
 
@@ -138,6 +163,8 @@ pub fn Practice.switch(edit self, clue: Clue) -> Bool {
 
   claim if result {
     @round.number == was.next().number
+      and @round.has_fog == was.has_fog
+      and @clues == @round.clues
       and @guess is none
       and @is_by_eye
       and @tally == Tally {}
@@ -156,6 +183,11 @@ pub fn Practice.switch(edit self, clue: Clue) -> Bool {
 
 // Switches the fog on or off, and moves on a round with a clear tally.
 pub fn Practice.switch_fog(edit self) {
+  spec was = old @round
+  claim @round.number == was.next().number and @round.has_fog != was.has_fog
+  claim @round.clues == was.clues and @clues == was.clues
+  claim @guess is none and @is_by_eye and @tally == Tally {}
+
   self = Practice(Round { ..@round.next(), has_fog: not @round.has_fog })
 }
 
@@ -171,6 +203,35 @@ pub proof fn round_determines_the_wind(round: Round, day: Conditions) {
   claim day.wind == round.crossing().conditions.wind
 
   clues_determine_the_wind(round.clues, day, round.crossing().conditions)
+}
+
+// The fog never leaves a player to guess: what's in sight settles the answer that they're held to.
+pub proof fn fog_leaves_the_answer_in_sight(practice: Practice, day: Conditions) {
+  require practice.crossing() returns _ and practice.outcome() returns _
+  require every clue: Clue {
+    if practice.crossing().clues.has(clue) {
+      day.reading(clue) == practice.crossing().conditions.reading(clue)
+    }
+  }
+
+  claim if practice.outcome() is some(outcome) { outcome.answer == point_of(day.wind) }
+
+  clues_determine_the_wind(practice.clues, day, practice.crossing().conditions)
+}
+
+// With fog or without, and whatever it has taken, a round has the same weather and the same prizes.
+pub proof fn fog_changes_no_weather_or_ducks(a: Practice, b: Practice) {
+  require a.round.number == b.round.number
+
+  claim if a.crossing() returns one and b.crossing() returns other {
+    one.conditions == other.conditions
+  }
+
+  claim if a.guess == b.guess
+      and a.outcome() returns some(one)
+      and b.outcome() returns some(other) {
+    one.ducks() == other.ducks()
+  }
 }
 
 // A chain that's said to make the wind runs from its first tail to exactly that round's wind.

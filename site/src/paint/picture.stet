@@ -11,7 +11,7 @@ import ./sea { foggy_light, light_on, paint_sea }
 import ./sights { paint_sights_above, paint_sights_below }
 import ./tub { paint_kite, paint_tub }
 
-// The clues go on last, so that no name or kite can hide any part of one.
+// The clues go on last, so that no name, kite or mist can hide any part of one.
 pub fn paint_bay(pen: Pen, crossing: Crossing, scene: Scene) {
   claim before paint_clue(_, _, clue) { crossing.clues.has(clue) }
   claim before paint_stray_foam { crossing.clues.has(:foam) }
@@ -19,6 +19,8 @@ pub fn paint_bay(pen: Pen, crossing: Crossing, scene: Scene) {
   claim before paint_scenery { not paint_clue called }
   claim before paint_name { not paint_clue called }
   claim before paint_kite { not paint_clue called }
+  claim before paint_mist { not paint_clue called }
+  claim before paint_fog_bank { not paint_clue called }
 
   // The pen makes no mark outside those layers.
   claim never uses Pen.fill except [paint_scenery, paint_name, paint_clue]
