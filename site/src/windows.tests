@@ -45,3 +45,33 @@ test "nor does the fog move a control in three other windows, with the sum hidde
     expect tab.is_visible("The fog has taken the {clue}") and controls_in(tab) == places
   }
 }
+
+// These lie on both sides of the style sheet's changes. A touch screen has larger text and buttons.
+const windows = [
+  (320, 240), (427, 240), (560, 448), (320, 449), (360, 640), (360, 641), (390, 844), (561, 240),
+  (640, 360), (700, 500), (832, 900), (833, 240), (1280, 720),
+]
+
+fn controls_in_each_window(tab: BrowserTab) -> List<List<BoundingBox>> {
+  windows.map(((width, height)) => {
+    tab.resize(width, height)
+    controls_in(tab)
+  })
+}
+
+// Between them, these rounds lose each of the six clues, and the first one's sum grows twice.
+test "in any window, every control stays where it was, whatever the fog takes" {
+  set_time_limit(120s)
+  clues = each("", "&clues=smoke,flag,ripples,spray", "&clues=smoke,flag,foam")
+  tab = open_game("/?practice=12{clues}&fog=1", has_touch: each(false, true))
+  tab.set_frame_rate(1)
+  if each(false, true) { tab.click("Show the sum") }
+  places = controls_in_each_window(tab)
+  for _ in 0..3 {
+    wait(5s)
+    expect tab.has_text(css(".helm"), "The fog has taken")
+    for i, now in controls_in_each_window(tab) {
+      expect (windows[i], now == places[i]) == (windows[i], true)
+    }
+  }
+}
