@@ -181,7 +181,7 @@
 .clues .plain[aria-pressed="true"] { box-shadow: inset 0 0 0 1px var(--muted-foreground) }
 .clues .plain[aria-disabled="true"] { opacity: 0.6 }
 .clues .plain[aria-disabled="true"] .clue-name { filter: grayscale(1); text-decoration: line-through }
-.clues .plain[aria-disabled="true"] small { font-style: italic }
+.clues .plain[aria-disabled="true"] small span { font-style: italic }
 .clues small { color: var(--muted-foreground); font-size: 0.8125rem }
 
 /* At the pond, a clue's meaning goes under its name, to leave room for laying it. */
@@ -241,10 +241,14 @@
 
 .toasts { --toasts-inset: auto 1rem 6rem auto }
 
-.fog-news { margin: -0.25rem 0; color: #ffd23f; font-size: 0.875rem; line-height: 1.3 }
-
-/* It takes no room until there's news, but stays on the page so that a screen reader hears it. */
-.fog-news:empty { position: absolute }
+/* The fog mustn't move a control. So its news has a line from the start, and words that it changes
+   lie over an unseen copy of the longest that they can be. */
+.fog-news { min-height: 1lh; margin: -0.25rem 0; color: #ffd23f; font-size: 0.875rem; line-height: 1.3 }
+[data-room-for] { display: grid }
+[data-room-for] > *, [data-room-for]::after { grid-area: 1 / 1 }
+[data-room-for]::after { content: attr(data-room-for); visibility: hidden }
+.recipe[data-room-for] { align-items: center }
+.recipe::after { font-weight: 600 }
 
 .chain { display: flex; align-items: center; justify-content: space-between; gap: 0.5rem }
 .chain p { margin: 0; color: var(--muted-foreground); font-size: 0.875rem; line-height: 1.3 }

@@ -30,11 +30,19 @@ pub view Briefing() {
 // The sum that gives the wind, such as "Track + Flag = Wind". It takes the focus from the button
 // that showed it.
 pub view Recipe(route: Route) {
-  <p class="recipe" tabindex={if game.has_hidden_sum { -1 }} autofocus={game.has_hidden_sum}>
-    <Terms legs={route.legs()}/>
-    " = "
-    <b>"Wind"</b>
+  <p
+    class="recipe"
+    tabindex={if game.has_hidden_sum { -1 }}
+    autofocus={game.has_hidden_sum}
+    data-room-for={if game.crossing.has_fog { longest_sum() }}
+  >
+    <span><Terms legs={route.legs()}/>" = "<b>"Wind"</b></span>
   </p>
+}
+
+fn longest_sum() -> Text {
+  sums = Route.all.map(route => route.legs().map(leg => words.name_of(leg)).join(" + "))
+  "{sums.max_by(sum => sum.size) else panic("there are routes")} = Wind"
 }
 
 pub view Terms(legs: [Leg]) {
@@ -69,8 +77,8 @@ view ClueButton(clue: Clue) {
     <span class="clue-name" style.color={caption.color}>
       <Icon name={icon_of(clue)}/><b>{caption.name}</b>
     </span>
-    <small>
-      if is_in_sight { {caption.meaning} } else { {excuse} }
+    <small data-room-for={if game.crossing.has_fog { caption.meaning }}>
+      <span>if is_in_sight { {caption.meaning} } else { {excuse} }</span>
     </small>
   </button>
 }

@@ -8,7 +8,7 @@ import ./voyage { crossing_count }
 
 pub view GuessControls() {
   if game.pond is some(pond) {
-    <FogNews last_taken={pond.last_taken}/>
+    if pond.round.has_fog { <FogNews last_taken={pond.last_taken}/> }
     <ChainReadout chain={pond.chain}/>
   }
   <p class="readout" role="status">

@@ -67,11 +67,15 @@ test "in any window, every control stays where it was, whatever the fog takes" {
   tab.set_frame_rate(1)
   if each(false, true) { tab.click("Show the sum") }
   places = controls_in_each_window(tab)
+  var faults = List<Text>()
   for _ in 0..3 {
     wait(5s)
     expect tab.has_text(css(".helm"), "The fog has taken")
-    for i, now in controls_in_each_window(tab) {
-      expect (windows[i], now == places[i]) == (windows[i], true)
+    now = controls_in_each_window(tab)
+    for i, (width, height) in windows {
+      if now[i] != places[i] { faults.push("{width} by {height}") }
     }
   }
+
+  expect faults == []
 }
