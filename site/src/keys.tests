@@ -1,5 +1,5 @@
 import test_tabs { css, role, wait }
-import ./helpers { draw_arrow, open_game, sail }
+import ./helpers { draw_arrow, open_game, sail, tally_in }
 
 with test_tabs
 
@@ -70,6 +70,40 @@ test "Enter on a clue's button picks out the clue, and doesn't call the wind" {
   tab.press_in(css(".clues li:first-child button"), "enter")
   expect tab.texts(css(".clues [aria-pressed=true] b")) == ["Smoke"]
   expect tab.is_enabled("Call the wind")
+}
+
+test "at the pond, Enter calls the wind after the sum is shown, and after the help" {
+  tab = open_game("/?practice=12")
+  draw_arrow(tab, 45.0)
+  tab.click("Show the sum")
+  tab.press("enter")
+  expect tally_in(tab) == "3 of 3 by eye"
+
+  tab.reload()
+  draw_arrow(tab, 45.0)
+  for key in ["?", "escape", "enter"] { tab.press(key) }
+  expect tally_in(tab) == "3 of 3 by eye"
+
+  tab.reload()
+  tab.click("Show the sum")
+  tab.press("enter")
+  expect tally_in(tab) == "No tally yet" and tab.is_disabled("Call the wind")
+}
+
+test "on The Deeps, one Enter shows the sum, and the next calls the wind" {
+  set_time_limit(120s)
+  tab = open_game()
+  sail(tab, List.filled(4, 0.0))
+  wait(1s)
+  draw_arrow(tab, 67.0)
+  for _ in 0..3 {
+    if not tab.is_focused("Show the sum") { tab.press("tab") }
+  }
+
+  tab.press("enter")
+  expect tab.texts(css(".recipe")) == ["Foam + Ripples = Wind"] and tab.is_enabled("Call the wind")
+  tab.press("enter")
+  expect tab.name_of(css(".verdict .ducks")) == "3 ducks"
 }
 
 test "the help keeps the game's keys to itself, and Escape closes it" {
