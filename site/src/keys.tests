@@ -1,5 +1,5 @@
 import test_tabs { css, role, wait }
-import ./helpers { draw_arrow, open_game, sail, tally_in }
+import ./helpers { draw_arrow, open_game, sail, switch_for, tally_in }
 
 with test_tabs
 
@@ -104,6 +104,36 @@ test "on The Deeps, one Enter shows the sum, and the next calls the wind" {
   expect tab.texts(css(".recipe")) == ["Foam + Ripples = Wind"] and tab.is_enabled("Call the wind")
   tab.press("enter")
   expect tab.name_of(css(".verdict .ducks")) == "3 ducks"
+}
+
+// A click leaves the focus on the nearest element that can hold it, so these reach every one.
+test "wherever the focus is, Enter calls the wind unless that's on a button or a switch" {
+  set_time_limit(120s)
+  tab = open_game(each("/?practice=12", "/?voyage=42"))
+  if not tab.is_visible("Show the sum") { sail(tab, List.filled(4, 0.0)) }
+  wait(1s)
+  draw_arrow(tab, 45.0)
+  tab.click("Show the sum")
+  target = each(
+    "h1",
+    "h2",
+    "canvas",
+    ".recipe",
+    ".panel > .muted",
+    ".readout",
+    ".clues li:last-child .plain",
+  )
+  tab.click(css(target))
+  for key in each(List<Text>(), ["?", "escape"]) { tab.press(key) }
+  tab.press("enter")
+  expect tab.is_visible(css(".verdict")) == not target.starts_with(".clues")
+}
+
+test "Enter on a switch doesn't call the wind" {
+  tab = open_game("/?practice=12")
+  draw_arrow(tab, 45.0)
+  tab.press_in(switch_for(each("Smoke", "Fog")), "enter")
+  expect tab.is_enabled("Call the wind")
 }
 
 test "the help keeps the game's keys to itself, and Escape closes it" {
