@@ -29,8 +29,8 @@ pub fn press(event: KeyEvent) {
     // Holding Enter would run through the explanation too.
     if event.repeat { event.prevent_default() }
 
-    // A button that has the focus keeps its own Enter.
-    if event.repeat or not event.target_is_self { return }
+    // A button or a switch that has the focus keeps its own Enter.
+    if event.repeat or is_control_focused() { return }
   }
 
   chosen = @listener.press(event, commands) else return
@@ -42,6 +42,8 @@ pub fn press(event: KeyEvent) {
     :show_help => help.open()
   }
 }
+
+fn is_control_focused() -> Bool { not Window.find("button:focus, input:focus", "").is_empty() }
 
 // The focus follows, so that Enter calls the wind whichever button was used last.
 fn turn(steps: Int) {
