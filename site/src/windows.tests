@@ -1,6 +1,6 @@
 // What stays still, and what's in view, in windows of many sizes.
 import test_tabs { BoundingBox, BrowserTab, css, wait }
-import ./helpers { open_game }
+import ./helpers { call_wind, heading, open_game, switch_for }
 
 with test_tabs
 
@@ -78,4 +78,43 @@ test "in any window, every control stays where it was, whatever the fog takes" {
   }
 
   expect faults == []
+}
+
+// A scroll stops on a whole pixel, so a box may be part of one over an edge.
+fn is_between(top: F64, box: BoundingBox, bottom: F64) -> Bool {
+  top - 1.0 < box.y and box.y + box.height < bottom + 1.0
+}
+
+// Whether all of an element is in a window of this height, and neither the bay nor the buttons
+// cover it.
+fn is_in_view(tab: BrowserTab, selector: Str, height: Int) -> Bool {
+  box = tab.bounding_box(css(selector))
+  if not is_between(0.0, box, F64(height)) { return false }
+  if selector == "canvas" { return true }
+
+  bay = tab.bounding_box(css("canvas"))
+  if box.overlaps(BoundingBox { ..bay, height: bay.height - 1.0 }) { return false }
+  if tab.count(css(".panel :is({selector})")) == 0 { return true }
+  is_between(tab.bounding_box(css(".panel")).y, box, tab.bounding_box(css(".helm")).y)
+}
+
+const verdict_parts: List<Text> = ["canvas", ".verdict h3", ".verdict .ducks", ".helm .primary"]
+
+test "on a phone, a call shows the triangle and the verdict, and the switches can still be reached" {
+  set_time_limit(120s)
+  (width, height) = each((375, 667), (360, 640), (390, 664))
+  tab = open_in("/?practice=12", width, height)
+  tab.click("Lay the flag")
+  tab.press("right")
+  tab.click("Call the wind")
+  expect tab.texts(css(".verdict h3, .verdict .muted, .helm .primary")) == [
+    "Near enough to steer by",
+    "You laid a clue, so this round isn’t in the tally.",
+    "Next round",
+  ]
+  expect tab.name_of(css(".verdict .ducks")) == "1 duck" and tab.count(css(".verdict .duck")) == 3
+  for part in verdict_parts + [".verdict .muted"] { expect is_in_view(tab, part, height) }
+
+  tab.click(switch_for("Smoke"))
+  expect heading(tab) == "Round 13"
 }
