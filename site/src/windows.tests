@@ -118,3 +118,31 @@ test "on a phone, a call shows the triangle and the verdict, and the switches ca
   tab.click(switch_for("Smoke"))
   expect heading(tab) == "Round 13"
 }
+
+const upright_phones = [
+  (360, 640), (360, 641), (375, 667), (393, 727), (430, 932), (600, 640), (768, 1024),
+]
+
+// A long number pushes the pond's way back onto a line of its own.
+test "on any upright phone, a call brings its verdict into view, however far the page had scrolled" {
+  set_time_limit(120s)
+  address = each("/?practice=888888", "/?practice=12&clues=smoke&fog=1", "/?voyage=42")
+  tab = open_game(address, has_touch: each(false, true))
+  var faults = List<Text>()
+  for i, (width, height) in upright_phones {
+    tab.resize(width, height)
+    is_laid = tab.is_visible("Lay the smoke")
+    if is_laid { tab.click("Lay the smoke") }
+    for _ in 0..=i { tab.press("right") }
+    tab.scroll_by(css("canvas"), 0.0, 900.0)
+    tab.click("Call the wind")
+    parts = if is_laid { verdict_parts + [".verdict .muted"] } else { verdict_parts }
+    for part in parts {
+      if not is_in_view(tab, part, height) { faults.push("{part} at {width} by {height}") }
+    }
+
+    tab.click(css(".helm .primary"))
+  }
+
+  expect faults == []
+}
