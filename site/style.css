@@ -295,6 +295,9 @@
   .panel { flex: 1 }
   .helm { position: sticky; bottom: 0; padding-block: 0.625rem }
 
+  /* There's little room under the bay, so a round's verdict comes before its heading and switches. */
+  .panel:has(.verdict) > :is(.pond-heading, .clue-switches, .fog) { order: 1 }
+
   /* A control that gets the focus is brought out from under the two. */
   .panel :is(button, input) { scroll-margin-block: calc(min(100vw, 56dvh) + 0.5rem) 10.5rem }
 }

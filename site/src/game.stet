@@ -184,8 +184,8 @@ pub fn start_practice(clues: Clues) {
 // This goes Back if the player came from a voyage, and otherwise to an address that names none.
 pub fn leave_pond() { router.return_to("?") }
 
-// This doesn't scroll, so that the next switch is still at hand.
 pub fn switch_clue(clue: Clue) {
+  follow_switch("switch-{clue.name}")
   if edit @pond is some(pond) and pond.switch(clue) {
     show_round_in_address()
     clear_stage()
@@ -195,11 +195,18 @@ pub fn switch_clue(clue: Clue) {
 }
 
 pub fn switch_fog() {
+  follow_switch("switch-fog")
   if edit @pond is some(pond) {
     pond.switch_fog()
     show_round_in_address()
     clear_stage()
   }
+}
+
+// A switch seldom scrolls, so that the next one is still at hand. But on a phone it moves when the
+// verdict above it goes, so the page follows it.
+fn follow_switch(id: Str) {
+  if @phase == :explaining { Window.scroll_into_view(id) }
 }
 
 task roll_fog {

@@ -32,11 +32,12 @@ pub view PondHeading(round: Round) {
 }
 
 pub view Switches(clues: Clues) {
-  <div>
+  <div class="clue-switches">
     <div class="switches" role="group" aria-label="Clues to practice with">
       for clue in Clue.all {
         <label style.color={caption_of(clue).color}>
           <input
+            id="switch-{clue.name}"
             type="checkbox"
             role="switch"
             checked={clues.has(clue)}
@@ -56,7 +57,7 @@ pub view Switches(clues: Clues) {
 
 pub view FogSwitch(is_on: Bool) {
   <label class="fog">
-    <input type="checkbox" role="switch" checked={is_on} on.change={game.switch_fog()}/>
+    <input id="switch-fog" type="checkbox" role="switch" checked={is_on} on.change={game.switch_fog()}/>
     "Fog"
   </label>
 }

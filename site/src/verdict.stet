@@ -22,6 +22,9 @@ fn miss(outcome: Outcome) -> Text {
 pub view Verdict(outcome: Outcome) {
   <div class="verdict" id="verdict">
     <div class="award"><h3>{headline(outcome.error())}</h3><Ducks count={outcome.ducks()}/></div>
+    if game.pond?.is_by_eye == false {
+      <p class="muted">"You laid a clue, so this round isn’t in the tally."</p>
+    }
     <p class="story">
       "The wind blew toward " <b>{outcome.answer.title}</b>
       if outcome.error() == 0 {
@@ -31,9 +34,6 @@ pub view Verdict(outcome: Outcome) {
         ", {miss(outcome)}."
       }
     </p>
-    if game.pond?.is_by_eye == false {
-      <p class="muted">"You laid a clue, so this round isn’t in the tally."</p>
-    }
   </div>
   <Working crossing={game.crossing}/>
 }

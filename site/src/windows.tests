@@ -1,6 +1,6 @@
 // What stays still, and what's in view, in windows of many sizes.
 import test_tabs { BoundingBox, BrowserTab, css, wait }
-import ./helpers { call_wind, heading, open_game, switch_for }
+import ./helpers { heading, open_game, switch_for }
 
 with test_tabs
 
@@ -145,4 +145,16 @@ test "on any upright phone, a call brings its verdict into view, however far the
   }
 
   expect faults == []
+}
+
+test "a switch stays in view when it clears the verdict above it, and the next doesn't scroll" {
+  set_time_limit(120s)
+  (width, height) = each((360, 640), (393, 727))
+  tab = open_in("/?practice=12", width, height)
+  for key in ["right", "enter"] { tab.press(key) }
+  tab.click(switch_for(each("Smoke", "Fog")))
+  expect heading(tab) == "Round 13" and is_in_view(tab, ":focus", height)
+  place = tab.bounding_box(css(":focus"))
+  tab.click(css(":focus"))
+  expect heading(tab) == "Round 14" and tab.bounding_box(css(":focus")) == place
 }
