@@ -158,3 +158,20 @@ test "a switch stays in view when it clears the verdict above it, and the next d
   tab.click(css(":focus"))
   expect heading(tab) == "Round 14" and tab.bounding_box(css(":focus")) == place
 }
+
+// Taps the switch of a clue that's needed.
+fn is_refusal_in_view(tab: BrowserTab, name: Str, height: Int) -> Bool {
+  tab.tap(switch_for(name))
+  expect tab.is_checked(switch_for(name))
+    and tab.texts(css(".needed"))
+      == ["That clue is needed: without the {name.lower_ascii()}, the rest wouldn’t give the wind."]
+
+  is_in_view(tab, ".needed", height) and is_in_view(tab, "#switch-{name.lower_ascii()}", height)
+}
+
+test "on a phone, a switch that's refused is in view, and so is the reason" {
+  set_time_limit(120s)
+  (width, height) = each((393, 727), (360, 640), (375, 667), (667, 375))
+  tab = open_in("/?practice=12&clues=flag,track", width, height)
+  expect is_refusal_in_view(tab, each("Flag", "Track"), height) and heading(tab) == "Round 12"
+}
