@@ -175,3 +175,29 @@ test "on a phone, a switch that's refused is in view, and so is the reason" {
   tab = open_in("/?practice=12&clues=flag,track", width, height)
   expect is_refusal_in_view(tab, each("Flag", "Track"), height) and heading(tab) == "Round 12"
 }
+
+// The fog and a long chain leave the least room, and a call puts the switches at the page's end.
+test "on any phone, either way up, a refusal is in view at any stage of a round" {
+  set_time_limit(120s)
+  tab = open_game("/?practice=888888&clues=ripples,track,spray&fog=1", has_touch: each(false, true))
+  stage = each(0..3)
+  if stage > 0 {
+    for name in ["ripples", "spray", "track"] { tab.click("Lay the {name} reversed") }
+  }
+
+  if stage > 1 {
+    for key in ["right", "enter"] { tab.press(key) }
+  }
+
+  var faults = List<Text>()
+  for i, (width, height) in upright_phones
+      + upright_phones.map(((width, height)) => (height, width)) {
+    tab.resize(width, height)
+    tab.scroll_by(css(".helm"), 0.0, -900.0)
+    if not is_refusal_in_view(tab, ["Ripples", "Track", "Spray"][i % 3], height) {
+      faults.push("{width} by {height}")
+    }
+  }
+
+  expect faults == []
+}
