@@ -144,7 +144,7 @@
 
 .switches { display: grid; grid-template-columns: repeat(auto-fit, minmax(5.75rem, 1fr)); gap: 0 0.25rem }
 .switches label, .fog { gap: 0.375rem; padding-block: 0.375rem; font-size: 0.8125rem; font-weight: 600 }
-.needed { margin: 0; color: #ffd23f; font-size: 0.875rem }
+.needed { margin: 0; color: #ffd23f; font-size: 0.875rem; line-height: 1.3 }
 
 .fog { align-self: start; margin-top: calc(-1 * var(--panel-gap)) }
 
@@ -298,8 +298,9 @@
   /* There's little room under the bay, so a round's verdict comes before its heading and switches. */
   .panel:has(.verdict) > :is(.pond-heading, .clue-switches, .fog) { order: 1 }
 
-  /* A control that gets the focus is brought out from under the two. */
-  .panel :is(button, input) { scroll-margin-block: calc(min(100vw, 56dvh) + 0.5rem) 10.5rem }
+  /* A control that gets the focus is brought out from under the two, and so is a refusal. The
+     buttons are at their tallest in fog, under a long chain. */
+  .panel :is(button, input, .needed) { scroll-margin-block: calc(min(100vw, 56dvh) + 0.375rem) 11.5rem }
 }
 
 /* In a window that's short too, as when it's zoomed, the buttons would leave the words no room, and

@@ -185,12 +185,17 @@ pub fn start_practice(clues: Clues) {
 pub fn leave_pond() { router.return_to("?") }
 
 pub fn switch_clue(clue: Clue) {
-  follow_switch("switch-{clue.name}")
+  id = "switch-{clue.name}"
+  follow_switch(id)
   if edit @pond is some(pond) and pond.switch(clue) {
     show_round_in_address()
     clear_stage()
   } else {
     @needed_clue = clue
+
+    // If the window has no room for both, it's the switch that stays in view.
+    Window.scroll_into_view("needed")
+    Window.scroll_into_view(id)
   }
 }
 

@@ -47,7 +47,7 @@ pub view Switches(clues: Clues) {
         </label>
       }
     </div>
-    <p class="needed" role="status">
+    <p id="needed" class="needed" role="status">
       if game.needed_clue is some(clue) {
         "That clue is needed: without the {clue.name}, the rest wouldn’t give the wind."
       }
