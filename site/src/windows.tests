@@ -201,3 +201,22 @@ test "on any phone, either way up, a refusal is in view at any stage of a round"
 
   expect faults == []
 }
+
+test "in a zoomed window, each control is clear of the bay while it has the focus" {
+  set_time_limit(120s)
+  (width, height) = each((427, 240), (320, 256))
+  (address, first, last, steps) = each(
+    ("/?practice=12", "Back to the voyage", "Take back", 27),
+    ("/?voyage=42", "How to play", "Turn anticlockwise", 7),
+  )
+  tab = open_in(address, width, height)
+  tab.focus(last)
+  for (key, end) in [("shift+tab", first), ("tab", last)] {
+    for _ in 0..steps {
+      tab.press(key)
+      expect is_in_view(tab, ":focus", height)
+    }
+
+    expect tab.is_focused(end)
+  }
+}
