@@ -1,6 +1,6 @@
 // What stays still, and what's in view, in windows of many sizes.
 import test_tabs { BoundingBox, BrowserTab, css, wait }
-import ./helpers { heading, open_game, switch_for }
+import ./helpers { call_wind, draw_arrow, heading, open_game, sail, switch_for }
 
 with test_tabs
 
@@ -218,5 +218,65 @@ test "in a zoomed window, each control is clear of the bay while it has the focu
     }
 
     expect tab.is_focused(end)
+  }
+}
+
+// The screens are a round with a long chain, its explanation, a crossing and the logbook.
+test "in any window, on any screen, a control that Tab or Shift+Tab reaches is in view" {
+  set_time_limit(120s)
+  (stage, has_touch) = each((0, true), (1, false), (2, true), (3, false))
+  tab = open_game(
+    if stage < 2 { "/?practice=888888&fog=1" } else { "/?voyage=42" },
+    has_touch: has_touch,
+  )
+  if stage < 2 {
+    for name in ["ripples", "spray", "smoke"] { tab.click("Lay the {name} reversed") }
+  }
+
+  if stage == 1 { call_wind(tab, 0.0) }
+  if stage == 2 { draw_arrow(tab, 0.0) }
+  if stage == 3 { sail(tab, List.filled(7, 0.0)) }
+  tab.set_frame_rate(1)
+  var faults = List<Text>()
+  for (width, height) in windows {
+    tab.resize(width, height)
+    if not is_focus_always_in_view(tab, height) { faults.push("{width} by {height}") }
+  }
+
+  expect faults == []
+}
+
+// Goes from the first control to the last, and back. The logbook itself is a stop on the way, and
+// may be taller than the window.
+fn is_focus_always_in_view(tab: BrowserTab, height: Int) -> Bool {
+  last = css(".helm .buttons button:not(:disabled):not(:has(~ :not(:disabled)))")
+  tab.focus("How to play")
+  for (key, end) in [("tab", last), ("shift+tab", "How to play")] {
+    while not tab.is_focused(end) {
+      tab.press(key)
+      if tab.count(css(".logbook:focus")) == 0 and not is_in_view(tab, ":focus", height) {
+        return false
+      }
+    }
+  }
+
+  true
+}
+
+// A bad link's notice goes, a refusal goes, and a shorter number takes one line less.
+test "a switch that's pressed by key stays in view when the words above it change" {
+  set_time_limit(120s)
+  (width, height) = each((320, 240), (360, 640), (640, 360))
+  (query, names) = each(
+    ("12&fog=no", ["Smoke", "Smoke"]),
+    ("12&clues=smoke", ["Smoke", "Fog"]),
+    ("999999", ["Smoke", "Fog"]),
+  )
+  tab = open_in("/?practice={query}", width, height)
+  for name in names {
+    tab.focus("Take back")
+    while not tab.is_focused(switch_for(name)) { tab.press("shift+tab") }
+    tab.press("space")
+    expect is_in_view(tab, ":focus", height)
   }
 }
