@@ -285,13 +285,14 @@
 /* On a phone the words scroll between the bay and the buttons, which both stay in sight. */
 @media (max-width: 52rem) and (orientation: portrait), (max-width: 35rem) {
   .game {
+    --bay-height: min(100vw, 56dvh);
     display: flex;
     flex-direction: column;
     height: auto;
     min-height: 100dvh;
   }
 
-  .stage { position: sticky; top: 0; z-index: 1; height: min(100vw, 56dvh) }
+  .stage { position: sticky; top: 0; z-index: 1; height: var(--bay-height) }
   .panel { flex: 1 }
   .helm { position: sticky; bottom: 0; padding-block: 0.625rem }
 
@@ -299,8 +300,12 @@
   .panel:has(.verdict) > :is(.pond-heading, .clue-switches, .fog) { order: 1 }
 
   /* A control that gets the focus is brought out from under the two, and so is a refusal. The
-     buttons are at their tallest in fog, under a long chain. */
-  .panel :is(button, input, .needed) { scroll-margin-block: calc(min(100vw, 56dvh) + 0.375rem) 11.5rem }
+     buttons are at their tallest in fog, under a long chain. The margins have to leave room in the
+     window for the tallest control, or the browser won't scroll. */
+  .panel :is(button, input, .needed) {
+    scroll-margin-top: calc(var(--bay-height) + 0.375rem);
+    scroll-margin-bottom: min(11.5rem, 100dvh - var(--bay-height) - 4.125rem);
+  }
 }
 
 /* In a window that's short too, as when it's zoomed, the buttons would leave the words no room, and
@@ -315,6 +320,11 @@
   .helm:has(.chain) { gap: 0.375rem; padding-block: 0.5rem }
   .chain p { font-size: 0.75rem }
   .chain + .readout { position: absolute; width: 1px; height: 1px; overflow: hidden; clip-path: inset(50%) }
+}
+
+/* In the shortest, a touch screen's taller masthead would leave less room than one clue's button. */
+@media (max-height: 16rem) and (pointer: coarse) {
+  .masthead { padding-block: 0 }
 }
 
 /* On a small screen the prompt keeps to the very edge, so that it doesn't cover a clue. */

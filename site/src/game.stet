@@ -208,10 +208,11 @@ pub fn switch_fog() {
   }
 }
 
-// A switch seldom scrolls, so that the next one is still at hand. But on a phone it moves when the
-// verdict above it goes, so the page follows it.
+// A tap on a switch seldom scrolls, so that the next one is still at hand. But on a phone the switch
+// moves far when the verdict above it goes, and the keyboard's focus mustn't be hidden at all.
 fn follow_switch(id: Str) {
-  if @phase == :explaining { Window.scroll_into_view(id) }
+  is_by_key = not Window.find(":focus-visible", "").is_empty()
+  if @phase == :explaining or is_by_key { Window.scroll_into_view(id) }
 }
 
 task roll_fog {

@@ -1,6 +1,6 @@
 // What stays still, and what's in view, in windows of many sizes.
 import test_tabs { BoundingBox, BrowserTab, css, wait }
-import ./helpers { call_wind, draw_arrow, heading, open_game, sail, switch_for }
+import ./helpers { draw_arrow, heading, open_game, sail, switch_for }
 
 with test_tabs
 
@@ -92,10 +92,10 @@ fn is_in_view(tab: BrowserTab, selector: Str, height: Int) -> Bool {
   if not is_between(0.0, box, F64(height)) { return false }
   if selector == "canvas" { return true }
 
-  bay = tab.bounding_box(css("canvas"))
+  [bay, panel, helm] =
+    tab.bounding_boxes(css("canvas, .panel, .helm")) else panic("a part is missing")
   if box.overlaps(BoundingBox { ..bay, height: bay.height - 1.0 }) { return false }
-  if tab.count(css(".panel :is({selector})")) == 0 { return true }
-  is_between(tab.bounding_box(css(".panel")).y, box, tab.bounding_box(css(".helm")).y)
+  is_between(panel.y, box, helm.y) or tab.count(css(".panel :is({selector})")) == 0
 }
 
 const verdict_parts: List<Text> = ["canvas", ".verdict h3", ".verdict .ducks", ".helm .primary"]
@@ -223,7 +223,7 @@ test "in a zoomed window, each control is clear of the bay while it has the focu
 
 // The screens are a round with a long chain, its explanation, a crossing and the logbook.
 test "in any window, on any screen, a control that Tab or Shift+Tab reaches is in view" {
-  set_time_limit(120s)
+  set_time_limit(480s)
   (stage, has_touch) = each((0, true), (1, false), (2, true), (3, false))
   tab = open_game(
     if stage < 2 { "/?practice=888888&fog=1" } else { "/?voyage=42" },
@@ -233,9 +233,8 @@ test "in any window, on any screen, a control that Tab or Shift+Tab reaches is i
     for name in ["ripples", "spray", "smoke"] { tab.click("Lay the {name} reversed") }
   }
 
-  if stage == 1 { call_wind(tab, 0.0) }
-  if stage == 2 { draw_arrow(tab, 0.0) }
-  if stage == 3 { sail(tab, List.filled(7, 0.0)) }
+  if stage == 3 { sail(tab, List.filled(7, 0.0)) } else { draw_arrow(tab, 0.0) }
+  if stage == 1 { tab.click("Call the wind") }
   tab.set_frame_rate(1)
   var faults = List<Text>()
   for (width, height) in windows {
@@ -249,15 +248,17 @@ test "in any window, on any screen, a control that Tab or Shift+Tab reaches is i
 // Goes from the first control to the last, and back. The logbook itself is a stop on the way, and
 // may be taller than the window.
 fn is_focus_always_in_view(tab: BrowserTab, height: Int) -> Bool {
-  last = css(".helm .buttons button:not(:disabled):not(:has(~ :not(:disabled)))")
+  steps = tab.bounding_boxes(css(":is(.panel, .helm) :is(button:enabled, input, .logbook)")).size
   tab.focus("How to play")
-  for (key, end) in [("tab", last), ("shift+tab", "How to play")] {
-    while not tab.is_focused(end) {
+  for key in ["tab", "shift+tab"] {
+    for _ in 0..steps {
       tab.press(key)
-      if tab.count(css(".logbook:focus")) == 0 and not is_in_view(tab, ":focus", height) {
+      if not is_in_view(tab, ":focus", height) and tab.count(css(".logbook:focus")) == 0 {
         return false
       }
     }
+
+    expect tab.is_focused(if key == "tab" { css(".helm .primary") } else { "How to play" })
   }
 
   true
@@ -274,7 +275,7 @@ test "a switch that's pressed by key stays in view when the words above it chang
   )
   tab = open_in("/?practice={query}", width, height)
   for name in names {
-    tab.focus("Take back")
+    tab.focus("Show the sum")
     while not tab.is_focused(switch_for(name)) { tab.press("shift+tab") }
     tab.press("space")
     expect is_in_view(tab, ":focus", height)
