@@ -1,12 +1,14 @@
 // Reads the clues back from the canvas's pixels, as a player would see them.
-import test_tabs { BoundingBox, BrowserTab, css, open_blank_tab, wait }
-import ./clues { Clue, Clues }
+import test_tabs { BoundingBox, BrowserTab, TestColor, css, open_blank_tab, wait }
+import ./chain { Chain }
+import ./clues { Clue, Clues, Leg }
 import ./compass { Point }
 import ./crossing { Crossing, Passage }
 import ./helpers { distance_between, distance_to, point_to }
 import ./scene { Scene }
 import ./triangle { Triangle }
 import ./vector { Streak }
+import ./laying
 
 with test_tabs
 
@@ -310,4 +312,90 @@ test "tracing the smoke alone wins three ducks, and its explanation names the sm
   arrows = explained_arrows(crossing)
   expect picture.lettering(arrows) is [some(smoke_name), some(wind_name)]
     and not smoke_name.overlaps(wind_name)
+}
+
+fn Picture.color_in(self, place: Vector) -> TestColor {
+  spot = @middle + place * @scale
+  @tab.color_at(css("canvas"), spot.x, spot.y)
+}
+
+// Whether a name's middle is nearest to its own arrow, or a line of its color joins the two. A
+// faint line may be `tolerance` from that color, and any line may pass under another name.
+fn Picture.is_tied(
+  self,
+  names: [BoundingBox],
+  arrows: [(Streak, Text)],
+  index: Int,
+  tolerance: Int,
+) -> Bool {
+  (name, (arrow, color)) = (names[index], arrows[index])
+  place =
+    (Vector { x: name.x + name.width / 2.0, y: name.y + name.height / 2.0 } - @middle) / @scale
+  if arrows.all(other => distance_to(arrow, place) <= distance_to(other.0, place)) { return true }
+
+  List.filled_by(21, i => Streak { tail: place, head: arrow.at(F64(i) / 20.0) }).any(line => {
+    List.filled_by(20, i => F64(i) / 20.0).all(share => {
+      spot = @middle + line.at(share) * @scale
+      near = BoundingBox { x: spot.x - 8.0, y: spot.y - 8.0, width: 16.0, height: 16.0 }
+      names.any(box => box.overlaps(near))
+        or List
+          .filled_by(9, i => line.at(share, aside: F64(i - 4) / @scale))
+          .any(at => distance_between(@color_in(at), color) < tolerance)
+    })
+  })
+}
+
+// Where each of a chain's names is: a patch of its color, away from the arrows, that's broader than
+// any line, and that the `bare` bay doesn't have.
+fn Picture.lozenges(self, bare: Picture, arrows: [(Streak, Text)]) -> List<BoundingBox> {
+  var spots = arrows.map(_ => List<Vector>())
+  size = (720.0 * @scale).to_int_clamped()
+  for y in 3..size - 3 by 5 {
+    for x in 3..size - 3 by 7 {
+      place = Vector { x: F64(x), y: F64(y) } / @scale - Vector { x: 360.0, y: 360.0 }
+      nearest = arrows.map(arrow => distance_to(arrow.0, place)).min() else panic("no arrows")
+      if not (17.0 < nearest < 120.0 / @scale) { continue }
+      seen = @color_in(place)
+      i = arrows.find_where(arrow => distance_between(seen, arrow.1) < 8) else continue
+      ring = List.filled_by(8, step => place + Vector.polar(F64(step) * 0.785, 3.0 / @scale))
+      if ring.count(at => distance_between(@color_in(at), arrows[i].1) < 8) >= 4
+          and bare.color_in(place) != seen {
+        spots[i].push(@middle + place * @scale)
+      }
+    }
+  }
+
+  spots.map(found => box_round(found) else panic("an arrow has no name"))
+}
+
+// Lays a chain, and checks that its names keep apart, and that each is tied to its own arrow.
+fn expect_chain_named(number: Int, legs: [Leg], window: (Int, Int)) -> BrowserTab {
+  picture = picture_at(open_blank_tab(), "/?practice={number}", window, 0)
+  var chain = Chain()
+  for leg in legs {
+    chain.lay(leg)
+    picture.tab.click("Lay the {leg.clue.name}{if leg.is_reversed { " reversed" } else { "" }}")
+  }
+
+  bare = picture_at(open_blank_tab(), "/?practice={number}", window, 0)
+  streaks = laying.arrows_of(chain, Crossing.at_pond(number, Clues.all()).conditions)
+  arrows = List.filled_by(legs.size, i => (streaks[i], colors_of(legs[i].clue)[0]))
+  names = picture.lozenges(bare, arrows)
+  for i, name in names {
+    expect names.count(other => other.overlaps(name)) == 1
+    expect picture.is_tied(names, arrows, i, 60)
+  }
+
+  picture.tab
+}
+
+test "on a phone, each name of a chain that ends in the corner is tied to its own arrow" {
+  set_time_limit(120s)
+  legs = [
+    Leg { clue: :ripples },
+    Leg { clue: :foam, is_reversed: true },
+    Leg { clue: :spray, is_reversed: true },
+  ]
+  tab = expect_chain_named(12, legs, (390, 800))
+  expect tab.texts(css(".chain p")) == ["Ripples + Foam, reversed + Spray, reversed makes no clue."]
 }
