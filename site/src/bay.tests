@@ -1,10 +1,11 @@
 // Reads the clues back from the canvas's pixels, as a player would see them.
+import random
 import test_tabs { BoundingBox, BrowserTab, TestColor, css, open_blank_tab, wait }
 import ./chain { Chain }
 import ./clues { Clue, Clues, Leg }
 import ./compass { Point }
 import ./crossing { Crossing, Passage }
-import ./helpers { distance_between, distance_to, point_to }
+import ./helpers { distance_between, distance_to, every_chain, point_to }
 import ./scene { Scene }
 import ./triangle { Triangle }
 import ./vector { Streak }
@@ -101,6 +102,7 @@ fn faults_in(picture: Picture, crossing: Crossing, seconds: F64) -> List<Text> {
 
 const desktop = (1120, 720)
 const phone = (390, 800)
+const narrow_phone = (320, 568)
 const phone_on_its_side = (800, 390)
 
 test "in the still picture, each crossing's clues show from end to end, and no further" {
@@ -398,4 +400,24 @@ test "on a phone, each name of a chain that ends in the corner is tied to its ow
   ]
   tab = expect_chain_named(12, legs, (390, 800))
   expect tab.texts(css(".chain p")) == ["Ripples + Foam, reversed + Spray, reversed makes no clue."]
+}
+
+test "so is each name of a chain that's drawn at random, on any round" {
+  set_time_limit(120s)
+  sample = each(0..6)
+  var chance = random.new(sample)
+  chains = every_chain()
+  legs = chains[chance.below(chains.size)].legs
+  _ = expect_chain_named(1 + chance.below(999_999), legs, [phone, narrow_phone][sample % 2])
+}
+
+// In the first two of these, a name has to stand nearer to another arrow than to its own.
+test "so is each name of an explanation, by each route to the wind" {
+  set_time_limit(120s)
+  (seed, passage) = each((17, Passage.breakfast), (4, :gull), (5, :clear), (6, :night))
+  crossing = Crossing(seed, passage)
+  picture = open_picture(seed, passage, narrow_phone, 0, call: crossing.answer())
+  arrows = explained_arrows(crossing)
+  names = picture.lettering(arrows).map(box => box else panic("an arrow has no name"))
+  for i in 0..names.size { expect picture.is_tied(names, arrows, i, 260) }
 }
