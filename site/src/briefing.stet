@@ -78,7 +78,9 @@ view ClueButton(clue: Clue) {
       <Icon name={icon_of(clue)}/><b>{caption.name}</b>
     </span>
     <small data-room-for={if game.crossing.has_fog { caption.meaning }}>
-      <span>if is_in_sight { {caption.meaning} } else { {excuse} }</span>
+      <span>
+        if is_in_sight { {caption.meaning} } else { {excuse} }
+      </span>
     </small>
   </button>
 }

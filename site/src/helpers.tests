@@ -16,7 +16,11 @@ import ./vector { Streak, Vector }
 import ./words { caption_of }
 
 // In this window the canvas is 720 pixels square, so a pixel is one of the picture's units.
-pub fn open_game(address: Str = "/?voyage=42", is_still: Bool = true, has_touch: Bool = false) -> BrowserTab {
+pub fn open_game(
+  address: Str = "/?voyage=42",
+  is_still: Bool = true,
+  has_touch: Bool = false,
+) -> BrowserTab {
   tab = open_blank_tab()
   if has_touch { tab.add_touch_screen() }
   tab.resize(1120, 720)

@@ -57,7 +57,13 @@ pub view Switches(clues: Clues) {
 
 pub view FogSwitch(is_on: Bool) {
   <label class="fog">
-    <input id="switch-fog" type="checkbox" role="switch" checked={is_on} on.change={game.switch_fog()}/>
+    <input
+      id="switch-fog"
+      type="checkbox"
+      role="switch"
+      checked={is_on}
+      on.change={game.switch_fog()}
+    />
     "Fog"
   </label>
 }
