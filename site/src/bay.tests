@@ -241,7 +241,7 @@ fn explained_arrows(crossing: Crossing) -> List<(Streak, Text)> {
 fn Picture.lettering(self, arrows: [(Streak, Text)]) -> List<BoundingBox?> {
   var spots = arrows.map(_ => List<Vector>())
   size = (720.0 * @scale).to_int_clamped()
-  for y in 0..size by 5 {
+  for y in 5..size by 5 {
     for x in 0..size by 5 {
       place = Vector { x: F64(x), y: F64(y) } / @scale - Vector { x: 360.0, y: 360.0 }
       nearest = arrows.map(arrow => distance_to(arrow.0, place)).min() else panic("no arrows")
@@ -338,10 +338,12 @@ fn Picture.is_tied(
   List.filled_by(21, i => Streak { tail: place, head: arrow.at(F64(i) / 20.0) }).any(line => {
     List.filled_by(20, i => F64(i) / 20.0).all(share => {
       spot = @middle + line.at(share) * @scale
-      near = BoundingBox { x: spot.x - 8.0, y: spot.y - 8.0, width: 16.0, height: 16.0 }
+
+      // A lozenge reaches about this far beyond its lettering.
+      near = BoundingBox { x: spot.x - 9.0, y: spot.y - 5.0, width: 18.0, height: 10.0 }
       names.any(box => box.overlaps(near))
         or List
-          .filled_by(9, i => line.at(share, aside: F64(i - 4) / @scale))
+          .filled_by(13, i => line.at(share, aside: F64(i - 6) / 2.0 / @scale))
           .any(at => distance_between(@color_in(at), color) < tolerance)
     })
   })
@@ -411,6 +413,22 @@ test "so is each name of a chain that's drawn at random, on any round" {
   _ = expect_chain_named(1 + chance.below(999_999), legs, [phone, narrow_phone][sample % 2])
 }
 
+// `lettering` may miss a name's first or last letters, and its top or bottom, so this looks closer.
+fn Picture.whole_name(self, part: BoundingBox, arrow: (Streak, Text)) -> BoundingBox {
+  var spots = List<Vector>()
+  for y in -6..part.height.to_int_clamped() + 6 by 2 {
+    for x in -30..part.width.to_int_clamped() + 30 {
+      spot = Vector { x: part.x + F64(x), y: part.y + F64(y) }
+      place = (spot - @middle) / @scale
+      if distance_to(arrow.0, place) > 17.0 and distance_between(@color_in(place), arrow.1) < 60 {
+        spots.push(spot)
+      }
+    }
+  }
+
+  box_round(spots) else panic("the part has lettering")
+}
+
 // In the first two of these, a name has to stand nearer to another arrow than to its own.
 test "so is each name of an explanation, by each route to the wind" {
   set_time_limit(120s)
@@ -418,6 +436,7 @@ test "so is each name of an explanation, by each route to the wind" {
   crossing = Crossing(seed, passage)
   picture = open_picture(seed, passage, narrow_phone, 0, call: crossing.answer())
   arrows = explained_arrows(crossing)
-  names = picture.lettering(arrows).map(box => box else panic("an arrow has no name"))
+  found = picture.lettering(arrows).map(box => box else panic("an arrow has no name"))
+  names = List.filled_by(found.size, i => picture.whole_name(found[i], arrows[i]))
   for i in 0..names.size { expect picture.is_tied(names, arrows, i, 260) }
 }

@@ -29,12 +29,27 @@ pub fn places_for(labels: [Label], corner: Vector, rim: F64) -> List<Vector> {
   places
 }
 
-// A line from the edge of a name to the middle part of its arrow.
+// A line to the middle part of a name's arrow. It starts on the oval that fits inside the name's
+// lozenge, so there's no gap at a rounded corner.
 pub fn Label.leader(self, place: Vector) -> Streak {
+  foot = @foot(place, 0.3, 0.7)
+  way = foot - place
+  Streak { tail: place + way / max((way.x / @half.x).hypot(way.y / @half.y), 1.0), head: foot }
+}
+
+// Whether the name is nearer to another's arrow than to its own. The smoke and the wind share one,
+// apart from rounding.
+pub fn Label.has_strayed(self, place: Vector, labels: [Label]) -> Bool {
+  labels.any(other => other.distance_from(place) < @distance_from(place) - 0.001)
+}
+
+fn Label.distance_from(self, place: Vector) -> F64 { (place - @foot(place, 0.0, 1.0)).length() }
+
+// The nearest spot on the arrow, between these shares of its length.
+fn Label.foot(self, place: Vector, from: F64, to: F64) -> Vector {
   span = @arrow.span()
   share = (place - @arrow.tail).along(span) / span.along(span)
-  foot = @arrow.at(share.clamp(0.3, 0.7))
-  Streak { tail: place + (foot - place).within(@half), head: foot }
+  @arrow.at(share.clamp(from, to))
 }
 
 // Places along both sides of the arrow, and farther off for when those are taken.

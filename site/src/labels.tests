@@ -86,6 +86,10 @@ fn expect_clear(labels: [Label], screen: Screen, rim: F64) {
     for j in 0..i {
       expect not is_inside(places[i], places[j], label.half + labels[j].half)
     }
+
+    leader = label.leader(places[i])
+    expect is_inside(leader.tail, places[i], label.half * 1.01)
+    expect distance_to(label.arrow, leader.head) < 0.01
   }
 }
 

@@ -113,10 +113,14 @@ fn paint_names(pen: Pen, triangle: Triangle) {
   names = names_of(triangle)
   shifts = List.filled_by(names.size, i => names[i].arrow.middle() - labels[i].arrow.middle())
 
-  // Among five arrows, a name may have to stand on the far side of another, so it gets a leader.
+  // Among five arrows, a name may have to stand on the far side of another, so each gets a leader.
+  // Among fewer, only a name that has strayed does.
   pen.faded(0.6 * triangle.closing(), () => {
-    if triangle.route.shortcut() is none { return }
     for i, name in names {
+      if triangle.route.shortcut() is none and not labels[i].has_strayed(places[i], labels) {
+        continue
+      }
+
       leader = labels[i].leader(places[i])
       pen.line([leader.tail + shifts[i], leader.head + shifts[i]], name.color, pen.pixel)
     }
