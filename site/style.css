@@ -304,7 +304,7 @@
      window for the tallest control, or the browser won't scroll. */
   .panel :is(button, input, .needed) {
     scroll-margin-top: calc(var(--bay-height) + 0.375rem);
-    scroll-margin-bottom: min(11.5rem, 100dvh - var(--bay-height) - 4.125rem);
+    scroll-margin-bottom: min(13rem, 100dvh - var(--bay-height) - 4.125rem);
   }
 }
 

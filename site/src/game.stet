@@ -208,9 +208,8 @@ pub fn switch_fog() {
   }
 }
 
-// A tap on a switch seldom scrolls, so that the next one is still at hand. But on a phone the
-// switch moves far when the verdict above it goes, and the keyboard's focus mustn't be hidden at
-// all.
+// A tap on a switch seldom scrolls, so that the next one is still at hand. But on a phone a switch
+// moves far when the verdict above it goes, and the keyboard's focus must always be seen.
 fn follow_switch(id: Str) {
   is_by_key = not Window.find(":focus-visible", "").is_empty()
   if @phase == :explaining or is_by_key { Window.scroll_into_view(id) }
