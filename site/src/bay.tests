@@ -1,11 +1,14 @@
 // Reads the clues back from the canvas's pixels, as a player would see them.
 import random
-import test_tabs { BoundingBox, BrowserTab, TestColor, css, open_blank_tab, wait }
+import test_tabs { BoundingBox, BrowserTab, TestColor, css, wait }
 import ./chain { Chain }
 import ./clues { Clue, Clues, Leg }
 import ./compass { Point }
 import ./crossing { Crossing, Passage }
-import ./helpers { distance_between, distance_to, every_chain, point_to }
+import ./helpers {
+  desktop, distance_between, distance_to, every_chain, history_with, narrow_phone, open_game, phone,
+  phone_on_its_side, point_to,
+}
 import ./scene { Scene }
 import ./triangle { Triangle }
 import ./vector { Streak }
@@ -16,29 +19,25 @@ with test_tabs
 // The canvas in a tab, and how many of the screen's pixels make one of the picture's units.
 data Picture { tab: BrowserTab, middle: Vector, scale: F64 }
 
-// Opens a crossing, and lets the bay run for a while. With no time at all, it's the still picture.
-fn open_picture(
-  seed: Int,
-  passage: Passage,
-  window: (Int, Int),
-  seconds: Int,
-  call: Point? = none,
-) -> Picture {
-  tab = open_blank_tab()
-  var points = List.filled(Int(passage), Point.n)
-  if call is some(point) { points.push(point) }
-  calls = points.map(point => "\"{point.name}\"").join(",")
-  voyage = `{"seed":` + "{seed},\"reached\":{Int(passage)},\"calls\":[{calls}]" + "}"
-  tab.store(:local, "history", `{"best":0,"voyages":[` + voyage + "]}")
-  picture_at(tab, "/?voyage={seed}", window, seconds)
+// A history that puts a voyage at this passage, with the call that was made there, if there is one.
+fn sailed_to(seed: Int, passage: Passage, call: Point? = none) -> Text {
+  var calls = List.filled(Int(passage), Point.n)
+  if call is some(point) { calls.push(point) }
+  history_with(seed, calls, Int(passage))
 }
 
-fn picture_at(tab: BrowserTab, address: Str, window: (Int, Int), seconds: Int) -> Picture {
-  tab.resize(window.0, window.1, pixel_ratio: 2.0)
-  tab.set_reduced_motion(seconds == 0)
-  tab.set_frame_rate(4)
-  tab.visit(address)
-  wait(1s * max(seconds, 1) + 100ms)
+// A sharp picture of the bay, once it has run for these seconds and a tenth. With no seconds, it's
+// the still picture.
+fn watch(address: Str, window: (Int, Int), seconds: Int = 0, saved: Str? = none) -> Picture {
+  tab = open_game(
+    address,
+    window: window,
+    is_still: seconds == 0,
+    pixel_ratio: 2.0,
+    frame_rate: 4,
+    saved: saved,
+  )
+  wait(1s * max(seconds, 1) - 100ms)
   box = tab.bounding_box(css("canvas"))
   Picture {
     tab,
@@ -85,7 +84,8 @@ fn Picture.overshoots(self, clue: Clue, streak: Streak) -> Bool {
 
 // Names each clue that isn't painted as it should be.
 fn faults(seed: Int, passage: Passage, window: (Int, Int), seconds: Int) -> List<Text> {
-  faults_in(open_picture(seed, passage, window, seconds), Crossing(seed, passage), F64(seconds))
+  picture = watch("/?voyage={seed}", window, seconds: seconds, saved: sailed_to(seed, passage))
+  faults_in(picture, Crossing(seed, passage), F64(seconds))
 }
 
 fn faults_in(picture: Picture, crossing: Crossing, seconds: F64) -> List<Text> {
@@ -99,11 +99,6 @@ fn faults_in(picture: Picture, crossing: Crossing, seconds: F64) -> List<Text> {
   picture.tab.close()
   found
 }
-
-const desktop = (1120, 720)
-const phone = (390, 800)
-const narrow_phone = (320, 568)
-const phone_on_its_side = (800, 390)
 
 test "in the still picture, each crossing's clues show from end to end, and no further" {
   set_time_limit(120s)
@@ -121,7 +116,7 @@ test "as the tub sails, each crossing's clues show from end to end, and no furth
 test "so do a round's, with the smoke or without it" {
   set_time_limit(120s)
   (number, names) = each((12, "smoke,flag,spray"), (13, "flag,ripples,track,foam,spray"))
-  picture = picture_at(open_blank_tab(), "/?practice={number}&clues={names}", phone, number - 12)
+  picture = watch("/?practice={number}&clues={names}", phone, seconds: number - 12)
   clues = Clues.only(Clue.all.filter(clue => names.contains(clue.name))) else panic("too few")
   expect faults_in(picture, Crossing.at_pond(number, clues), F64(number - 12)) == []
 }
@@ -131,7 +126,7 @@ test "so do a foggy round's" {
   set_time_limit(120s)
   (number, window, seconds) =
     each((12, desktop, 0), (13, phone, 2), (641_873, phone_on_its_side, 0))
-  picture = picture_at(open_blank_tab(), "/?practice={number}&fog=1", window, seconds)
+  picture = watch("/?practice={number}&fog=1", window, seconds: seconds)
   crossing = Crossing.at_pond(number, Clues.all(), has_fog: true)
   expect faults_in(picture, crossing, F64(seconds)) == []
 }
@@ -151,7 +146,7 @@ test "however the bay is stopped, even as the tub fades, its clues show from end
   // Opening the picture takes a tenth of a second more, and the tub may start again within that.
   seconds = 9.1
   seed = seed_that_fades(passage, seconds)
-  picture = open_picture(seed, passage, desktop, 9)
+  picture = watch("/?voyage={seed}", desktop, seconds: 9, saved: sailed_to(seed, passage))
   if is_dragged {
     picture.tab.point_at(css("canvas"), 10.0, 360.0)
     picture.tab.pointer_down()
@@ -193,7 +188,7 @@ fn Picture.is_edged(self, streak: Streak, share: F64) -> Bool {
 // These are short, and lie about as near to the bow as any can.
 test "a flag or a track that lies over the tub stands out from it" {
   (seed, clue) = each((1964, Clue.flag), (77, Clue.track))
-  picture = open_picture(seed, :breakfast, desktop, 0)
+  picture = watch("/?voyage={seed}", desktop)
   streak = Scene(Crossing(seed, :breakfast), 0.0).streak(clue)
   expect List.filled_by(9, i => F64(i + 1) / 10.0).all(share => picture.is_edged(streak, share))
 }
@@ -203,7 +198,7 @@ test "a flag or a track that lies over the tub stands out from it" {
 test "the prompt keeps to a strip that the clues don't use" {
   set_time_limit(120s)
   seed = each(58, 213)
-  picture = open_picture(seed, :breakfast, desktop, 0)
+  picture = watch("/?voyage={seed}", desktop)
   scene = Scene(Crossing(seed, :breakfast), 0.0)
   for (width, height) in [desktop, (1120, 520), phone, (320, 568), (568, 320)] {
     picture.tab.resize(width, height)
@@ -267,7 +262,8 @@ fn box_round(spots: [Vector]) -> BoundingBox? {
 // name in it, and that no names overlap.
 fn names_in(seed: Int, passage: Passage, window: (Int, Int)) -> List<BoundingBox> {
   crossing = Crossing(seed, passage)
-  picture = open_picture(seed, passage, window, 0, call: crossing.answer())
+  picture =
+    watch("/?voyage={seed}", window, saved: sailed_to(seed, passage, call: crossing.answer()))
   arrows = explained_arrows(crossing)
   for (arrow, color) in arrows {
     spots = List.filled_by(30, i => picture.middle + arrow.at(0.3 + F64(i) / 67.0) * picture.scale)
@@ -297,7 +293,7 @@ test "by each route to the wind, every arrow of a finished explanation can be to
 
 test "tracing the smoke alone wins three ducks, and its explanation names the smoke and the wind" {
   set_time_limit(120s)
-  picture = picture_at(open_blank_tab(), "/?practice=999999&clues=smoke", desktop, 0)
+  picture = watch("/?practice=999999&clues=smoke", desktop)
   tab = picture.tab
   clues = Clues.only([:smoke]) else panic("the smoke is enough")
   crossing = Crossing.at_pond(999_999, clues)
@@ -374,14 +370,14 @@ fn Picture.lozenges(self, bare: Picture, arrows: [(Streak, Text)]) -> List<Bound
 
 // Lays a chain, and checks that its names keep apart, and that each is tied to its own arrow.
 fn expect_chain_named(number: Int, legs: [Leg], window: (Int, Int)) -> BrowserTab {
-  picture = picture_at(open_blank_tab(), "/?practice={number}", window, 0)
+  picture = watch("/?practice={number}", window)
   var chain = Chain()
   for leg in legs {
     chain.lay(leg)
     picture.tab.click("Lay the {leg.clue.name}{if leg.is_reversed { " reversed" } else { "" }}")
   }
 
-  bare = picture_at(open_blank_tab(), "/?practice={number}", window, 0)
+  bare = watch("/?practice={number}", window)
   streaks = laying.arrows_of(chain, Crossing.at_pond(number, Clues.all()).conditions)
   arrows = List.filled_by(legs.size, i => (streaks[i], colors_of(legs[i].clue)[0]))
   names = picture.lozenges(bare, arrows)
@@ -434,7 +430,8 @@ test "so is each name of an explanation, by each route to the wind" {
   set_time_limit(120s)
   (seed, passage) = each((17, Passage.breakfast), (4, :gull), (5, :clear), (6, :night))
   crossing = Crossing(seed, passage)
-  picture = open_picture(seed, passage, narrow_phone, 0, call: crossing.answer())
+  picture =
+    watch("/?voyage={seed}", narrow_phone, saved: sailed_to(seed, passage, call: crossing.answer()))
   arrows = explained_arrows(crossing)
   found = picture.lettering(arrows).map(box => box else panic("an arrow has no name"))
   names = List.filled_by(found.size, i => picture.whole_name(found[i], arrows[i]))

@@ -1,6 +1,7 @@
 // A voyage that's under way can always be come back to.
 import random
 import test_tabs { BrowserTab, css, open_tab, role }
+import ./helpers { Position, position }
 
 with test_tabs
 
@@ -12,11 +13,6 @@ fn call_north(tab: BrowserTab) {
 fn start_another(tab: BrowserTab) {
   tab.click("How to play")
   tab.click("Start a new voyage")
-}
-
-// All that tells one voyage and stage from another.
-fn position(tab: BrowserTab) -> List<Text> {
-  [tab.name_of(css("canvas"))] + tab.texts(css(".progress, .score, .verdict .story"))
 }
 
 test "a voyage begun at the bare address outlasts a friend's link in another tab" {
@@ -51,7 +47,7 @@ test "Back returns to the voyage that a new one interrupted" {
   call_north(tab)
   before = position(tab)
   start_another(tab)
-  expect position(tab) != before
+  expect position(tab).shown != before.shown
   tab.back()
   expect position(tab) == before
 }
@@ -66,7 +62,7 @@ test "whatever a player does, a reload keeps their place, and Back retraces thei
   var steps = Step.all[..] + Step.all, rng = random.new(run)
   rng.shuffle(edit steps)
   tab = open_tab(["/", "/?voyage=42"][run % 2])
-  var left = List<List<Text>>()
+  var left = List<Position>()
   for i, step in steps {
     before = position(tab)
     link = "/?voyage={i + 1}"
@@ -80,7 +76,7 @@ test "whatever a player does, a reload keeps their place, and Back retraces thei
     }
 
     match step {
-      :play => expect position(tab) != before
+      :play => expect position(tab).shown != before.shown
       :reload | :play_in_another_tab => expect position(tab) == before
       :start_new | :follow_link => left.push(before)
       :back => expect position(tab) == (left.pop() else before)

@@ -1,4 +1,4 @@
-import test_tabs { BrowserTab, css, open_blank_tab, wait }
+import test_tabs { BrowserTab, css, wait }
 import ./helpers {
   call_wind, draw_arrow, has_streak, open_game, point_to, sail, streak, wait_for_paint,
 }
@@ -77,10 +77,7 @@ test "the buttons make an arrow, and turn it through north" {
 }
 
 test "on a phone, a touch that's interrupted brings back the arrow before it" {
-  tab = open_blank_tab()
-  tab.add_touch_screen()
-  tab.resize(360, 740)
-  tab.visit("/?voyage=42")
+  tab = open_game(window: (360, 740), is_still: false, has_touch: true)
   tab.finger_down(css("canvas"), 100.0, 100.0)
   tab.finger_move(css("canvas"), 100.0, 200.0)
   tab.finger_up()

@@ -12,23 +12,54 @@
 import test_tabs { BrowserTab, TestColor, css, open_blank_tab, role, wait }
 import ./chain { Chain }
 import ./clues { Clue, Leg }
+import ./compass { Point }
 import ./vector { Streak, Vector }
 import ./words { caption_of }
 
 // In this window the canvas is 720 pixels square, so a pixel is one of the picture's units.
+pub const desktop = (1120, 720)
+pub const phone = (390, 800)
+pub const narrow_phone = (320, 568)
+pub const phone_on_its_side = (800, 390)
+
+// Opens the page, and waits for its first picture. `saved` is a history that the browser already
+// has.
 pub fn open_game(
   address: Str = "/?voyage=42",
+  window: (Int, Int) = desktop,
   is_still: Bool = true,
   has_touch: Bool = false,
+  pixel_ratio: F64 = 1.0,
+  frame_rate: Int = 10,
+  saved: Str? = none,
 ) -> BrowserTab {
   tab = open_blank_tab()
   if has_touch { tab.add_touch_screen() }
-  tab.resize(1120, 720)
+  if saved is not none { tab.store(:local, "history", saved) }
+  tab.resize(window.0, window.1, pixel_ratio: pixel_ratio)
   tab.set_reduced_motion(is_still)
-  tab.set_frame_rate(10)
+  tab.set_frame_rate(frame_rate)
   tab.visit(address)
   wait_for_paint()
   tab
+}
+
+// A saved history of one voyage. It's written by hand, so the tests fail if old saves stop opening.
+pub fn history_with(seed: Int, calls: [Point], reached: Int, best: Int = 0) -> Text {
+  names = calls.map(call => "\"{call.name}\"").join(",")
+  voyage = "\{\"seed\":{seed},\"calls\":[{names}],\"reached\":{reached}}"
+  "\{\"voyages\":[{voyage}],\"best\":{best}}"
+}
+
+expect history_with(42, [:n, :ssw], 1, best: 19)
+  == `{"voyages":[{"seed":42,"calls":["n","ssw"],"reached":1}],"best":19}`
+
+// All that tells one voyage, round or stage from another.
+pub data Position { address: Text, shown: List<Text> }
+
+pub fn position(tab: BrowserTab) -> Position {
+  shown = [tab.name_of(css("canvas"))] + tab.texts(css("h2, .progress, .score, .story"))
+  Position { address: tab.address(), shown }
 }
 
 pub fn wait_for_paint() { wait(200ms) }

@@ -1,6 +1,6 @@
 import test_tabs { css }
 import ./compass { Point }
-import ./helpers { call_wind, draw_arrow, open_game, sail, wait_for_paint }
+import ./helpers { call_wind, draw_arrow, history_with, open_game, sail, wait_for_paint }
 
 // A voyage whose first crossings were each called this many points off.
 fn sailed(seed: Seed, errors: [Int]) -> Voyage {
@@ -127,7 +127,7 @@ test "two tabs on one voyage keep in step, and a half-made guess isn't carried o
 }
 
 // Voyage 42, with its first call eight points off.
-const bad_start = `{"voyages":[{"seed":42,"calls":["ssw"],"reached":0}],"best":0}`
+const bad_start = history_with(42, [:ssw], 0)
 
 test "a tab that slept through a call can't make it again" with test_tabs {
   tab = open_game()
@@ -160,7 +160,7 @@ test "a call that couldn't be saved never replaces one that another tab saved" w
 
 test "a broken link or a broken save still gives a game" with test_tabs {
   tab = open_game()
-  tab.store(:local, "history", `{"voyages":[{"seed":42,"calls":[],"reached":9}],"best":0}`)
+  tab.store(:local, "history", history_with(42, [], 9))
   tab.visit(each("/?voyage=42", "/?voyage=0", "/?voyage=duck"))
   sail(tab, [0.0])
   expect tab.texts(css("h2")) == ["Cold Chimney"]

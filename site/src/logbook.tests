@@ -1,6 +1,7 @@
 import math { tau }
 import test_tabs { BrowserTab, css, wait }
-import ./helpers { has_color, open_game, sail, wait_for_paint }
+import ./compass { Point }
+import ./helpers { has_color, history_with, open_game, sail, wait_for_paint }
 import ./vector { Vector }
 
 with test_tabs
@@ -45,26 +46,12 @@ test "the logbook lists each crossing, and a new voyage starts from nothing" {
 }
 
 test "a better voyage from before is remembered" {
-  tab = open_game()
-  calls = `["n","n","n","n","n","n","n"]`
-  tab.store(
-    :local,
-    "history",
-    `{"best":19,"voyages":[{"seed":42,"reached":7,"calls":` + calls + "}]}",
-  )
-  tab.reload()
+  tab = open_game(saved: history_with(42, List.filled(7, Point.n), 7, best: 19))
   expect tab.texts(css(".story")) == ["You won 4 of 21 ducks. Your best is 19."]
 }
 
 test "a voyage that was saved in the first, narrower weather keeps its ducks" {
-  tab = open_game("/?voyage=777")
-  calls = `["nne","nne","nne","nne","nne","nne","nne"]`
-  tab.store(
-    :local,
-    "history",
-    `{"best":6,"voyages":[{"seed":777,"reached":7,"calls":` + calls + "}]}",
-  )
-  tab.reload()
+  tab = open_game("/?voyage=777", saved: history_with(777, List.filled(7, Point.nne), 7, best: 6))
   expect List.filled_by(7, i => tab.count(css("tbody tr:nth-child({i + 1}) .duck:not(.missed)")))
     == [1, 3, 0, 0, 2, 0, 0]
 

@@ -9,18 +9,13 @@
 import test_tabs { BrowserTab, css, role, wait }
 import ./clues { Clue }
 import ./helpers {
-  call_wind, clues_shown, draw_arrow, has_color, heading, open_game, point_to, sail, streak,
-  switch_for, tally_in, wait_for_paint,
+  call_wind, clues_shown, draw_arrow, has_color, heading, open_game, point_to, position, sail,
+  streak, switch_for, tally_in, wait_for_paint,
 }
 import ./vector { Vector }
 import ./words { caption_of }
 
 with test_tabs
-
-// All that tells one voyage and stage from another.
-fn position(tab: BrowserTab) -> List<Text> {
-  [tab.address(), tab.name_of(css("canvas"))] + tab.texts(css("h2, .score, .story"))
-}
 
 test "a round is played, scored and explained, and a reload starts it afresh" {
   tab = open_game("/?practice=12&clues=ripples,foam")

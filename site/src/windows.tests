@@ -4,20 +4,13 @@ import ./helpers { draw_arrow, heading, open_game, sail, switch_for }
 
 with test_tabs
 
-fn open_in(address: Str, width: Int, height: Int) -> BrowserTab {
-  tab = open_game(address)
-  tab.resize(width, height)
-  tab.set_frame_rate(1)
-  tab
-}
-
 fn middle_of(box: BoundingBox) -> F64 { box.y + box.height / 2.0 }
 
 fn controls_in(tab: BrowserTab) -> List<BoundingBox> { tab.bounding_boxes(css("button, input")) }
 
 test "on a phone that's on its side, a tap that was aimed before the fog came still lays the foam" {
   set_time_limit(120s)
-  tab = open_in("/?practice=12&fog=1", 667, 375)
+  tab = open_game("/?practice=12&fog=1", window: (667, 375), frame_rate: 1)
   distance =
     middle_of(tab.bounding_box("Lay the foam")) - middle_of(tab.bounding_box(css(".panel")))
   tab.scroll_by(css(".panel"), 0.0, distance)
@@ -36,7 +29,7 @@ test "on a phone that's on its side, a tap that was aimed before the fog came st
 test "nor does the fog move a control in three other windows, with the sum hidden or showing" {
   set_time_limit(120s)
   (width, height) = each((360, 640), (700, 500), (320, 240))
-  tab = open_in("/?practice=12&fog=1", width, height)
+  tab = open_game("/?practice=12&fog=1", window: (width, height), frame_rate: 1)
   if each(false, true) { tab.click("Show the sum") }
   wait(800ms)
   places = controls_in(tab)
@@ -63,8 +56,7 @@ fn controls_in_each_window(tab: BrowserTab) -> List<List<BoundingBox>> {
 test "in any window, every control stays where it was, whatever the fog takes" {
   set_time_limit(120s)
   clues = each("", "&clues=smoke,flag,ripples,spray", "&clues=smoke,flag,foam")
-  tab = open_game("/?practice=12{clues}&fog=1", has_touch: each(false, true))
-  tab.set_frame_rate(1)
+  tab = open_game("/?practice=12{clues}&fog=1", has_touch: each(false, true), frame_rate: 1)
   if each(false, true) { tab.click("Show the sum") }
   places = controls_in_each_window(tab)
   var faults = List<Text>()
@@ -103,7 +95,7 @@ const verdict_parts: List<Text> = ["canvas", ".verdict h3", ".verdict .ducks", "
 test "on a phone, a call shows the triangle and the verdict, and the switches can still be reached" {
   set_time_limit(120s)
   (width, height) = each((375, 667), (360, 640), (390, 664))
-  tab = open_in("/?practice=12", width, height)
+  tab = open_game("/?practice=12", window: (width, height), frame_rate: 1)
   tab.click("Lay the flag")
   tab.press("right")
   tab.click("Call the wind")
@@ -150,7 +142,7 @@ test "on any upright phone, a call brings its verdict into view, however far the
 test "a switch stays in view when it clears the verdict above it, and the next doesn't scroll" {
   set_time_limit(120s)
   (width, height) = each((360, 640), (393, 727))
-  tab = open_in("/?practice=12", width, height)
+  tab = open_game("/?practice=12", window: (width, height), frame_rate: 1)
   for key in ["right", "enter"] { tab.press(key) }
   tab.click(switch_for(each("Smoke", "Fog")))
   expect heading(tab) == "Round 13" and is_in_view(tab, ":focus", height)
@@ -172,7 +164,7 @@ fn is_refusal_in_view(tab: BrowserTab, name: Str, height: Int) -> Bool {
 test "on a phone, a switch that's refused is in view, and so is the reason" {
   set_time_limit(120s)
   (width, height) = each((393, 727), (360, 640), (375, 667), (667, 375))
-  tab = open_in("/?practice=12&clues=flag,track", width, height)
+  tab = open_game("/?practice=12&clues=flag,track", window: (width, height), frame_rate: 1)
   expect is_refusal_in_view(tab, each("Flag", "Track"), height) and heading(tab) == "Round 12"
 }
 
@@ -209,7 +201,7 @@ test "in a zoomed window, each control is clear of the bay while it has the focu
     ("/?practice=12", "Back to the voyage", "Take back", 27),
     ("/?voyage=42", "How to play", "Turn anticlockwise", 7),
   )
-  tab = open_in(address, width, height)
+  tab = open_game(address, window: (width, height), frame_rate: 1)
   tab.focus(last)
   for (key, end) in [("shift+tab", first), ("tab", last)] {
     for _ in 0..steps {
@@ -273,7 +265,7 @@ test "a switch that's pressed by key stays in view when the words above it chang
     ("12&clues=smoke", ["Smoke", "Fog"]),
     ("999999", ["Smoke", "Fog"]),
   )
-  tab = open_in("/?practice={query}", width, height)
+  tab = open_game("/?practice={query}", window: (width, height), frame_rate: 1)
   for name in names {
     tab.focus("Show the sum")
     while not tab.is_focused(switch_for(name)) { tab.press("shift+tab") }
