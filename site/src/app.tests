@@ -1,9 +1,8 @@
 import test_tabs { BrowserTab, css, wait }
 import ./clues { Clue }
 import ./crossing { Crossing, Passage }
-import ./helpers {
-  call_wind, color_of, sail, has_color, has_streak, open_game, streak, wait_for_paint,
-}
+import ./helpers { call_wind, sail, open_game, streak, wait_for_paint }
+import ./pictures { Picture, distance_between, picture_in }
 import ./scene { Scene }
 import ./vector { Streak, Vector, angle_of }
 import ./words { caption_of }
@@ -37,52 +36,57 @@ const first_streaks = [
 test "each clue is painted in its own direction, and to its own length" {
   set_time_limit(120s)
   tab = open_game()
+  picture = picture_in(tab)
   for (clue, color) in first_streaks {
     way = clue.span().unit()
-    expect has_streak(tab, clue, color)
-    expect has_streak(tab, Streak.from(clue.head - way * 40.0, way * 40.0), color)
-    expect not has_streak(tab, Streak.from(clue.head, way * 18.0), color)
+    expect picture.has_streak(clue, color)
+    expect picture.has_streak(Streak.from(clue.head - way * 40.0, way * 40.0), color)
+    expect not picture.has_streak(Streak.from(clue.head, way * 18.0), color)
   }
 }
 
 // The biggest change in red from one pixel to the next, along the outer half of a streak.
-fn roughness(tab: BrowserTab, along: Streak) -> Int {
-  reds = List.filled_by(30, i => color_of(tab, along.at(0.6 + F64(i) / 120.0)).r)
+fn roughness(picture: Picture, along: Streak) -> Int {
+  reds = List.filled_by(30, i => picture.color_at(along.at(0.6 + F64(i) / 120.0)).r)
   List.filled_by(28, i => (reds[i + 2] - reds[i]).abs()).max() else 0
 }
 
 test "the fainter gusts go when the ripples do" {
   tab = open_game()
-  expect roughness(tab, streak(229.0, 342.0, 98.0, 220.0)) > 18
+  picture = picture_in(tab)
+  expect roughness(picture, streak(229.0, 342.0, 98.0, 220.0)) > 18
   sail(tab, [0.0, 0.0])
   wait_for_paint()
-  expect roughness(tab, streak(196.0, 359.0, 95.0, 223.0)) <= 18
+  expect roughness(picture, streak(196.0, 359.0, 95.0, 223.0)) <= 18
 }
 
 test "the tub sails east, unless the player prefers stillness" {
   is_still = each(true, false)
   tab = open_game(is_still: is_still)
+  picture = picture_in(tab)
   wait(3800ms)
 
   // In four seconds the start of the track moves four sevenths of its length.
-  expect has_color(tab, Vector { x: -163.0, y: -43.0 }, "#ffb866") == is_still
-  expect is_still or has_streak(tab, streak(20.0, 5.0, -55.0, -129.0), "#ff7a66")
+  expect picture.has_color(Vector { x: -163.0, y: -43.0 }, "#ffb866") == is_still
+  expect is_still or picture.has_streak(streak(20.0, 5.0, -55.0, -129.0), "#ff7a66")
 }
 
 test "a clue's button darkens the other clues, until it's pressed again" {
   tab = open_game()
+  picture = picture_in(tab)
   (flag, foam) = (streak(-47.0, -12.0, -121.0, -147.0), streak(-190.0, -243.0, -17.0, -225.0))
   tab.click(css(".clues b", text: "Foam"))
   wait_for_paint()
-  expect has_streak(tab, foam, "#9df5c4") and not has_streak(tab, flag, "#ff7a66")
+  expect picture.has_streak(foam, "#9df5c4") and not picture.has_streak(flag, "#ff7a66")
   tab.click(css(".clues b", text: "Foam"))
   wait_for_paint()
-  expect has_streak(tab, foam, "#9df5c4") and has_streak(tab, flag, "#ff7a66")
+  expect picture.has_streak(foam, "#9df5c4") and picture.has_streak(flag, "#ff7a66")
 }
 
 test "a clue that's been removed is struck out, and is neither painted nor described" {
   set_time_limit(120s)
   tab = open_game()
+  picture = picture_in(tab)
   losses: List<List<Text>> = [
     [],
     ["Smoke"],
@@ -99,7 +103,7 @@ test "a clue that's been removed is struck out, and is neither painted nor descr
     scene = Scene(Crossing(42, Passage.all[i]), 0.0)
     for clue in Clue.all {
       caption = caption_of(clue)
-      expect has_streak(tab, scene.streak(clue), caption.color) == not lost.has(caption.name)
+      expect picture.has_streak(scene.streak(clue), caption.color) == not lost.has(caption.name)
       expect tab.name_of(css("canvas")).contains(caption.name) == not lost.has(caption.name)
     }
 
@@ -125,6 +129,7 @@ test "only The Deeps hides its sum, and only until it's asked for" {
 test "on the sixth crossing, the kite is painted well away from the wind" {
   set_time_limit(120s)
   tab = open_game()
+  picture = picture_in(tab)
   sail(tab, List.filled(5, 0.0))
   wait_for_paint()
 
@@ -132,7 +137,7 @@ test "on the sixth crossing, the kite is painted well away from the wind" {
   bow = Vector { x: -65.0, y: 101.0 }
   for (bearing, is_there) in [(238.0, true), (292.0, false)] {
     kite = Streak.from(bow, Vector.polar(angle_of(bearing), 110.0))
-    expect has_streak(tab, kite, "#7d5bc7") == is_there
+    expect picture.has_streak(kite, "#7d5bc7") == is_there
   }
 }
 

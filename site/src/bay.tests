@@ -1,14 +1,14 @@
 // Reads the clues back from the canvas's pixels, as a player would see them.
 import random
-import test_tabs { BoundingBox, BrowserTab, TestColor, css, wait }
+import test_tabs { BoundingBox, BrowserTab, css, wait }
 import ./chain { Chain }
 import ./clues { Clue, Clues, Leg }
 import ./compass { Point }
 import ./crossing { Crossing, Passage }
 import ./helpers {
-  desktop, distance_between, distance_to, every_chain, history_with, narrow_phone, open_game, phone,
-  phone_on_its_side, point_to,
+  desktop, distance_to, every_chain, history_with, narrow_phone, phone, phone_on_its_side, point_to,
 }
+import ./pictures { Likeness, Picture, is_like, watch }
 import ./scene { Scene }
 import ./triangle { Triangle }
 import ./vector { Streak }
@@ -16,34 +16,11 @@ import ./laying
 
 with test_tabs
 
-// The canvas in a tab, and how many of the screen's pixels make one of the picture's units.
-data Picture { tab: BrowserTab, middle: Vector, scale: F64 }
-
 // A history that puts a voyage at this passage, with the call that was made there, if there is one.
 fn sailed_to(seed: Int, passage: Passage, call: Point? = none) -> Text {
   var calls = List.filled(Int(passage), Point.n)
   if call is some(point) { calls.push(point) }
   history_with(seed, calls, Int(passage))
-}
-
-// A sharp picture of the bay, once it has run for these seconds and a tenth. With no seconds, it's
-// the still picture.
-fn watch(address: Str, window: (Int, Int), seconds: Int = 0, saved: Str? = none) -> Picture {
-  tab = open_game(
-    address,
-    window: window,
-    is_still: seconds == 0,
-    pixel_ratio: 2.0,
-    frame_rate: 4,
-    saved: saved,
-  )
-  wait(1s * max(seconds, 1) - 100ms)
-  box = tab.bounding_box(css("canvas"))
-  Picture {
-    tab,
-    middle: Vector { x: box.width, y: box.height } / 2.0,
-    scale: min(box.width, box.height) / 720.0,
-  }
 }
 
 // The flag is striped, and each of the others has one color.
@@ -53,33 +30,33 @@ fn colors_of(clue: Clue) -> List<Text> {
 }
 
 // Whether the clue's color shows on its line or just beside it, this far from `from` toward `to`.
-fn Picture.shows(self, clue: Clue, from: Vector, to: Vector, distance: Int) -> Bool {
+fn shows(picture: Picture, clue: Clue, from: Vector, to: Vector, distance: Int) -> Bool {
   line = Streak { tail: from, head: to }
   [0.0, 1.5, -1.5, 3.0, -3.0, 6.0, -6.0].any(aside => {
-    spot = @middle + line.at(F64(distance) / line.span().length(), aside: aside) * @scale
-    seen = @tab.color_at(css("canvas"), spot.x, spot.y)
-    colors_of(clue).any(hex => distance_between(seen, hex) < 90)
+    seen = picture.color_at(line.at(F64(distance) / line.span().length(), aside: aside))
+    colors_of(clue).any(hex => is_like(seen, hex, :washed))
   })
 }
 
 // A knot is 14 units. The clue has to show within that of each end, and then at least every 18
 // units, which allows for the gaps between its own marks.
-fn Picture.shows_whole(self, clue: Clue, streak: Streak) -> Bool {
+fn shows_whole(picture: Picture, clue: Clue, streak: Streak) -> Bool {
   length = streak.span().length().to_int_clamped()
   var reached = -4
   while reached < length - 14 {
     steps = List.filled_by(9, i => min(reached + 18 - 2 * i, length))
-    reached = steps.first_where(at => @shows(clue, streak.tail, streak.head, at)) else return false
+    reached =
+      steps.first_where(at => shows(picture, clue, streak.tail, streak.head, at)) else return false
   }
 
   true
 }
 
 // Whether the clue goes on for more than half a knot past its end in open water.
-fn Picture.overshoots(self, clue: Clue, streak: Streak) -> Bool {
+fn overshoots(picture: Picture, clue: Clue, streak: Streak) -> Bool {
   (from, end) = if clue == :track { (streak.head, streak.tail) } else { (streak.tail, streak.head) }
   length = streak.span().length().to_int_clamped()
-  [8, 10, 12].any(past => @shows(clue, from, end, length + past))
+  [8, 10, 12].any(past => shows(picture, clue, from, end, length + past))
 }
 
 // Names each clue that isn't painted as it should be.
@@ -92,8 +69,8 @@ fn faults_in(picture: Picture, crossing: Crossing, seconds: F64) -> List<Text> {
   scene = Scene(crossing, seconds)
   var found = List<Text>()
   for clue in Clue.all.filter(clue => crossing.clues.has(clue)) {
-    if not picture.shows_whole(clue, scene.streak(clue)) { found.push("{clue.name} has a gap") }
-    if picture.overshoots(clue, scene.streak(clue)) { found.push("{clue.name} is too long") }
+    if not shows_whole(picture, clue, scene.streak(clue)) { found.push("{clue.name} has a gap") }
+    if overshoots(picture, clue, scene.streak(clue)) { found.push("{clue.name} is too long") }
   }
 
   picture.tab.close()
@@ -177,10 +154,9 @@ test "in a light wind, the smoke doesn't pile up past its end" {
 test "a short track has no gap" { expect faults(3022, :gull, desktop, 2) == [] }
 
 // Whether there's something much darker than the tub or the sea across the streak, at this share.
-fn Picture.is_edged(self, streak: Streak, share: F64) -> Bool {
+fn is_edged(picture: Picture, streak: Streak, share: F64) -> Bool {
   List.filled_by(27, i => streak.at(share, aside: F64(i - 13))).any(place => {
-    spot = @middle + place * @scale
-    seen = @tab.color_at(css("canvas"), spot.x, spot.y)
+    seen = picture.color_at(place)
     seen.r + seen.g + seen.b < 220
   })
 }
@@ -190,7 +166,7 @@ test "a flag or a track that lies over the tub stands out from it" {
   (seed, clue) = each((1964, Clue.flag), (77, Clue.track))
   picture = watch("/?voyage={seed}", desktop)
   streak = Scene(Crossing(seed, :breakfast), 0.0).streak(clue)
-  expect List.filled_by(9, i => F64(i + 1) / 10.0).all(share => picture.is_edged(streak, share))
+  expect List.filled_by(9, i => F64(i + 1) / 10.0).all(share => is_edged(picture, streak, share))
 }
 
 // The prompt lies over the canvas, so reading pixels can't tell what it hides. Voyage 58's ripples
@@ -233,18 +209,17 @@ fn explained_arrows(crossing: Crossing) -> List<(Streak, Text)> {
 
 // Where there's lettering in each arrow's color. Nothing else that's away from the arrows has those
 // colors, so long as the call was right. The rows are closer together than a letter is tall.
-fn Picture.lettering(self, arrows: [(Streak, Text)]) -> List<BoundingBox?> {
+fn lettering(picture: Picture, arrows: [(Streak, Text)]) -> List<BoundingBox?> {
   var spots = arrows.map(_ => List<Vector>())
-  size = (720.0 * @scale).to_int_clamped()
+  size = (720.0 * picture.scale).to_int_clamped()
   for y in 5..size by 5 {
     for x in 0..size by 5 {
-      place = Vector { x: F64(x), y: F64(y) } / @scale - Vector { x: 360.0, y: 360.0 }
+      place = Vector { x: F64(x), y: F64(y) } / picture.scale - Vector { x: 360.0, y: 360.0 }
       nearest = arrows.map(arrow => distance_to(arrow.0, place)).min() else panic("no arrows")
-      if not (17.0 < nearest < 150.0 / @scale) { continue }
-      spot = @middle + place * @scale
-      seen = @tab.color_at(css("canvas"), spot.x, spot.y)
-      if arrows.find_where(arrow => distance_between(seen, arrow.1) < 60) is some(i) {
-        spots[i].push(spot)
+      if not (17.0 < nearest < 150.0 / picture.scale) { continue }
+      seen = picture.color_at(place)
+      if arrows.find_where(arrow => is_like(seen, arrow.1, :close)) is some(i) {
+        spots[i].push(picture.middle + place * picture.scale)
       }
     }
   }
@@ -266,13 +241,11 @@ fn names_in(seed: Int, passage: Passage, window: (Int, Int)) -> List<BoundingBox
     watch("/?voyage={seed}", window, saved: sailed_to(seed, passage, call: crossing.answer()))
   arrows = explained_arrows(crossing)
   for (arrow, color) in arrows {
-    spots = List.filled_by(30, i => picture.middle + arrow.at(0.3 + F64(i) / 67.0) * picture.scale)
-    expect spots.any(
-      spot => distance_between(picture.tab.color_at(css("canvas"), spot.x, spot.y), color) < 60
-    )
+    places = List.filled_by(30, i => arrow.at(0.3 + F64(i) / 67.0))
+    expect places.any(place => picture.has_color(place, color))
   }
 
-  names = picture.lettering(arrows).filter_map(box => box)
+  names = lettering(picture, arrows).filter_map(box => box)
   expect names.size == arrows.size
   for name in names { expect names.count(other => other.overlaps(name)) == 1 }
 
@@ -308,59 +281,54 @@ test "tracing the smoke alone wins three ducks, and its explanation names the sm
   expect tab.texts(css(".working b")) == ["Smoke", "Wind"]
 
   arrows = explained_arrows(crossing)
-  expect picture.lettering(arrows) is [some(smoke_name), some(wind_name)]
+  expect lettering(picture, arrows) is [some(smoke_name), some(wind_name)]
     and not smoke_name.overlaps(wind_name)
 }
 
-fn Picture.color_in(self, place: Vector) -> TestColor {
-  spot = @middle + place * @scale
-  @tab.color_at(css("canvas"), spot.x, spot.y)
-}
-
-// Whether a name's middle is nearest to its own arrow, or a line of its color joins the two. A
-// faint line may be `tolerance` from that color, and any line may pass under another name.
-fn Picture.is_tied(
-  self,
+// Whether a name's middle is nearest to its own arrow, or a line of its color joins the two. The
+// line may pass under another name.
+fn is_tied(
+  picture: Picture,
   names: [BoundingBox],
   arrows: [(Streak, Text)],
   index: Int,
-  tolerance: Int,
+  likeness: Likeness,
 ) -> Bool {
   (name, (arrow, color)) = (names[index], arrows[index])
-  place =
-    (Vector { x: name.x + name.width / 2.0, y: name.y + name.height / 2.0 } - @middle) / @scale
+  place = (Vector { x: name.x + name.width / 2.0, y: name.y + name.height / 2.0 } - picture.middle)
+    / picture.scale
   if arrows.all(other => distance_to(arrow, place) <= distance_to(other.0, place)) { return true }
 
   List.filled_by(21, i => Streak { tail: place, head: arrow.at(F64(i) / 20.0) }).any(line => {
     List.filled_by(20, i => F64(i) / 20.0).all(share => {
-      spot = @middle + line.at(share) * @scale
+      spot = picture.middle + line.at(share) * picture.scale
 
       // A lozenge reaches about this far beyond its lettering.
       near = BoundingBox { x: spot.x - 9.0, y: spot.y - 5.0, width: 18.0, height: 10.0 }
       names.any(box => box.overlaps(near))
         or List
-          .filled_by(13, i => line.at(share, aside: F64(i - 6) / 2.0 / @scale))
-          .any(at => distance_between(@color_in(at), color) < tolerance)
+          .filled_by(13, i => line.at(share, aside: F64(i - 6) / 2.0 / picture.scale))
+          .any(at => picture.has_color(at, color, likeness: likeness))
     })
   })
 }
 
 // Where each of a chain's names is: a patch of its color, away from the arrows, that's broader than
 // any line, and that the `bare` bay doesn't have.
-fn Picture.lozenges(self, bare: Picture, arrows: [(Streak, Text)]) -> List<BoundingBox> {
+fn lozenges(picture: Picture, bare: Picture, arrows: [(Streak, Text)]) -> List<BoundingBox> {
   var spots = arrows.map(_ => List<Vector>())
-  size = (720.0 * @scale).to_int_clamped()
+  size = (720.0 * picture.scale).to_int_clamped()
   for y in 3..size - 3 by 5 {
     for x in 3..size - 3 by 7 {
-      place = Vector { x: F64(x), y: F64(y) } / @scale - Vector { x: 360.0, y: 360.0 }
+      place = Vector { x: F64(x), y: F64(y) } / picture.scale - Vector { x: 360.0, y: 360.0 }
       nearest = arrows.map(arrow => distance_to(arrow.0, place)).min() else panic("no arrows")
-      if not (17.0 < nearest < 120.0 / @scale) { continue }
-      seen = @color_in(place)
-      i = arrows.find_where(arrow => distance_between(seen, arrow.1) < 8) else continue
-      ring = List.filled_by(8, step => place + Vector.polar(F64(step) * 0.785, 3.0 / @scale))
-      if ring.count(at => distance_between(@color_in(at), arrows[i].1) < 8) >= 4
-          and bare.color_in(place) != seen {
-        spots[i].push(@middle + place * @scale)
+      if not (17.0 < nearest < 120.0 / picture.scale) { continue }
+      seen = picture.color_at(place)
+      i = arrows.find_where(arrow => is_like(seen, arrow.1, :exact)) else continue
+      ring = List.filled_by(8, step => place + Vector.polar(F64(step) * 0.785, 3.0 / picture.scale))
+      if ring.count(at => picture.has_color(at, arrows[i].1, likeness: :exact)) >= 4
+          and bare.color_at(place) != seen {
+        spots[i].push(picture.middle + place * picture.scale)
       }
     }
   }
@@ -380,10 +348,10 @@ fn expect_chain_named(number: Int, legs: [Leg], window: (Int, Int)) -> BrowserTa
   bare = watch("/?practice={number}", window)
   streaks = laying.arrows_of(chain, Crossing.at_pond(number, Clues.all()).conditions)
   arrows = List.filled_by(legs.size, i => (streaks[i], colors_of(legs[i].clue)[0]))
-  names = picture.lozenges(bare, arrows)
+  names = lozenges(picture, bare, arrows)
   for i, name in names {
     expect names.count(other => other.overlaps(name)) == 1
-    expect picture.is_tied(names, arrows, i, 60)
+    expect is_tied(picture, names, arrows, i, :close)
   }
 
   picture.tab
@@ -410,13 +378,13 @@ test "so is each name of a chain that's drawn at random, on any round" {
 }
 
 // `lettering` may miss a name's first or last letters, and its top or bottom, so this looks closer.
-fn Picture.whole_name(self, part: BoundingBox, arrow: (Streak, Text)) -> BoundingBox {
+fn whole_name(picture: Picture, part: BoundingBox, arrow: (Streak, Text)) -> BoundingBox {
   var spots = List<Vector>()
   for y in -6..part.height.to_int_clamped() + 6 by 2 {
     for x in -30..part.width.to_int_clamped() + 30 {
       spot = Vector { x: part.x + F64(x), y: part.y + F64(y) }
-      place = (spot - @middle) / @scale
-      if distance_to(arrow.0, place) > 17.0 and distance_between(@color_in(place), arrow.1) < 60 {
+      place = (spot - picture.middle) / picture.scale
+      if distance_to(arrow.0, place) > 17.0 and picture.has_color(place, arrow.1) {
         spots.push(spot)
       }
     }
@@ -433,7 +401,7 @@ test "so is each name of an explanation, by each route to the wind" {
   picture =
     watch("/?voyage={seed}", narrow_phone, saved: sailed_to(seed, passage, call: crossing.answer()))
   arrows = explained_arrows(crossing)
-  found = picture.lettering(arrows).map(box => box else panic("an arrow has no name"))
-  names = List.filled_by(found.size, i => picture.whole_name(found[i], arrows[i]))
-  for i in 0..names.size { expect picture.is_tied(names, arrows, i, 260) }
+  found = lettering(picture, arrows).map(box => box else panic("an arrow has no name"))
+  names = List.filled_by(found.size, i => whole_name(picture, found[i], arrows[i]))
+  for i in 0..names.size { expect is_tied(picture, names, arrows, i, :faint) }
 }

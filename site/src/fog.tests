@@ -3,9 +3,9 @@ import test_tabs { BrowserTab, css, role, wait }
 import ./clues { Clue, Clues }
 import ./crossing { Crossing }
 import ./helpers {
-  call_wind, clues_shown, color_of, distance_between, draw_arrow, has_color, heading, open_game,
-  point_to, switch_for, tally_in,
+  call_wind, clues_shown, draw_arrow, heading, open_game, point_to, switch_for, tally_in,
 }
+import ./pictures { Picture, distance_between, picture_in }
 import ./scene { Scene }
 import ./vector { Vector }
 import ./words { caption_of }
@@ -58,18 +58,19 @@ test "a voyage has no fog, and nor has the practice that it opens" {
 }
 
 // How near the canvas comes to a clue's own color, anywhere along it in round 12's still picture.
-fn dullness_of(tab: BrowserTab, clue: Clue) -> Int {
+fn dullness_of(picture: Picture, clue: Clue) -> Int {
   streak = Scene(Crossing.at_pond(12, Clues.all()), 0.0).streak(clue)
-  colors = List.filled_by(40, i => color_of(tab, streak.at(0.3 + F64(i) / 60.0)))
+  colors = List.filled_by(40, i => picture.color_at(streak.at(0.3 + F64(i) / 60.0)))
   colors.map(color => distance_between(color, caption_of(clue).color)).min() else panic("no colors")
 }
 
 test "in fog, the water is gray and its far corner pale, but no clue is dimmed" {
-  (clear, foggy) = (open_game("/?practice=12"), open_game("/?practice=12&fog=1"))
+  (clear, foggy) =
+    (picture_in(open_game("/?practice=12")), picture_in(open_game("/?practice=12&fog=1")))
   (water, corner) = (Vector { x: 0.0, y: -150.0 }, Vector { x: 355.0, y: -355.0 })
-  expect color_of(clear, water).b - color_of(clear, water).r > 90
-  expect color_of(foggy, water).b - color_of(foggy, water).r < 45
-  expect color_of(clear, corner).r < 50 and color_of(foggy, corner).r > 170
+  expect clear.color_at(water).b - clear.color_at(water).r > 90
+  expect foggy.color_at(water).b - foggy.color_at(water).r < 45
+  expect clear.color_at(corner).r < 50 and foggy.color_at(corner).r > 170
 
   // A little of the water shows through the smoke, the foam and the spray.
   for clue in Clue.all {
@@ -80,10 +81,11 @@ test "in fog, the water is gray and its far corner pale, but no clue is dimmed" 
 // The clues in round 12's still picture, once it's checked that the list and the canvas's label
 // have the same. One spot of a clue's color isn't enough, since the surf is as pale as the smoke.
 fn in_sight(tab: BrowserTab) -> List<Clue> {
+  picture = picture_in(tab)
   scene = Scene(Crossing.at_pond(12, Clues.all(), has_fog: true), 0.0)
   painted = Clue.all.filter(clue => {
     spots = List.filled_by(30, i => scene.streak(clue).at(0.2 + F64(i) / 40.0))
-    spots.count(spot => has_color(tab, spot, caption_of(clue).color)) > 1
+    spots.count(spot => picture.has_color(spot, caption_of(clue).color)) > 1
   })
 
   expect clues_shown(tab) == painted
@@ -174,6 +176,7 @@ test "a call stops the fog, and the next round has all its clues and a full five
 test "the fog takes a clue that's picked out, during a drag, and leaves the arrow where it is" {
   set_time_limit(120s)
   tab = open_game("/?practice=12&fog=1")
+  picture = picture_in(tab)
   tab.click(css(".clues .plain", showing: "Smoke"))
   expect tab.texts(css(".clues [aria-pressed=true] b")) == ["Smoke"]
   wait(2s)
@@ -185,7 +188,7 @@ test "the fog takes a clue that's picked out, during a drag, and leaves the arro
   tab.pointer_up()
   wait(5s)
   expect news_in(tab) == "The fog has taken the track" and tab.texts(css(".readout b")) == ["east"]
-  expect has_color(tab, Vector { x: -20.0, y: -200.0 }, words.guess_color)
+  expect picture.has_color(Vector { x: -20.0, y: -200.0 }, words.guess_color)
 
   tab.reload()
   wait(4.9s)

@@ -1,7 +1,7 @@
 import test_tabs { BrowserTab, css, wait }
-import ./helpers {
-  call_wind, draw_arrow, has_streak, open_game, point_to, sail, streak, wait_for_paint,
-}
+import ./helpers { call_wind, draw_arrow, open_game, point_to, sail, streak, wait_for_paint }
+import ./pictures { Picture, distance_between, picture_in }
+import ./vector { Streak }
 
 with test_tabs
 
@@ -18,10 +18,11 @@ test "there's nothing to call until an arrow is drawn, and a click doesn't draw 
 
 test "the arrow is painted where it was dragged, and stays when the pointer moves on" {
   tab = open_game()
+  picture = picture_in(tab)
   draw_arrow(tab, 90.0)
   point_to(tab, 100.0, 300.0)
   wait_for_paint()
-  expect has_streak(tab, streak(100.0, 50.0, 220.0, 50.0), "#ffd23f")
+  expect picture.has_streak(streak(100.0, 50.0, 220.0, 50.0), "#ffd23f")
   expect readout(tab) == "Your arrow points east"
 }
 
@@ -30,29 +31,33 @@ test "the arrow stays under the pointer on a canvas of another size and shape" {
   tab.resize(1400, 500)
   draw_arrow(tab, 90.0)
   wait_for_paint()
-  expect has_streak(tab, streak(100.0, 50.0, 220.0, 50.0), "#ffd23f")
+  picture = picture_in(tab)
+  dragged = Streak { tail: picture.place_of(460.0, 410.0), head: picture.place_of(580.0, 410.0) }
+  expect picture.has_streak(dragged, "#ffd23f")
 }
 
 test "the bay waits while an arrow is being dragged, and then goes on" {
   tab = open_game(is_still: false)
+  picture = picture_in(tab)
   flag = streak(-47.0, -12.0, -121.0, -147.0)
   point_to(tab, 200.0, 100.0)
   tab.pointer_down()
   wait(3s)
-  expect has_streak(tab, flag, "#ff7a66")
+  expect picture.has_streak(flag, "#ff7a66")
   tab.pointer_up()
   wait(3s)
-  expect not has_streak(tab, flag, "#ff7a66")
+  expect not picture.has_streak(flag, "#ff7a66")
 }
 
 test "a drag that begins as the tub fades in has a flag to be laid over" {
   set_time_limit(120s)
   tab = open_game(is_still: false)
+  picture = picture_in(tab)
   wait(11200ms)
   point_to(tab, 200.0, 100.0)
   tab.pointer_down()
   wait(1s)
-  expect has_streak(tab, streak(-138.0, -37.0, -212.0, -171.0), "#ff7a66")
+  expect picture.has_streak(streak(-138.0, -37.0, -212.0, -171.0), "#ff7a66")
 }
 
 test "a drag may end outside the canvas" {

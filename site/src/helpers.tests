@@ -9,7 +9,7 @@
 //     5          73, 30    ENE    54, -91    77, -54
 //     6          -68, 28   WNW    52, 97     9, 57
 //     7          77, -32   ESE    51, 70     44, 20
-import test_tabs { BrowserTab, TestColor, css, open_blank_tab, role, wait }
+import test_tabs { BrowserTab, css, open_blank_tab, role, wait }
 import ./chain { Chain }
 import ./clues { Clue, Leg }
 import ./compass { Point }
@@ -74,27 +74,6 @@ pub fn clues_shown(tab: BrowserTab) -> List<Clue> {
 pub fn switch_for(name: Str) -> Text { role(:switch, name) }
 
 pub fn tally_in(tab: BrowserTab) -> Text { tab.texts(css(".score")).join("") }
-
-// The canvas's color at a place that's measured from its middle.
-pub fn color_of(tab: BrowserTab, at: Vector) -> TestColor {
-  tab.color_at(css("canvas"), 360.0 + at.x, 360.0 + at.y)
-}
-
-pub fn distance_between(seen: TestColor, hex: Str) -> Int {
-  wanted = [1, 3, 5].map(i => hex[i..i + 2].parse_digits(16) else panic("not a color"))
-  (seen.r - wanted[0]).abs() + (seen.g - wanted[1]).abs() + (seen.b - wanted[2]).abs()
-}
-
-pub fn has_color(tab: BrowserTab, at: Vector, hex: Str) -> Bool {
-  distance_between(color_of(tab, at), hex) < 60
-}
-
-// Whether the color shows anywhere near the outer half of a streak.
-pub fn has_streak(tab: BrowserTab, streak: Streak, hex: Str) -> Bool {
-  List
-    .filled_by(30, i => streak.at(0.45 + F64(i) / 67.0, aside: F64(i % 3 - 1) * 2.0))
-    .any(at => has_color(tab, at, hex))
-}
 
 pub fn streak(x: F64, y: F64, to_x: F64, to_y: F64) -> Streak {
   Streak { tail: Vector { x, y }, head: Vector { x: to_x, y: to_y } }

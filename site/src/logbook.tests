@@ -1,7 +1,8 @@
 import math { tau }
 import test_tabs { BrowserTab, css, wait }
 import ./compass { Point }
-import ./helpers { has_color, history_with, open_game, sail, wait_for_paint }
+import ./helpers { history_with, open_game, sail, wait_for_paint }
+import ./pictures { Picture, distance_between, picture_in }
 import ./vector { Vector }
 
 with test_tabs
@@ -16,6 +17,7 @@ fn column(tab: BrowserTab, number: Int) -> List<Text> {
 test "the logbook lists each crossing, and a new voyage starts from nothing" {
   set_time_limit(120s)
   tab = open_game()
+  picture = picture_in(tab)
   sail(tab, [22.0, 112.0, 248.0, 22.0, 248.0, 0.0, 135.0])
   wait(1s)
   tab.press("enter")
@@ -32,7 +34,7 @@ test "the logbook lists each crossing, and a new voyage starts from nothing" {
   wait_for_paint()
   for i in 0..22 {
     spot = Vector.polar(tau * F64(i) / 22.0 - 0.025, 235.0 + 7.0 * F64(i).sin())
-    expect has_color(tab, spot, "#ffd23f") == (i % 2 == 0)
+    expect picture.has_color(spot, "#ffd23f") == (i % 2 == 0)
   }
 
   expect tab.texts(css(".story")) == ["You won 11 of 21 ducks. That’s your best yet."]

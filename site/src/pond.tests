@@ -9,9 +9,10 @@
 import test_tabs { BrowserTab, css, role, wait }
 import ./clues { Clue }
 import ./helpers {
-  call_wind, clues_shown, draw_arrow, has_color, heading, open_game, point_to, position, sail,
-  streak, switch_for, tally_in, wait_for_paint,
+  call_wind, clues_shown, draw_arrow, heading, open_game, point_to, position, sail, streak,
+  switch_for, tally_in, wait_for_paint,
 }
+import ./pictures { Picture, distance_between, picture_in }
 import ./vector { Vector }
 import ./words { caption_of }
 
@@ -271,14 +272,14 @@ const laid_arrows = [
 ]
 
 // Each name is on a lozenge of its own color, which is broader than any arrow or clue.
-fn has_lozenge_near(tab: BrowserTab, middle: Vector, color: Str) -> Bool {
+fn has_lozenge_near(picture: Picture, middle: Vector, color: Str) -> Bool {
   spots = List.filled_by(
     400,
     i => middle + Vector { x: F64(i % 10 - 5) * 24.0, y: F64(i / 10 - 20) * 3.0 },
   )
   spots.any(
     spot => [(0.0, 0.0), (12.0, 0.0), (-12.0, 0.0), (0.0, 17.0), (12.0, 17.0)].all(
-      ((x, y)) => has_color(tab, spot + Vector { x, y }, color)
+      ((x, y)) => picture.has_color(spot + Vector { x, y }, color)
     )
   )
 }
@@ -286,12 +287,13 @@ fn has_lozenge_near(tab: BrowserTab, middle: Vector, color: Str) -> Bool {
 test "the chain is painted head to tail and named, and an arrow from end to end wins three ducks" {
   set_time_limit(120s)
   tab = open_game("/?practice=12&clues=flag,foam,spray", is_still: each(true, false))
-  for (arrow, color) in laid_arrows { expect not has_lozenge_near(tab, arrow.middle(), color) }
+  picture = picture_in(tab)
+  for (arrow, color) in laid_arrows { expect not has_lozenge_near(picture, arrow.middle(), color) }
   for name in ["foam", "spray reversed", "flag"] { tab.click("Lay the {name}") }
   wait_for_paint()
   for (arrow, color) in laid_arrows {
-    expect [0.3, 0.5, 0.8].all(share => has_color(tab, arrow.at(share), color))
-    expect has_lozenge_near(tab, arrow.middle(), color)
+    expect [0.3, 0.5, 0.8].all(share => picture.has_color(arrow.at(share), color))
+    expect has_lozenge_near(picture, arrow.middle(), color)
   }
 
   expect tab.name_of(css("canvas")).ends_with("last head is 6.8 knots toward north-east (45°).")

@@ -1,5 +1,6 @@
 import test_tabs { css, wait }
-import ./helpers { call_wind, has_color, has_streak, open_game, sail, streak, wait_for_paint }
+import ./helpers { call_wind, open_game, sail, streak, wait_for_paint }
+import ./pictures { Picture, distance_between, picture_in }
 import ./vector { Vector }
 
 with test_tabs
@@ -12,27 +13,29 @@ const wind = streak(0.0, 0.0, 89.0, -220.0)
 test "the arrows arrive one at a time, and Replay or its key starts them again" {
   set_time_limit(120s)
   tab = open_game(is_still: false)
+  picture = picture_in(tab)
   call_wind(tab, 180.0)
   wait(2s)
-  expect has_streak(tab, track, "#ffb866") and not has_streak(tab, flag, "#ff7a66")
+  expect picture.has_streak(track, "#ffb866") and not picture.has_streak(flag, "#ff7a66")
   wait(1300ms)
-  expect has_streak(tab, flag, "#ff7a66") and not has_streak(tab, wind, "#ffffff")
+  expect picture.has_streak(flag, "#ff7a66") and not picture.has_streak(wind, "#ffffff")
   wait(1s)
-  expect has_streak(tab, wind, "#ffffff")
+  expect picture.has_streak(wind, "#ffffff")
   if each(true, false) { tab.click("Replay") } else { tab.press("r") }
   wait(600ms)
-  expect not has_streak(tab, track, "#ffb866") and not has_streak(tab, wind, "#ffffff")
+  expect not picture.has_streak(track, "#ffb866") and not picture.has_streak(wind, "#ffffff")
 }
 
 test "the compass marks the call and the answer, and joins them the short way round" {
   tab = open_game()
+  picture = picture_in(tab)
   call_wind(tab, 315.0)
   wait_for_paint()
-  expect has_streak(tab, wind, "#ffffff")
-  expect has_color(tab, Vector { x: -240.0, y: -240.0 }, "#ffd23f")
-  expect has_color(tab, Vector { x: 130.0, y: -314.0 }, "#ffffff")
-  expect has_color(tab, Vector { y: -283.0 }, "#ffd23f")
-  expect not has_color(tab, Vector { y: 283.0 }, "#ffd23f")
+  expect picture.has_streak(wind, "#ffffff")
+  expect picture.has_color(Vector { x: -240.0, y: -240.0 }, "#ffd23f")
+  expect picture.has_color(Vector { x: 130.0, y: -314.0 }, "#ffffff")
+  expect picture.has_color(Vector { y: -283.0 }, "#ffd23f")
+  expect not picture.has_color(Vector { y: 283.0 }, "#ffd23f")
 }
 
 test "the working gives each arrow's speed and point" {
@@ -48,6 +51,7 @@ test "the working gives each arrow's speed and point" {
 test "the last crossing's working turns the spray round, and dots in the course" {
   set_time_limit(120s)
   tab = open_game()
+  picture = picture_in(tab)
   sail(tab, List.filled(6, 0.0))
   expect tab.texts(css(".recipe")) == ["Foam + Spray, reversed + Flag = Wind"]
   call_wind(tab, 0.0)
@@ -58,5 +62,5 @@ test "the last crossing's working turns the spray round, and dots in the course"
     "Wind 8.3 knots toward east-south-east (113°)",
   ]
   wait_for_paint()
-  expect has_streak(tab, streak(0.0, 0.0, 130.0, -59.0), "#ffb866")
+  expect picture.has_streak(streak(0.0, 0.0, 130.0, -59.0), "#ffb866")
 }
