@@ -8,7 +8,7 @@ import ./crossing { Crossing, Passage }
 import ./helpers {
   desktop, distance_to, every_chain, history_with, narrow_phone, phone, phone_on_its_side, point_to,
 }
-import ./pictures { Likeness, Picture, is_like, watch }
+import ./pictures { Likeness, NameStyle, Picture, grown, is_like, watch }
 import ./scene { Scene }
 import ./triangle { Triangle }
 import ./vector { Streak }
@@ -207,32 +207,6 @@ fn explained_arrows(crossing: Crossing) -> List<(Streak, Text)> {
   arrows + [(Streak.from(Vector {}, corners[route.legs().size]), "{words.wind_color}")]
 }
 
-// Where there's lettering in each arrow's color. Nothing else that's away from the arrows has those
-// colors, so long as the call was right. The rows are closer together than a letter is tall.
-fn lettering(picture: Picture, arrows: [(Streak, Text)]) -> List<BoundingBox?> {
-  var spots = arrows.map(_ => List<Vector>())
-  size = (720.0 * picture.scale).to_int_clamped()
-  for y in 5..size by 5 {
-    for x in 0..size by 5 {
-      place = Vector { x: F64(x), y: F64(y) } / picture.scale - Vector { x: 360.0, y: 360.0 }
-      nearest = arrows.map(arrow => distance_to(arrow.0, place)).min() else panic("no arrows")
-      if not (17.0 < nearest < 150.0 / picture.scale) { continue }
-      seen = picture.color_at(place)
-      if arrows.find_where(arrow => is_like(seen, arrow.1, :close)) is some(i) {
-        spots[i].push(picture.middle + place * picture.scale)
-      }
-    }
-  }
-
-  spots.map(found => box_round(found))
-}
-
-fn box_round(spots: [Vector]) -> BoundingBox? {
-  (xs, ys) = (spots.map(spot => spot.x), spots.map(spot => spot.y))
-  (x, y) = (try xs.min() - 2.0, try ys.min() - 2.0)
-  BoundingBox { x, y, width: try xs.max() + 2.0 - x, height: try ys.max() + 2.0 - y }
-}
-
 // The box round each arrow's name, once it's checked that each arrow shows its own color and has a
 // name in it, and that no names overlap.
 fn names_in(seed: Int, passage: Passage, window: (Int, Int)) -> List<BoundingBox> {
@@ -245,7 +219,7 @@ fn names_in(seed: Int, passage: Passage, window: (Int, Int)) -> List<BoundingBox
     expect places.any(place => picture.has_color(place, color))
   }
 
-  names = lettering(picture, arrows).filter_map(box => box)
+  names = picture.find_names(arrows, :lettered).filter_map(box => box)
   expect names.size == arrows.size
   for name in names { expect names.count(other => other.overlaps(name)) == 1 }
 
@@ -281,7 +255,7 @@ test "tracing the smoke alone wins three ducks, and its explanation names the sm
   expect tab.texts(css(".working b")) == ["Smoke", "Wind"]
 
   arrows = explained_arrows(crossing)
-  expect lettering(picture, arrows) is [some(smoke_name), some(wind_name)]
+  expect picture.find_names(arrows, :lettered) is [some(smoke_name), some(wind_name)]
     and not smoke_name.overlaps(wind_name)
 }
 
@@ -292,48 +266,27 @@ fn is_tied(
   names: [BoundingBox],
   arrows: [(Streak, Text)],
   index: Int,
-  likeness: Likeness,
+  style: NameStyle,
 ) -> Bool {
-  (name, (arrow, color)) = (names[index], arrows[index])
-  place = (Vector { x: name.x + name.width / 2.0, y: name.y + name.height / 2.0 } - picture.middle)
-    / picture.scale
+  (place, (arrow, color)) = (picture.middle_of(names[index]), arrows[index])
   if arrows.all(other => distance_to(arrow, place) <= distance_to(other.0, place)) { return true }
+
+  // A lozenge reaches about this many pixels beyond what's found of its name.
+  (likeness, across, down) = match style {
+    :lettered => (Likeness.faint, 9.0, 5.0)
+    :filled => (Likeness.close, 4.0, 2.0)
+  }
 
   List.filled_by(21, i => Streak { tail: place, head: arrow.at(F64(i) / 20.0) }).any(line => {
     List.filled_by(20, i => F64(i) / 20.0).all(share => {
       spot = picture.middle + line.at(share) * picture.scale
-
-      // A lozenge reaches about this far beyond its lettering.
-      near = BoundingBox { x: spot.x - 9.0, y: spot.y - 5.0, width: 18.0, height: 10.0 }
+      near = grown(BoundingBox { x: spot.x, y: spot.y, width: 0.0, height: 0.0 }, across, down)
       names.any(box => box.overlaps(near))
         or List
           .filled_by(13, i => line.at(share, aside: F64(i - 6) / 2.0 / picture.scale))
           .any(at => picture.has_color(at, color, likeness: likeness))
     })
   })
-}
-
-// Where each of a chain's names is: a patch of its color, away from the arrows, that's broader than
-// any line, and that the `bare` bay doesn't have.
-fn lozenges(picture: Picture, bare: Picture, arrows: [(Streak, Text)]) -> List<BoundingBox> {
-  var spots = arrows.map(_ => List<Vector>())
-  size = (720.0 * picture.scale).to_int_clamped()
-  for y in 3..size - 3 by 5 {
-    for x in 3..size - 3 by 7 {
-      place = Vector { x: F64(x), y: F64(y) } / picture.scale - Vector { x: 360.0, y: 360.0 }
-      nearest = arrows.map(arrow => distance_to(arrow.0, place)).min() else panic("no arrows")
-      if not (17.0 < nearest < 120.0 / picture.scale) { continue }
-      seen = picture.color_at(place)
-      i = arrows.find_where(arrow => is_like(seen, arrow.1, :exact)) else continue
-      ring = List.filled_by(8, step => place + Vector.polar(F64(step) * 0.785, 3.0 / picture.scale))
-      if ring.count(at => picture.has_color(at, arrows[i].1, likeness: :exact)) >= 4
-          and bare.color_at(place) != seen {
-        spots[i].push(picture.middle + place * picture.scale)
-      }
-    }
-  }
-
-  spots.map(found => box_round(found) else panic("an arrow has no name"))
 }
 
 // Lays a chain, and checks that its names keep apart, and that each is tied to its own arrow.
@@ -345,13 +298,13 @@ fn expect_chain_named(number: Int, legs: [Leg], window: (Int, Int)) -> BrowserTa
     picture.tab.click("Lay the {leg.clue.name}{if leg.is_reversed { " reversed" } else { "" }}")
   }
 
-  bare = watch("/?practice={number}", window)
+  wait(1s)
   streaks = laying.arrows_of(chain, Crossing.at_pond(number, Clues.all()).conditions)
   arrows = List.filled_by(legs.size, i => (streaks[i], colors_of(legs[i].clue)[0]))
-  names = lozenges(picture, bare, arrows)
+  names = picture.find_names(arrows, :filled).map(box => box else panic("an arrow has no name"))
   for i, name in names {
     expect names.count(other => other.overlaps(name)) == 1
-    expect is_tied(picture, names, arrows, i, :close)
+    expect is_tied(picture, names, arrows, i, :filled)
   }
 
   picture.tab
@@ -377,22 +330,6 @@ test "so is each name of a chain that's drawn at random, on any round" {
   _ = expect_chain_named(1 + chance.below(999_999), legs, [phone, narrow_phone][sample % 2])
 }
 
-// `lettering` may miss a name's first or last letters, and its top or bottom, so this looks closer.
-fn whole_name(picture: Picture, part: BoundingBox, arrow: (Streak, Text)) -> BoundingBox {
-  var spots = List<Vector>()
-  for y in -6..part.height.to_int_clamped() + 6 by 2 {
-    for x in -30..part.width.to_int_clamped() + 30 {
-      spot = Vector { x: part.x + F64(x), y: part.y + F64(y) }
-      place = (spot - picture.middle) / picture.scale
-      if distance_to(arrow.0, place) > 17.0 and picture.has_color(place, arrow.1) {
-        spots.push(spot)
-      }
-    }
-  }
-
-  box_round(spots) else panic("the part has lettering")
-}
-
 // In the first two of these, a name has to stand nearer to another arrow than to its own.
 test "so is each name of an explanation, by each route to the wind" {
   set_time_limit(120s)
@@ -401,7 +338,6 @@ test "so is each name of an explanation, by each route to the wind" {
   picture =
     watch("/?voyage={seed}", narrow_phone, saved: sailed_to(seed, passage, call: crossing.answer()))
   arrows = explained_arrows(crossing)
-  found = lettering(picture, arrows).map(box => box else panic("an arrow has no name"))
-  names = List.filled_by(found.size, i => whole_name(picture, found[i], arrows[i]))
-  for i in 0..names.size { expect is_tied(picture, names, arrows, i, :faint) }
+  names = picture.find_names(arrows, :lettered).map(box => box else panic("an arrow has no name"))
+  for i in 0..names.size { expect is_tied(picture, names, arrows, i, :lettered) }
 }

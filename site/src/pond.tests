@@ -13,7 +13,7 @@ import ./helpers {
   switch_for, tally_in, wait_for_paint,
 }
 import ./pictures { Picture, distance_between, picture_in }
-import ./vector { Vector }
+import ./vector { Streak }
 import ./words { caption_of }
 
 with test_tabs
@@ -265,35 +265,24 @@ test "on a phone, the bay, the button in use and the chain's words stay in view 
 }
 
 // Round 12's foam, reversed spray and flag, worked out by hand at 14 units to the knot.
-const laid_arrows = [
+const laid_arrows: List<(Streak, Text)> = [
   (streak(0.0, 0.0, -106.4, -131.6), "#9df5c4"),
   (streak(-106.4, -131.6, -9.8, -64.4), "#ffb3e1"),
   (streak(-9.8, -64.4, 67.2, -67.2), "#ff7a66"),
 ]
 
-// Each name is on a lozenge of its own color, which is broader than any arrow or clue.
-fn has_lozenge_near(picture: Picture, middle: Vector, color: Str) -> Bool {
-  spots = List.filled_by(
-    400,
-    i => middle + Vector { x: F64(i % 10 - 5) * 24.0, y: F64(i / 10 - 20) * 3.0 },
-  )
-  spots.any(
-    spot => [(0.0, 0.0), (12.0, 0.0), (-12.0, 0.0), (0.0, 17.0), (12.0, 17.0)].all(
-      ((x, y)) => picture.has_color(spot + Vector { x, y }, color)
-    )
-  )
-}
-
 test "the chain is painted head to tail and named, and an arrow from end to end wins three ducks" {
   set_time_limit(120s)
   tab = open_game("/?practice=12&clues=flag,foam,spray", is_still: each(true, false))
   picture = picture_in(tab)
-  for (arrow, color) in laid_arrows { expect not has_lozenge_near(picture, arrow.middle(), color) }
+  expect picture.find_names(laid_arrows, :filled).all(name => name is none)
   for name in ["foam", "spray reversed", "flag"] { tab.click("Lay the {name}") }
   wait_for_paint()
-  for (arrow, color) in laid_arrows {
+  names = picture.find_names(laid_arrows, :filled)
+  for i, (arrow, color) in laid_arrows {
     expect [0.3, 0.5, 0.8].all(share => picture.has_color(arrow.at(share), color))
-    expect has_lozenge_near(picture, arrow.middle(), color)
+    offset = picture.middle_of(names[i] else panic("an arrow has no name")) - arrow.middle()
+    expect offset.x.abs() < 96.0 and offset.y.abs() < 50.0
   }
 
   expect tab.name_of(css("canvas")).ends_with("last head is 6.8 knots toward north-east (45°).")
