@@ -341,3 +341,27 @@ test "so is each name of an explanation, by each route to the wind" {
   names = picture.find_names(arrows, :lettered).map(box => box else panic("an arrow has no name"))
   for i in 0..names.size { expect is_tied(picture, names, arrows, i, :lettered) }
 }
+
+// The clues that have a name in the picture, whether or not they're in sight.
+fn clues_named(picture: Picture, crossing: Crossing) -> List<Clue> {
+  scene = Scene(crossing, 0.0)
+  names =
+    picture.find_names(Clue.all.map(clue => (scene.streak(clue), colors_of(clue)[0])), :lettered)
+  Clue.all.filter(clue => names[Int(clue)] is not none)
+}
+
+test "The Deeps' picture names just the clues that are left, and its list says why the rest went" {
+  set_time_limit(120s)
+  picture = watch("/?voyage=42", desktop, saved: sailed_to(42, :deeps))
+  expect clues_named(picture, Crossing(42, :deeps)) == [:ripples, :foam, :spray]
+  expect picture.tab.texts(css(".clues :disabled small"))
+    == ["The fire has gone out", "A gull has made off with it", "The plug can’t reach the bottom"]
+}
+
+test "the smoke's name leaves the picture when the fog takes the smoke" {
+  set_time_limit(120s)
+  (seconds, named) = each((4, Clue.all[..]), (6, Clue.all[1..]))
+  picture = watch("/?practice=12&fog=1", desktop)
+  wait(1s * (seconds - 1))
+  expect clues_named(picture, Crossing.at_pond(12, Clues.all(), has_fog: true)) == named
+}

@@ -1,7 +1,7 @@
 // A voyage that's under way can always be come back to.
 import random
 import test_tabs { BrowserTab, css, open_tab, role }
-import ./helpers { Position, position }
+import ./helpers { Position, heading, open_game, position }
 
 with test_tabs
 
@@ -97,4 +97,11 @@ test "a new voyage isn't an old one whose number happens to come up again" {
   start_another(tab)
   expect (tab.address() == "/?voyage=363131") == (seed == 42)
   expect tab.is_visible("Call the wind") and tab.texts(css(".score")) == ["0 won"]
+}
+
+test "an address that names a voyage and a round opens the round, and saves nothing" {
+  tab = open_game("/?voyage=42&practice=12")
+  expect heading(tab) == "Round 12" and tab.count(role(:alert)) == 0
+  call_north(tab)
+  expect tab.is_visible("Next round") and tab.stored_keys(:local) == []
 }

@@ -1,7 +1,7 @@
 import test_tabs { BrowserTab, css, wait }
 import ./helpers { call_wind, draw_arrow, open_game, point_to, sail, streak, wait_for_paint }
 import ./pictures { Picture, distance_between, picture_in }
-import ./vector { Streak }
+import ./vector { Streak, Vector }
 
 with test_tabs
 
@@ -140,4 +140,20 @@ test "the score adds up as the voyage goes on" {
   tab = open_game()
   sail(tab, [22.0, 90.0, 270.0])
   expect tab.texts(css(".score")) == ["6 won"]
+}
+
+test "the keys swing a dragged arrow about its tail, and it keeps its length" {
+  tab = open_game()
+  picture = picture_in(tab)
+  draw_arrow(tab, 90.0)
+  for _ in 0..4 { tab.press("right") }
+  wait_for_paint()
+  expect readout(tab) == "Your arrow points south"
+
+  // The arrow runs from 50 to 170 below the middle, and the dot on its tail is 11 across.
+  for (y, is_yellow) in [
+    (42.0, false), (46.0, true), (110.0, true), (166.0, true), (172.0, false),
+  ] {
+    expect picture.has_color(Vector { x: 100.0, y }, "#ffd23f") == is_yellow
+  }
 }

@@ -1,5 +1,5 @@
 import test_tabs { css, role, wait }
-import ./helpers { draw_arrow, open_game, sail, switch_for, tally_in }
+import ./helpers { call_wind, draw_arrow, heading, open_game, sail, switch_for, tally_in }
 
 with test_tabs
 
@@ -165,4 +165,14 @@ test "a button that has only an icon explains itself" {
 test "nothing that's pressed at random breaks the page" {
   set_time_limit(120s)
   open_game().run_random_steps(60)
+}
+
+test "Enter goes on from a round's explanation while its heading has the focus" {
+  tab = open_game("/?practice=12")
+  call_wind(tab, 45.0)
+  wait(1s)
+  tab.click(css("h2", text: "Round 12"))
+  tab.press("enter")
+  expect heading(tab) == "Round 13" and tab.address() == "/?practice=13"
+  expect tally_in(tab) == "3 of 3 by eye"
 }

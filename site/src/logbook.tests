@@ -60,3 +60,14 @@ test "a voyage that was saved in the first, narrower weather keeps its ducks" {
   expect tab.texts(css(".story")) == ["You won 6 of 21 ducks. That’s your best yet."]
   expect (tab.stored(:local, "history") else "").contains(`"best":6`)
 }
+
+test "seven calls that are dead on make an Admiral of the Bath, who can dare a friend" {
+  set_time_limit(120s)
+  tab = open_game()
+  sail(tab, [22.5, 135.0, 247.5, 337.5, 67.5, 292.5, 112.5])
+  expect tab.texts(css("h2")) == ["Admiral of the Bath"]
+  expect tab.name_of(css("canvas")) == "The tub at rest, with 21 rubber ducks paddling round it."
+  wait(1s)
+  tab.click("Dare a friend")
+  expect tab.is_visible("Copied a link to these same winds.")
+}

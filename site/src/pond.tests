@@ -6,6 +6,7 @@
 //     13      28, 68   NNE   122, -28   75, 4
 //     14      0, 68    N     -132, 35   -88, -2
 //     15      -23, 55  NNW   -88, -63   -86, 6
+import math { tau }
 import test_tabs { BrowserTab, css, role, wait }
 import ./clues { Clue }
 import ./helpers {
@@ -13,7 +14,7 @@ import ./helpers {
   switch_for, tally_in, wait_for_paint,
 }
 import ./pictures { Picture, distance_between, picture_in }
-import ./vector { Streak }
+import ./vector { Streak, Vector }
 import ./words { caption_of }
 
 with test_tabs
@@ -351,4 +352,24 @@ test "a double click on the way back doesn't go back twice" {
 test "nothing that's pressed at random breaks the pond" {
   set_time_limit(120s)
   open_game("/?practice=12").run_random_steps(60)
+}
+
+// The dot is 12 across and has a dark rim, so this finds its middle to within two pixels.
+fn has_white_dot_at(picture: Picture, middle: Vector) -> Bool {
+  List.filled_by(4, quarter => Vector.polar(F64(quarter) * tau / 4.0, 1.0)).all(way => {
+    picture.has_color(middle + way * 4.5, "#ffffff")
+      and not picture.has_color(middle + way * 7.5, "#ffffff")
+  })
+}
+
+// The three reach 376.6 east of their first tail, and a chain may reach 336 from the middle.
+test "a chain starts from the middle, and slides only as far as it must to stay on the canvas" {
+  tab = open_game("/?practice=12")
+  picture = picture_in(tab)
+  for name in ["ripples", "foam reversed"] { tab.click("Lay the {name}") }
+  wait_for_paint()
+  expect has_white_dot_at(picture, Vector {})
+  tab.click("Lay the spray reversed")
+  wait_for_paint()
+  expect has_white_dot_at(picture, Vector { x: -40.6 })
 }

@@ -64,3 +64,37 @@ test "the last crossing's working turns the spray round, and dots in the course"
   wait_for_paint()
   expect picture.has_streak(streak(0.0, 0.0, 130.0, -59.0), "#ffb866")
 }
+
+test "a call that's three points off or more wins nothing, and the verdict says how bad it was" {
+  (bearing, verdict) =
+    each((90.0, "Blown off course"), (135.0, "Blown off course"), (157.5, "All at sea"))
+  tab = open_game()
+  call_wind(tab, bearing)
+  expect tab.texts(css(".verdict h3")) == [verdict]
+    and tab.name_of(css(".verdict .ducks")) == "0 ducks"
+  expect tab.texts(css(".working + p")) == [
+    "A flag feels the wind less the tub’s own motion. Put the track back, and the true wind closes the triangle.",
+  ]
+}
+
+test "an explanation plays again from its start after a visit to the pond" {
+  set_time_limit(120s)
+  tab = open_game(is_still: false)
+  picture = picture_in(tab)
+  call_wind(tab, 180.0)
+  wait(6s)
+  expect picture.has_streak(wind, "#ffffff")
+  tab.click("Practice")
+  tab.click("Back to the voyage")
+  wait(600ms)
+  expect tab.is_visible("Sail on") and not picture.has_streak(wind, "#ffffff")
+  wait(5s)
+  expect picture.has_streak(wind, "#ffffff")
+}
+
+test "an explanation has a Replay button, unless the player prefers stillness" {
+  is_still = each(true, false)
+  tab = open_game(is_still: is_still)
+  call_wind(tab, 180.0)
+  expect tab.is_visible("Sail on") and tab.is_visible("Replay") == not is_still
+}

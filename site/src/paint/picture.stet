@@ -14,6 +14,7 @@ import ./tub { paint_kite, paint_tub }
 // The clues go on last, so that no name, kite or mist can hide any part of one.
 pub fn paint_bay(pen: Pen, crossing: Crossing, scene: Scene) {
   claim before paint_clue(_, _, clue) { crossing.clues.has(clue) }
+  claim before paint_name(_, _, clue) { crossing.clues.has(clue) }
   claim before paint_stray_foam { crossing.clues.has(:foam) }
   claim before paint_stray_ripples { crossing.clues.has(:ripples) }
   claim before paint_scenery { not paint_clue called }
