@@ -1,5 +1,6 @@
 // The canvas, and the loop that paints it.
 import browser
+import ./animation
 import ./game
 import ./paint/compass_rose
 import ./paint/explanation
@@ -55,13 +56,13 @@ fn animate(canvas: HTMLCanvasElement) {
     // A hidden tab gets no frames, so a long gap counts as a short one.
     seconds = min(now - last_frame, 250.0) / 1000.0
     last_frame = now
-    game.pass_time(seconds, prefers_stillness())
+    animation.pass_time(seconds, prefers_stillness())
     if fitted_pen(canvas, context) is some(pen) { paint(pen) }
   }
 }
 
 fn paint(pen: Pen) {
-  scene = game.current_scene()
+  scene = animation.current_scene()
   if game.phase == :home {
     harbor.paint_harbor(pen, game.ducks_won, scene.seconds)
     return
@@ -75,7 +76,7 @@ fn paint(pen: Pen) {
   }
 
   if game.outcome is some(outcome) {
-    explanation.paint_explanation(pen, game.current_triangle(), outcome)
+    explanation.paint_explanation(pen, animation.current_triangle(), outcome)
   }
 }
 

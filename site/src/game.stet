@@ -1,9 +1,9 @@
 // The state of the game, and all the ways that it can change.
 import router
 import storage
-import tab
+import ./animation
 import ./clues { Clue, Clues, Leg }
-import ./help
+import ./fog
 import ./history { History }
 import ./links
 import ./practice { Practice, Round }
@@ -47,22 +47,6 @@ pub var was_link_bad = false
 pub var needed_clue: Clue? = none
 
 var called_at: MonotonicTime? = none
-
-// The bay's clock stops while an answer is explained, and the explanation's clock runs.
-var bay_seconds = 0.0
-var explanation_seconds = 0.0
-var is_still = false
-
-// The bay waits during a drag, so that an arrow can be laid over clues that would otherwise move.
-live motion: Motion = match @phase {
-  :explaining => :frozen
-  else => if @is_still or @sketch.is_dragging() { :held } else { :running }
-}
-
-// The fog has a clock of its own, which shows how long it has been closing on its next clue.
-const fog_time_per_clue = 5s
-const fog_tick = 50ms
-var fog_time = 0s
 
 fn opening_voyage() -> Voyage {
   if linked_seed() is some(seed) { return voyage_for(seed) }
@@ -189,7 +173,7 @@ pub fn switch_clue(clue: Clue) {
   follow_switch(id)
   if edit @pond is some(pond) and pond.switch(clue) {
     show_round_in_address()
-    clear_stage()
+    begin_stage()
   } else {
     @needed_clue = clue
 
@@ -204,7 +188,7 @@ pub fn switch_fog() {
   if edit @pond is some(pond) {
     pond.switch_fog()
     show_round_in_address()
-    clear_stage()
+    begin_stage()
   }
 }
 
@@ -215,32 +199,12 @@ fn follow_switch(id: Str) {
   if @phase == :explaining or is_by_key { Window.scroll_into_view(id) }
 }
 
-task roll_fog {
-  run while @pond?.is_fog_rolling() == true and tab.visible and not help.is_open
-  restart on @pond?.round
+pub fn change_practice(change: fn(edit Practice)) {
+  edit practice = @pond else return
+  change(edit practice)
 
-  loop {
-    last_tick = Clock.monotonic()
-    await sleep(fog_tick)
-    @fog_time += Clock.monotonic() - last_tick
-    if @fog_time >= fog_time_per_clue { thicken_fog() }
-  }
-}
-
-fn thicken_fog() {
-  @fog_time = 0s
-  if edit @pond is some(pond) {
-    pond.thicken_fog()
-    if @spotlight == pond.last_taken { @spotlight = none }
-  }
-}
-
-pub fn lay(leg: Leg) {
-  if edit @pond is some(pond) { pond.lay(leg) }
-}
-
-pub fn take_back() {
-  if edit @pond is some(pond) { pond.take_back() }
+  // The fog may have taken the clue that was picked out.
+  if @spotlight is some(clue) and not practice.clues.has(clue) { @spotlight = none }
 }
 
 // A tab that was asleep may only find out here that another has already called this crossing.
@@ -261,42 +225,20 @@ fn catch_up() {
 }
 
 fn turn_page() {
-  clear_stage()
+  begin_stage()
 
   // The words may have been scrolled, in their own panel or with the whole of a phone's page.
   Window.scroll("panel", 0, 0)
   Window.scroll_into_view("masthead")
 }
 
-// Clears away what belonged to the last stage. An explanation begins from the bay as it stood.
-fn clear_stage() {
+// Clears away what belonged to the last stage.
+fn begin_stage() {
   @sketch = Sketch()
   @spotlight = none
   @has_asked_for_sum = false
   @was_link_bad = false
   @needed_clue = none
-  @fog_time = 0s
-  if @phase == :explaining { replay() } else { @bay_seconds = 0.0 }
-}
-
-pub fn replay() { @explanation_seconds = 0.0 }
-
-// For someone who'd rather not see things move, the bay stands still and the triangle is finished.
-pub fn pass_time(seconds: F64, prefers_stillness: Bool) {
-  @is_still = prefers_stillness
-  match @motion {
-    :running => @bay_seconds += seconds
-    :held => {}
-    :frozen => @explanation_seconds = if @is_still {
-      finished_seconds
-    } else {
-      @explanation_seconds + seconds
-    }
-  }
-}
-
-pub fn current_scene() -> Scene { Scene(@crossing, @bay_seconds, motion: @motion) }
-
-pub fn current_triangle() -> Triangle {
-  Triangle { scene: current_scene(), route: @crossing.clues.route, seconds: @explanation_seconds }
+  fog.begin_stage()
+  animation.begin_stage()
 }

@@ -2,6 +2,7 @@
 import browser
 import icons { Icon }
 import widgets/toasts
+import ./animation
 import ./game
 import ./pond { ChainReadout, FogNews }
 import ./voyage { crossing_count }
@@ -55,7 +56,9 @@ fn way_on() -> Str {
 
 pub view ExplanationControls() {
   <div class="buttons">
-    <button class="replay" on.click={game.replay()}><Icon name={icons.repeat}/>"Replay"</button>
+    <button class="replay" on.click={animation.replay()}>
+      <Icon name={icons.repeat}/>"Replay"
+    </button>
     <button class="primary" autofocus aria-describedby="verdict" on.click={game.sail_on()}>
       {way_on()}
       <Icon name={icons.arrow_right}/>

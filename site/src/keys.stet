@@ -1,5 +1,6 @@
 // The keyboard's shortcuts.
 import widgets/shortcuts { Command }
+import ./animation
 import ./game
 import ./help
 
@@ -38,7 +39,7 @@ pub fn press(event: KeyEvent) {
     :anticlockwise => turn(-1)
     :clockwise => turn(1)
     :go_on => if game.phase == :explaining { game.sail_on() } else { game.call_wind() }
-    :replay => game.replay()
+    :replay => animation.replay()
     :show_help => help.open()
   }
 }

@@ -80,7 +80,7 @@ pub view LayButtons(clue: Clue, can_lay: Bool) {
     class="small"
     aria-label="Lay the {clue.name}"
     aria-disabled={not can_lay}
-    on.click={game.lay(Leg { clue })}
+    on.click={game.change_practice(practice => practice.lay(Leg { clue }))}
   >
     "Lay"
   </button>
@@ -88,7 +88,7 @@ pub view LayButtons(clue: Clue, can_lay: Bool) {
     class="small"
     aria-label="Lay the {clue.name} reversed"
     aria-disabled={not can_lay}
-    on.click={game.lay(Leg { clue, is_reversed: true })}
+    on.click={game.change_practice(practice => practice.lay(Leg { clue, is_reversed: true }))}
   >
     "Reversed"
   </button>
@@ -106,7 +106,11 @@ pub view ChainReadout(chain: Chain) {
         "."
       }
     </p>
-    <button class="small" aria-disabled={chain.legs.is_empty()} on.click={game.take_back()}>
+    <button
+      class="small"
+      aria-disabled={chain.legs.is_empty()}
+      on.click={game.change_practice(practice => practice.take_back())}
+    >
       <Icon name={icons.undo_2}/>"Take back"
     </button>
   </div>
