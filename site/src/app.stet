@@ -10,7 +10,9 @@ import ./helm { ExplanationControls, GuessControls, HomeControls }
 import ./help { Help }
 import ./keys
 import ./logbook { Logbook }
-import ./pond { FogSwitch, PondHeading, PondScore, Switches }
+import ./pond { PondHeading, PondScore }
+import ./scrolling
+import ./switches { Switches }
 import ./verdict { Verdict }
 import ./voyage { crossing_count }
 
@@ -19,7 +21,7 @@ claim never uses Storage.set except [game.save]
 
 view Page() {
   <main class="game dark" on.keydown={keys.press(event)}>
-    <header class="masthead" id="masthead">
+    <header class="masthead" id={scrolling.masthead_id}>
       <h1>"Read the Wind by Eye"</h1>
       if game.pond is some(pond) {
         <PondScore tally={pond.tally}/>
@@ -30,15 +32,14 @@ view Page() {
       <Help/>
     </header>
     <Bay/>
-    <div class="panel" id="panel">
+    <div class="panel" id={scrolling.panel_id}>
       if game.was_link_bad { <BadLink/> }
       if game.phase == :home {
         <Logbook/>
       } else {
         if game.pond is some(pond) {
           <PondHeading round={pond.round}/>
-          <Switches clues={pond.round.clues}/>
-          <FogSwitch is_on={pond.round.has_fog}/>
+          <Switches round={pond.round}/>
         } else {
           <Heading/>
         }

@@ -8,7 +8,9 @@ import ./history { History }
 import ./links
 import ./practice { Practice, Round }
 import ./scene { Motion, Scene }
+import ./scrolling
 import ./sketch { Sketch }
+import ./switches
 import ./triangle { Triangle, finished_seconds }
 import ./vector { Vector }
 import ./voyage { Seed, Voyage }
@@ -42,9 +44,8 @@ var has_asked_for_sum = false
 pub live has_hidden_sum = @pond is not none or @crossing.passage == :deeps
 pub live shows_sum = @has_asked_for_sum or not @has_hidden_sum
 
-// The page says that a link was no good, or that a clue can't be spared, until the next stage.
+// The page says that a link was no good, until the next stage.
 pub var was_link_bad = false
-pub var needed_clue: Clue? = none
 
 var called_at: MonotonicTime? = none
 
@@ -168,43 +169,19 @@ pub fn start_practice(clues: Clues) {
 // This goes Back if the player came from a voyage, and otherwise to an address that names none.
 pub fn leave_pond() { router.return_to("?") }
 
-pub fn switch_clue(clue: Clue) {
-  id = "switch-{clue.name}"
-  follow_switch(id)
-  if edit @pond is some(pond) and pond.switch(clue) {
-    show_round_in_address()
-    begin_stage()
-  } else {
-    @needed_clue = clue
-
-    // If the window has no room for both, it's the switch that stays in view.
-    Window.scroll_into_view("needed")
-    Window.scroll_into_view(id)
-  }
-}
-
-pub fn switch_fog() {
-  follow_switch("switch-fog")
-  if edit @pond is some(pond) {
-    pond.switch_fog()
-    show_round_in_address()
-    begin_stage()
-  }
-}
-
-// A tap on a switch seldom scrolls, so that the next one is still at hand. But on a phone a switch
-// moves far when the verdict above it goes, and the keyboard's focus must always be seen.
-fn follow_switch(id: Str) {
-  is_by_key = not Window.find(":focus-visible", "").is_empty()
-  if @phase == :explaining or is_by_key { Window.scroll_into_view(id) }
-}
-
-pub fn change_practice(change: fn(edit Practice)) {
-  edit practice = @pond else return
+// Makes a change at the pond, and says whether it moved on a round.
+pub fn change_practice(change: fn(edit Practice)) -> ignorable Bool {
+  edit practice = @pond else return false
+  number = practice.round.number
   change(edit practice)
 
   // The fog may have taken the clue that was picked out.
   if @spotlight is some(clue) and not practice.clues.has(clue) { @spotlight = none }
+  if practice.round.number == number { return false }
+
+  show_round_in_address()
+  begin_stage()
+  true
 }
 
 // A tab that was asleep may only find out here that another has already called this crossing.
@@ -226,10 +203,7 @@ fn catch_up() {
 
 fn turn_page() {
   begin_stage()
-
-  // The words may have been scrolled, in their own panel or with the whole of a phone's page.
-  Window.scroll("panel", 0, 0)
-  Window.scroll_into_view("masthead")
+  scrolling.back_to_top()
 }
 
 // Clears away what belonged to the last stage.
@@ -238,7 +212,7 @@ fn begin_stage() {
   @spotlight = none
   @has_asked_for_sum = false
   @was_link_bad = false
-  @needed_clue = none
+  switches.begin_stage()
   fog.begin_stage()
   animation.begin_stage()
 }

@@ -31,43 +31,6 @@ pub view PondHeading(round: Round) {
   </div>
 }
 
-pub view Switches(clues: Clues) {
-  <div class="clue-switches">
-    <div class="switches" role="group" aria-label="Clues to practice with">
-      for clue in Clue.all {
-        <label style.color={caption_of(clue).color}>
-          <input
-            id="switch-{clue.name}"
-            type="checkbox"
-            role="switch"
-            checked={clues.has(clue)}
-            on.change={game.switch_clue(clue)}
-          />
-          {caption_of(clue).name}
-        </label>
-      }
-    </div>
-    <p id="needed" class="needed" role="status">
-      if game.needed_clue is some(clue) {
-        "That clue is needed: without the {clue.name}, the rest wouldn’t give the wind."
-      }
-    </p>
-  </div>
-}
-
-pub view FogSwitch(is_on: Bool) {
-  <label class="fog">
-    <input
-      id="switch-fog"
-      type="checkbox"
-      role="switch"
-      checked={is_on}
-      on.change={game.switch_fog()}
-    />
-    "Fog"
-  </label>
-}
-
 pub view FogNews(last_taken: Clue?) {
   <p class="fog-news" role="status">
     if last_taken is some(clue) { "The fog has taken the {clue.name}" }
