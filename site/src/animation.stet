@@ -1,4 +1,5 @@
 // The two clocks that the picture moves by.
+import ./drawing
 import ./game
 import ./scene { Motion, Scene }
 import ./triangle { Triangle, finished_seconds }
@@ -11,7 +12,7 @@ var is_still = false
 // The bay waits during a drag, so that an arrow can be laid over clues that would otherwise move.
 live motion: Motion = match game.phase {
   :explaining => :frozen
-  else => if @is_still or game.sketch.is_dragging() { :held } else { :running }
+  else => if @is_still or drawing.sketch.is_dragging() { :held } else { :running }
 }
 
 // An explanation begins from the bay as it stood.

@@ -1,5 +1,6 @@
 import widgets/toasts
 import widgets/tooltips
+import ./address
 import ./bay { Bay }
 import ./briefing { Briefing }
 import ./clues { Clues }
@@ -11,13 +12,14 @@ import ./help { Help }
 import ./keys
 import ./logbook { Logbook }
 import ./pond { PondHeading, PondScore }
+import ./saving
 import ./scrolling
 import ./switches { Switches }
 import ./verdict { Verdict }
 import ./voyage { crossing_count }
 
 // No handler can go round the history's rules, by writing to the browser's storage some other way.
-claim never uses Storage.set except [game.save]
+claim never uses Storage.set except [saving.save]
 
 view Page() {
   <main class="game dark" on.keydown={keys.press(event)}>
@@ -27,13 +29,15 @@ view Page() {
         <PondScore tally={pond.tally}/>
       } else {
         <p class="score"><Duck/>{game.ducks_won}<span class="sr-only">" won"</span></p>
-        <button class="small" on.click={game.start_practice(Clues.all())}>"Practice"</button>
+        <button class="small" on.click={address.start_practice(Clues.all())}>"Practice"</button>
       }
       <Help/>
     </header>
     <Bay/>
     <div class="panel" id={scrolling.panel_id}>
-      if game.was_link_bad { <BadLink/> }
+      if address.stand_in is some(stand_in) {
+        <p class="alert warning" role="alert">"That link was no good, so here’s {stand_in}."</p>
+      }
       if game.phase == :home {
         <Logbook/>
       } else {
@@ -57,12 +61,6 @@ view Page() {
     <toasts.ToastList/>
     <tooltips.Tooltips/>
   </main>
-}
-
-view BadLink() {
-  instead = if game.pond is none { "another voyage" } else { "a round with all six clues" }
-
-  <p class="alert warning" role="alert">"That link was no good, so here’s {instead}."</p>
 }
 
 view Heading() {

@@ -1,6 +1,7 @@
 // The canvas, and the loop that paints it.
 import browser
 import ./animation
+import ./drawing
 import ./game
 import ./paint/compass_rose
 import ./paint/explanation
@@ -19,13 +20,13 @@ pub view Bay() {
       aria-label={description()}
       class.drawable={game.phase == :guessing}
       on.mount={await animate(element)}
-      on.pointerdown={if event.button == 0 { game.start_arrow(event.id, place_of(event)) }}
-      on.pointermove={game.stretch_arrow(event.id, place_of(event))}
-      on.pointerup={game.finish_arrow(event.id)}
-      on.pointercancel={game.cancel_arrow(event.id)}
+      on.pointerdown={if event.button == 0 { drawing.start_arrow(event.id, place_of(event)) }}
+      on.pointermove={drawing.stretch_arrow(event.id, place_of(event))}
+      on.pointerup={drawing.finish_arrow(event.id)}
+      on.pointercancel={drawing.cancel_arrow(event.id)}
     ></canvas>
     // The pond has no prompt, since the weather leaves room for one only where there's smoke.
-    if game.pond is none and game.voyage.calls.is_empty() and game.sketch.arrow() is none {
+    if game.pond is none and game.voyage.calls.is_empty() and drawing.sketch.arrow() is none {
       <p class="prompt" class.high={uses_bottom_edge(game.crossing)}>
         "Drag anywhere to draw the wind"
       </p>
@@ -71,7 +72,7 @@ fn paint(pen: Pen) {
   picture.paint_bay(pen, game.crossing, scene)
   if game.spotlight is some(clue) { picture.paint_spotlight(pen, scene, clue) }
   if game.pond is some(pond) { laid_clues.paint_chain(pen, pond.chain, scene.conditions) }
-  if (game.sketch.arrow(), game.sketch.point()) is (some(arrow), some(point)) {
+  if (drawing.sketch.arrow(), drawing.sketch.point()) is (some(arrow), some(point)) {
     compass_rose.paint_sketch(pen, arrow, point)
   }
 

@@ -2,7 +2,9 @@
 import browser
 import icons { Icon }
 import widgets/toasts
+import ./address
 import ./animation
+import ./drawing
 import ./game
 import ./pond { ChainReadout, FogNews }
 import ./voyage { crossing_count }
@@ -13,7 +15,7 @@ pub view GuessControls() {
     <ChainReadout chain={pond.chain}/>
   }
   <p class="readout" role="status">
-    if game.sketch.point() is some(point) {
+    if drawing.sketch.point() is some(point) {
       "Your arrow points " <b>{point.title}</b>
     } else {
       "Draw the way that the wind is blowing"
@@ -25,7 +27,7 @@ pub view GuessControls() {
       aria-label="Turn anticlockwise"
       data-tip="Turn anticlockwise"
       data-tip-keys="←"
-      on.click={game.turn_arrow(-1)}
+      on.click={drawing.turn_arrow(-1)}
     >
       <Icon name={icons.rotate_ccw}/>
     </button>
@@ -34,14 +36,14 @@ pub view GuessControls() {
       aria-label="Turn clockwise"
       data-tip="Turn clockwise"
       data-tip-keys="→"
-      on.click={game.turn_arrow(1)}
+      on.click={drawing.turn_arrow(1)}
     >
       <Icon name={icons.rotate_cw}/>
     </button>
     <button
       id="call"
       class="primary"
-      disabled={game.sketch.point() is none}
+      disabled={drawing.sketch.point() is none}
       on.click={game.call_wind()}
     >
       "Call the wind"
@@ -87,6 +89,6 @@ action copy_challenge() {
 pub view HomeControls() {
   <div class="buttons">
     <button on.click={copy_challenge()}><Icon name={icons.link}/>"Dare a friend"</button>
-    <button class="primary" on.click={game.start_voyage()}>"New voyage"</button>
+    <button class="primary" on.click={address.start_voyage()}>"New voyage"</button>
   </div>
 }

@@ -2,6 +2,7 @@
 import icons { Icon }
 import widgets/dialog
 import widgets/shortcuts
+import ./address
 import ./ducks { Ducks }
 import ./game
 import ./keys
@@ -36,7 +37,7 @@ pub view Help() {
         <button
           on.click={
             @is_open = false
-            game.start_voyage()
+            address.start_voyage()
           }
         >
           "Start a new voyage"

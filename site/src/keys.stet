@@ -1,6 +1,7 @@
 // The keyboard's shortcuts.
 import widgets/shortcuts { Command }
 import ./animation
+import ./drawing
 import ./game
 import ./help
 
@@ -48,6 +49,6 @@ fn is_control_focused() -> Bool { not Window.find("button:focus, input:focus", "
 
 // The focus follows, so that Enter calls the wind whichever button was used last.
 fn turn(steps: Int) {
-  game.turn_arrow(steps)
+  drawing.turn_arrow(steps)
   Window.focus("call")
 }

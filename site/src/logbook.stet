@@ -1,9 +1,11 @@
 // The end of a voyage: a rank, and a row for each crossing.
 import fields
 import extra/data_table
+import ./address
 import ./crossing { Crossing, Passage }
 import ./ducks { Ducks }
 import ./game
+import ./saving
 import ./voyage { Outcome, crossing_count, most_ducks }
 
 table rank(ducks: Int) -> Str {
@@ -45,7 +47,11 @@ pub view Logbook() {
   </hgroup>
   <p class="story">
     "You won " <b>"{game.ducks_won} of {crossing_count * most_ducks} ducks"</b> "."
-    if game.best > game.ducks_won { " Your best is {game.best}." } else { " That’s your best yet." }
+    if saving.history.best > game.ducks_won {
+      " Your best is {saving.history.best}."
+    } else {
+      " That’s your best yet."
+    }
   </p>
   <data_table.Table table={@log} label="Logbook" cards={false} class="logbook">
     view cell(entry, field) {
@@ -65,7 +71,7 @@ view PracticeLink(title: Str) {
   <button
     class="link"
     aria-label="Practice {title}"
-    on.click={game.start_practice(Crossing(game.voyage.seed, passage).clues)}
+    on.click={address.start_practice(Crossing(game.voyage.seed, passage).clues)}
   >
     {title}
   </button>

@@ -1,5 +1,6 @@
 // The parts of the page that only the Practice Pond has.
 import icons { Icon }
+import ./address
 import ./briefing { Terms }
 import ./chain { Chain }
 import ./clues { Clue, Clues, Leg }
@@ -25,7 +26,7 @@ pub view PondHeading(round: Round) {
       <p class="progress">"Practice Pond"</p>
       <h2 aria-live="polite" aria-atomic="true">"Round {round.number}"</h2>
     </hgroup>
-    <button class="small" on.click={game.leave_pond()}>
+    <button class="small" on.click={address.leave_pond()}>
       <Icon name={icons.arrow_left}/>"Back to the voyage"
     </button>
   </div>
