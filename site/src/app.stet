@@ -1,36 +1,30 @@
 import widgets/toasts
 import widgets/tooltips
 import ./address
+import ./at_sea { VoyageClues, VoyageHeading, VoyageScore }
 import ./bay { Bay }
 import ./briefing { Briefing }
-import ./clues { Clues }
-import ./crossing { Passage }
-import ./ducks { Duck }
 import ./game
 import ./helm { ExplanationControls, GuessControls, HomeControls }
 import ./help { Help }
 import ./keys
 import ./logbook { Logbook }
-import ./pond { PondHeading, PondScore }
+import ./pond { PondClues, PondHeading, PondNews, PondScore }
 import ./saving
 import ./scrolling
 import ./switches { Switches }
 import ./verdict { Verdict }
-import ./voyage { crossing_count }
 
 // No handler can go round the history's rules, by writing to the browser's storage some other way.
 claim never uses Storage.set except [saving.save]
 
+// No other view asks whether the player is at the pond. This one asks for each part that differs,
+// so that the canvas, the help and the buttons stay as they are when the player comes or goes.
 view Page() {
   <main class="game dark" on.keydown={keys.press(event)}>
     <header class="masthead" id={scrolling.masthead_id}>
       <h1>"Read the Wind by Eye"</h1>
-      if game.pond is some(pond) {
-        <PondScore tally={pond.tally}/>
-      } else {
-        <p class="score"><Duck/>{game.ducks_won}<span class="sr-only">" won"</span></p>
-        <button class="small" on.click={address.start_practice(Clues.all())}>"Practice"</button>
-      }
+      if game.pond is some(pond) { <PondScore tally={pond.tally}/> } else { <VoyageScore/> }
       <Help/>
     </header>
     <Bay/>
@@ -45,15 +39,24 @@ view Page() {
           <PondHeading round={pond.round}/>
           <Switches round={pond.round}/>
         } else {
-          <Heading/>
+          <VoyageHeading passage={game.crossing.passage}/>
         }
 
-        if game.outcome is some(outcome) { <Verdict outcome={outcome}/> } else { <Briefing/> }
+        if game.situation.outcome is some(outcome) {
+          <Verdict outcome={outcome}/>
+        } else {
+          <Briefing>
+            if game.pond is some(pond) { <PondClues practice={pond}/> } else { <VoyageClues/> }
+          </Briefing>
+        }
       }
     </div>
     <div class="helm">
       match game.phase {
-        :guessing => <GuessControls/>
+        :guessing => {
+          if game.pond is some(pond) { <PondNews practice={pond}/> }
+          <GuessControls/>
+        }
         :explaining => <ExplanationControls/>
         :home => <HomeControls/>
       }
@@ -61,18 +64,4 @@ view Page() {
     <toasts.ToastList/>
     <tooltips.Tooltips/>
   </main>
-}
-
-view Heading() {
-  passage = game.crossing.passage
-
-  <div>
-    <div class="stages">
-      <p class="progress">"Crossing {Int(passage) + 1} of {crossing_count}"</p>
-      for other in Passage.all {
-        <span class.past={Int(other) < Int(passage)} class.present={other == passage}></span>
-      }
-    </div>
-    <h2>{passage.title}</h2>
-  </div>
 }

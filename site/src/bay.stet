@@ -25,8 +25,7 @@ pub view Bay() {
       on.pointerup={drawing.finish_arrow(event.id)}
       on.pointercancel={drawing.cancel_arrow(event.id)}
     ></canvas>
-    // The pond has no prompt, since the weather leaves room for one only where there's smoke.
-    if game.pond is none and game.voyage.calls.is_empty() and drawing.sketch.arrow() is none {
+    if game.situation.has_prompt and drawing.sketch.arrow() is none {
       <p class="prompt" class.high={uses_bottom_edge(game.crossing)}>
         "Drag anywhere to draw the wind"
       </p>
@@ -35,8 +34,9 @@ pub view Bay() {
 }
 
 fn description() -> Text {
-  if game.pond is some(pond) and not pond.chain.legs.is_empty() {
-    return "{words.describe(game.crossing)} {words.describe_chain(pond.chain, game.crossing)}"
+  chain = game.situation.chain
+  if not chain.legs.is_empty() {
+    return "{words.describe(game.crossing)} {words.describe_chain(chain, game.crossing)}"
   }
 
   if game.phase != :home { return words.describe(game.crossing) }
@@ -71,12 +71,12 @@ fn paint(pen: Pen) {
 
   picture.paint_bay(pen, game.crossing, scene)
   if game.spotlight is some(clue) { picture.paint_spotlight(pen, scene, clue) }
-  if game.pond is some(pond) { laid_clues.paint_chain(pen, pond.chain, scene.conditions) }
+  laid_clues.paint_chain(pen, game.situation.chain, scene.conditions)
   if (drawing.sketch.arrow(), drawing.sketch.point()) is (some(arrow), some(point)) {
     compass_rose.paint_sketch(pen, arrow, point)
   }
 
-  if game.outcome is some(outcome) {
+  if game.situation.outcome is some(outcome) {
     explanation.paint_explanation(pen, animation.current_triangle(), outcome)
   }
 }

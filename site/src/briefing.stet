@@ -2,28 +2,16 @@
 import icons { Icon }
 import ./clues { Clue, Leg, Route }
 import ./game
-import ./pond { LayButtons }
 import ./words { caption_of }
 
-pub view Briefing() {
-  if game.pond is none {
-    <p class="story">{words.story_of(game.crossing.passage)}</p>
-  }
+// The children are the rows of the list of clues.
+pub view Briefing(children: view()) {
   if game.shows_sum {
     <Recipe route={game.crossing.clues.route}/>
   } else {
     <button class="show-sum" on.click={game.show_sum()}>"Show the sum"</button>
   }
-  <ul class="clues" aria-label="Clues">
-    if game.pond is some(pond) {
-      // A clue that the fog takes is struck out where it is, so no button moves under the pointer.
-      for clue in pond.round.clues.in_sight() {
-        <li><ClueButton clue={clue}/><LayButtons clue={clue} can_lay={pond.can_lay(clue)}/></li>
-      }
-    } else {
-      for clue in Clue.all { <li><ClueButton clue={clue}/></li> }
-    }
-  </ul>
+  <ul class="clues" aria-label="Clues">children()</ul>
   <p class="muted">"The longer a clue, the faster. Press a name to pick one out."</p>
 }
 
@@ -32,8 +20,8 @@ pub view Briefing() {
 pub view Recipe(route: Route) {
   <p
     class="recipe"
-    tabindex={if game.has_hidden_sum { -1 }}
-    autofocus={game.has_hidden_sum}
+    tabindex={if game.situation.hides_sum { -1 }}
+    autofocus={game.situation.hides_sum}
     data-room-for={if game.crossing.has_fog { longest_sum() }}
   >
     <span><Terms legs={route.legs()}/>" = "<b>"Wind"</b></span>
@@ -61,15 +49,15 @@ table icon_of(clue: Clue) -> icons.Drawing {
   :spray   => icons.bubbles
 }
 
-// At the pond this is never really disabled, since the fog would then take the keyboard's focus.
-view ClueButton(clue: Clue) {
+// A lost clue's button is really disabled, and so drops the focus, unless it `stays_focusable`.
+pub view ClueButton(clue: Clue, stays_focusable: Bool = false) {
   caption = caption_of(clue)
   is_in_sight = game.crossing.clues.has(clue)
   excuse = if game.crossing.has_fog { "Lost in the fog" } else { caption.excuse }
 
   <button
     class="plain"
-    disabled={not is_in_sight and game.pond is none}
+    disabled={not is_in_sight and not stays_focusable}
     aria-disabled={not is_in_sight}
     aria-pressed={game.spotlight == clue}
     on.click={game.toggle_spotlight(clue)}

@@ -1,18 +1,16 @@
-// The state of the game, and all the ways that it can change.
+// The voyage and the round that are under way, and the moves that change them.
 import ./address
 import ./animation
-import ./clues { Clue, Clues, Leg }
+import ./clues { Clue }
 import ./drawing
 import ./fog
-import ./history { History }
 import ./links
 import ./practice { Practice, Round }
-import ./scene { Motion, Scene }
 import ./saving
 import ./scrolling
+import ./situation { Situation }
 import ./switches
-import ./triangle { Triangle, finished_seconds }
-import ./voyage { Seed, Voyage }
+import ./voyage { Seed }
 
 pub var voyage = address.opening_voyage()
 pub live outcomes = @voyage.outcomes()
@@ -20,9 +18,14 @@ pub live ducks_won = @voyage.ducks()
 
 // While the player is at the pond, the bay shows its round, and the voyage waits.
 pub var pond: Practice? = none
-pub live crossing = @pond?.crossing() else @voyage.crossing()
-pub live phase = @pond?.phase() else @voyage.phase()
-pub live outcome = if @pond is some(pond) { pond.outcome() } else { @voyage.outcome() }
+
+pub live situation = match @pond {
+  some(practice) => Situation.at_pond(practice)
+  none => Situation.at_sea(@voyage)
+}
+
+pub live crossing = @situation.crossing
+pub live phase = @situation.phase
 
 // The clue that the player has asked to see by itself.
 pub var spotlight: Clue? = none
@@ -30,10 +33,8 @@ pub var spotlight: Clue? = none
 // The spotlight paints its clue, so it would bring back one that had gone.
 tested claim if @spotlight is some(clue) { @crossing.clues.has(clue) }
 
-// The pond keeps its sums back until they're asked for, and so does the crossing that's a riddle.
 var has_asked_for_sum = false
-pub live has_hidden_sum = @pond is not none or @crossing.passage == :deeps
-pub live shows_sum = @has_asked_for_sum or not @has_hidden_sum
+pub live shows_sum = @has_asked_for_sum or not @situation.hides_sum
 
 var called_at: MonotonicTime? = none
 
@@ -117,7 +118,8 @@ fn turn_page() {
   scrolling.back_to_top()
 }
 
-// Clears away what belonged to the last stage.
+// A stage is one screen of play: a guess, its explanation or the logbook. This clears away what
+// belonged to the last one.
 fn begin_stage() {
   @spotlight = none
   @has_asked_for_sum = false

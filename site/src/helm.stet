@@ -6,14 +6,8 @@ import ./address
 import ./animation
 import ./drawing
 import ./game
-import ./pond { ChainReadout, FogNews }
-import ./voyage { crossing_count }
 
 pub view GuessControls() {
-  if game.pond is some(pond) {
-    if pond.round.has_fog { <FogNews last_taken={pond.last_taken}/> }
-    <ChainReadout chain={pond.chain}/>
-  }
   <p class="readout" role="status">
     if drawing.sketch.point() is some(point) {
       "Your arrow points " <b>{point.title}</b>
@@ -51,18 +45,13 @@ pub view GuessControls() {
   </div>
 }
 
-fn way_on() -> Str {
-  if game.pond is not none { return "Next round" }
-  if game.voyage.calls.size < crossing_count { "Sail on" } else { "Go ashore" }
-}
-
 pub view ExplanationControls() {
   <div class="buttons">
     <button class="replay" on.click={animation.replay()}>
       <Icon name={icons.repeat}/>"Replay"
     </button>
     <button class="primary" autofocus aria-describedby="verdict" on.click={game.sail_on()}>
-      {way_on()}
+      {game.situation.way_on}
       <Icon name={icons.arrow_right}/>
     </button>
   </div>

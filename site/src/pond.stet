@@ -1,13 +1,13 @@
 // The parts of the page that only the Practice Pond has.
 import icons { Icon }
 import ./address
-import ./briefing { Terms }
+import ./briefing { ClueButton, Terms }
 import ./chain { Chain }
-import ./clues { Clue, Clues, Leg }
+import ./clues { Clue, Leg }
 import ./ducks { Duck }
 import ./game
-import ./practice { Round, Tally }
-import ./words { caption_of }
+import ./practice { Practice, Round, Tally }
+import ./words
 
 pub view PondScore(tally: Tally) {
   <p class="score">
@@ -32,19 +32,24 @@ pub view PondHeading(round: Round) {
   </div>
 }
 
-pub view FogNews(last_taken: Clue?) {
-  <p class="fog-news" role="status">
-    if last_taken is some(clue) { "The fog has taken the {clue.name}" }
-  </p>
+// A clue that the fog takes is struck out where it is, so no button moves under the pointer, or
+// loses the keyboard's focus.
+pub view PondClues(practice: Practice) {
+  for clue in practice.round.clues.in_sight() {
+    <li>
+      <ClueButton clue={clue} stays_focusable={true}/>
+      <LayButtons clue={clue} can_lay={practice.can_lay(clue)}/>
+    </li>
+  }
 }
 
 // These and "Take back" are never really disabled, since they would then drop the keyboard's focus.
-pub view LayButtons(clue: Clue, can_lay: Bool) {
+view LayButtons(clue: Clue, can_lay: Bool) {
   <button
     class="small"
     aria-label="Lay the {clue.name}"
     aria-disabled={not can_lay}
-    on.click={game.change_practice(practice => practice.lay(Leg { clue }))}
+    on.click={game.change_practice(it => it.lay(Leg { clue }))}
   >
     "Lay"
   </button>
@@ -52,13 +57,22 @@ pub view LayButtons(clue: Clue, can_lay: Bool) {
     class="small"
     aria-label="Lay the {clue.name} reversed"
     aria-disabled={not can_lay}
-    on.click={game.change_practice(practice => practice.lay(Leg { clue, is_reversed: true }))}
+    on.click={game.change_practice(it => it.lay(Leg { clue, is_reversed: true }))}
   >
     "Reversed"
   </button>
 }
 
-pub view ChainReadout(chain: Chain) {
+pub view PondNews(practice: Practice) {
+  if practice.round.has_fog {
+    <p class="fog-news" role="status">
+      if practice.last_taken is some(clue) { "The fog has taken the {clue.name}" }
+    </p>
+  }
+  <ChainReadout chain={practice.chain}/>
+}
+
+view ChainReadout(chain: Chain) {
   <div class="chain">
     <p role="status">
       if chain.legs.is_empty() {
@@ -73,7 +87,7 @@ pub view ChainReadout(chain: Chain) {
     <button
       class="small"
       aria-disabled={chain.legs.is_empty()}
-      on.click={game.change_practice(practice => practice.take_back())}
+      on.click={game.change_practice(it => it.take_back())}
     >
       <Icon name={icons.undo_2}/>"Take back"
     </button>

@@ -22,7 +22,7 @@ fn miss(outcome: Outcome) -> Text {
 pub view Verdict(outcome: Outcome) {
   <div class="verdict" id="verdict">
     <div class="award"><h3>{headline(outcome.error())}</h3><Ducks count={outcome.ducks()}/></div>
-    if game.pond?.is_by_eye == false {
+    if game.situation.is_out_of_tally {
       <p class="muted">"You laid a clue, so this round isn’t in the tally."</p>
     }
     <p class="story">

@@ -11,6 +11,8 @@ const ink = "#08182a"
 
 // The arrows have dark edges, and their names are dark on light, to tell them from the bay's own.
 pub fn paint_chain(pen: Pen, chain: Chain, day: Conditions) {
+  if chain.legs.is_empty() { return }
+
   arrows = arrows_of(chain, day)
   labels = List.filled_by(arrows.size, i => Label {
     arrow: arrows[i],
