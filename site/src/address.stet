@@ -39,7 +39,7 @@ fn follow_voyage_link() {
 fn follow_practice_link(number: Str) {
   linked = links.round_in(number, router.query("clues"), fog: router.query("fog"))
   round = linked
-    else Round { number: links.number_in(number) else random_number(), clues: Clues.all() }
+    else Round { number: links.number_in(number) else random_number(), switched_on: Clues.all() }
   game.open_round(round)
   if linked is none {
     @stand_in = "a round with all six clues"
@@ -59,7 +59,7 @@ fn random_seed() -> Seed { saving.history.unsailed_seed(random_number()) }
 pub fn start_voyage() { router.push("?voyage={random_seed()}") }
 
 pub fn start_practice(clues: Clues) {
-  router.push(links.address_of(Round { number: random_number(), clues }))
+  router.push(links.address_of(Round { number: random_number(), switched_on: clues }))
 }
 
 // This goes Back if the player came from a voyage, and otherwise to an address that names none.

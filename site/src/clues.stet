@@ -104,8 +104,8 @@ pub fn Route.corners(self, conditions: Conditions) -> List<Arrow> {
 
 fn Route.survives(self, lost: [Clue]) -> Bool { @legs().all(leg => not lost.has(leg.clue)) }
 
-// The clues that a player can see. Other files can only choose them through `only` and `remove`, so
-// no crossing can be left without a route to the wind.
+// A set of clues, such as those that a player can see. Other files can only choose them through
+// `only` and `remove`, so no crossing can be left without a route to the wind.
 pub type Clues { lost: List<Clue>, pub readonly route: Route }
   claim @route.survives(@lost)
 
@@ -127,7 +127,7 @@ pub fn Clues.only(wanted: [Clue]) -> Clues? {
 
 pub fn Clues.has(self, clue: Clue) -> Bool { not @lost.has(clue) }
 
-pub fn Clues.in_sight(self) -> List<Clue> { Clue.all.filter(clue => @has(clue)) }
+pub fn Clues.list(self) -> List<Clue> { Clue.all.filter(clue => @has(clue)) }
 
 // Removes the clue, unless the wind couldn't be found without it.
 pub fn Clues.remove(edit self, clue: Clue) -> Bool {

@@ -54,7 +54,7 @@ test "a removal is refused just when the clues left could hide a wind" {
 test "a choice of clues is refused just when it could hide a wind" {
   subset = each(0..64)
   wanted = Clue.all.filter(clue => ((subset >> Int(clue)) & 1) == 1)
-  expect Clues.only(wanted)?.in_sight() == if could_hide_a_wind(wanted) { none } else { wanted }
+  expect Clues.only(wanted)?.list() == if could_hide_a_wind(wanted) { none } else { wanted }
 }
 
 test "a shortcut is the sum of the first two legs" (route: Route, conditions: Conditions) {

@@ -105,7 +105,7 @@ pub fn change_practice(change: fn(edit Practice)) -> ignorable Bool {
   change(edit practice)
 
   // The fog may have taken the clue that was picked out.
-  if @spotlight is some(clue) and not practice.clues.has(clue) { @spotlight = none }
+  if @spotlight is some(clue) and not practice.in_sight.has(clue) { @spotlight = none }
   if practice.round.number == number { return false }
 
   address.show_round(practice.round)

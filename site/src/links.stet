@@ -3,7 +3,7 @@ import ./clues { Clue, Clues }
 import ./practice { Round, RoundNumber }
 
 pub fn address_of(round: Round) -> Href {
-  names = round.clues.in_sight().map(clue => clue.name)
+  names = round.switched_on.list().map(clue => clue.name)
   clues = if names.size == Clue.all.size { "" } else { "&clues={names.join(",")}" }
   fog = if round.has_fog { "&fog=1" } else { "" }
 
@@ -17,7 +17,7 @@ pub fn number_in(text: Str) -> RoundNumber? { RoundNumber.of(try text.to_int()) 
 pub fn round_in(number: Str, names: Str?, fog: Str? = none) -> Round? {
   has_fog = fog is not none
   if has_fog and fog != "1" { return none }
-  Round { number: try number_in(number), clues: try clues_in(names), has_fog }
+  Round { number: try number_in(number), switched_on: try clues_in(names), has_fog }
 }
 
 fn clues_in(names: Str?) -> Clues? {

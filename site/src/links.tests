@@ -1,5 +1,5 @@
-expect address_of(Round { number: 12, clues: Clues.all() }) == "?practice=12"
-expect round_in("12", none) == Round { number: 12, clues: Clues.all() }
+expect address_of(Round { number: 12, switched_on: Clues.all() }) == "?practice=12"
+expect round_in("12", none) == Round { number: 12, switched_on: Clues.all() }
 
 expect round_in("999999", "spray,flag,foam,flag").map(round => "{address_of(round)}")
   == "?practice=999999&clues=flag,foam,spray"
@@ -19,7 +19,7 @@ test "of the 64 sets of clues, 48 open as linked, and their addresses read back"
     wanted = Clue.all.filter(clue => ((subset >> Int(clue)) & 1) == 1)
     round = round_in("12", wanted.map(clue => clue.name).join(",")) else continue
     good += 1
-    expect round.number == 12 and round.clues.in_sight() == wanted
+    expect round.number == 12 and round.switched_on.list() == wanted
     address = "{address_of(round)}"
     (start, names) = address.cut_text("&clues=")
     expect start == "?practice=12" and round_in("12", names) == round

@@ -35,7 +35,7 @@ pub view PondHeading(round: Round) {
 // A clue that the fog takes is struck out where it is, so no button moves under the pointer, or
 // loses the keyboard's focus.
 pub view PondClues(practice: Practice) {
-  for clue in practice.round.clues.in_sight() {
+  for clue in practice.round.switched_on.list() {
     <li>
       <ClueButton clue={clue} stays_focusable={true}/>
       <LayButtons clue={clue} can_lay={practice.can_lay(clue)}/>

@@ -8,15 +8,17 @@ import ./words { what_it_makes }
 
 pub type RoundNumber = Int where 1 <= it <= 999_999
 
-// All that an address says about a round. `clues` are those that are switched on.
-pub data Round { number: RoundNumber, clues: Clues, has_fog: Bool = false }
+// All that an address says about a round.
+pub data Round { number: RoundNumber, switched_on: Clues, has_fog: Bool = false }
 
 // The round as it begins, before the fog has taken anything.
-pub fn Round.crossing(self) -> Crossing { Crossing.at_pond(@number, @clues, has_fog: @has_fog) }
+pub fn Round.crossing(self) -> Crossing {
+  Crossing.at_pond(@number, @switched_on, has_fog: @has_fog)
+}
 
 fn Round.next(self) -> Round {
   claim result.number == if @number == 999_999 { 1 } else { @number + 1 }
-  claim result.clues == @clues and result.has_fog == @has_fog
+  claim result.switched_on == @switched_on and result.has_fog == @has_fog
 
   Round { ..copy self, number: @number % 999_999 + 1 }
 }
@@ -24,10 +26,10 @@ fn Round.next(self) -> Round {
 // The ducks that were won by eye, and the most that could have been.
 pub data Tally { won: Int = 0, possible: Int = 0 }
 
-// A round is by eye until a clue is laid in it. `clues` are those that the fog has left in sight.
+// A round is by eye until a clue is laid in it. `in_sight` has the clues that the fog has left.
 pub type Practice {
   pub readonly round: Round,
-  pub readonly clues: Clues,
+  pub readonly in_sight: Clues,
   pub readonly last_taken: Clue? = none,
   pub readonly guess: Point? = none,
   pub readonly chain: Chain = Chain(),
@@ -36,19 +38,19 @@ pub type Practice {
 }
   // A clue that's switched off is never in sight, and without fog all the others are.
   claim every clue: Clue {
-    if @clues.has(clue) { @round.clues.has(clue) }
+    if @in_sight.has(clue) { @round.switched_on.has(clue) }
   }
-  claim @round.has_fog or @clues == @round.clues
+  claim @round.has_fog or @in_sight == @round.switched_on
   // The fog is said to have taken only a clue that was there, and has gone.
-  claim if @last_taken is some(clue) { @round.clues.has(clue) and not @clues.has(clue) }
+  claim if @last_taken is some(clue) { @round.switched_on.has(clue) and not @in_sight.has(clue) }
   // Once the wind is called or a clue is laid, the same clues stay in sight for the whole round.
   claim every method {
     if (old @guess is not none or not old @is_by_eye) and @round == old @round {
-      @clues == old @clues
+      @in_sight == old @in_sight
     }
   }
   // Only clues that are in sight are laid, and only before the call.
-  claim every leg in @chain.legs { @clues.has(leg.clue) }
+  claim every leg in @chain.legs { @in_sight.has(leg.clue) }
   claim @guess is none or @chain.legs.is_empty()
   claim not @is_by_eye or @chain.legs.is_empty()
   claim 0 <= @tally.won <= @tally.possible
@@ -58,17 +60,17 @@ pub type Practice {
   }
 
 pub fn Practice.new(round: Round) -> Practice {
-  claim result.round == round and result.clues == round.clues and result.guess is none
+  claim result.round == round and result.in_sight == round.switched_on and result.guess is none
   claim result.is_by_eye and result.tally == Tally {}
 
-  Practice { round, clues: round.clues }
+  Practice { round, in_sight: round.switched_on }
 }
 
 // The round as the player sees it now.
 pub fn Practice.crossing(self) -> Crossing {
-  claim result.clues == @clues and result.conditions == @round.crossing().conditions
+  claim result.clues == @in_sight and result.conditions == @round.crossing().conditions
 
-  @round.crossing().showing(@clues)
+  @round.crossing().showing(@in_sight)
 }
 
 pub fn Practice.phase(self) -> Phase {
@@ -91,17 +93,20 @@ pub fn Practice.outcome(self) -> Outcome? {
 pub fn Practice.is_fog_rolling(self) -> Bool { @round.has_fog and @guess is none and @is_by_eye }
 
 pub fn Practice.thicken_fog(edit self) {
-  spec was = old @clues
-  claim identical(self, Practice { ..old self, clues: @clues, last_taken: @last_taken })
-  claim every clue: Clue { @clues.has(clue) == (was.has(clue) and @last_taken != clue) }
+  spec was = old @in_sight
+  claim identical(self, Practice { ..old self, in_sight: @in_sight, last_taken: @last_taken })
+  claim every clue: Clue {
+    @in_sight.has(clue) == (was.has(clue) and @last_taken != clue)
+  }
+
   claim (@last_taken != old @last_taken)
     == (@round.has_fog and @guess is none and @is_by_eye and any clue: Clue { was.can_spare(clue) })
 
-  if @is_fog_rolling() and @clues.remove_easiest() is some(clue) { @last_taken = clue }
+  if @is_fog_rolling() and @in_sight.remove_easiest() is some(clue) { @last_taken = clue }
 }
 
 pub fn Practice.can_lay(self, clue: Clue) -> Bool {
-  @guess is none and @clues.has(clue) and @chain.has_room_for(clue)
+  @guess is none and @in_sight.has(clue) and @chain.has_room_for(clue)
 }
 
 pub fn Practice.lay(edit self, leg: Leg) {
@@ -148,7 +153,7 @@ pub fn Practice.next_round(edit self) {
     @round == (old @round).next() and @guess is none and @is_by_eye and @tally == old @tally
   }
 
-  claim old @guess is none or @clues == @round.clues
+  claim old @guess is none or @in_sight == @round.switched_on
 
   if @guess is not none { self = Practice { ..Practice(@round.next()), tally: @tally } }
 }
@@ -158,26 +163,26 @@ pub fn Practice.next_round(edit self) {
 pub fn Practice.switch(edit self, clue: Clue) -> Bool {
   spec was = old @round
   claim result == any route: Route {
-    every leg in route.legs() { was.clues.has(leg.clue) != (leg.clue == clue) }
+    every leg in route.legs() { was.switched_on.has(leg.clue) != (leg.clue == clue) }
   }
 
   claim if result {
     @round.number == was.next().number
       and @round.has_fog == was.has_fog
-      and @clues == @round.clues
+      and @in_sight == @round.switched_on
       and @guess is none
       and @is_by_eye
       and @tally == Tally {}
       and every other: Clue {
-        @round.clues.has(other) == (was.clues.has(other) != (other == clue))
+        @round.switched_on.has(other) == (was.switched_on.has(other) != (other == clue))
       }
   } else {
-    was.clues.has(clue) and identical(self, old self)
+    was.switched_on.has(clue) and identical(self, old self)
   }
 
-  wanted = Clue.all.filter(other => @round.clues.has(other) != (other == clue))
+  wanted = Clue.all.filter(other => @round.switched_on.has(other) != (other == clue))
   clues = Clues.only(wanted) else return false
-  self = Practice(Round { ..@round.next(), clues })
+  self = Practice(Round { ..@round.next(), switched_on: clues })
   true
 }
 
@@ -185,7 +190,7 @@ pub fn Practice.switch(edit self, clue: Clue) -> Bool {
 pub fn Practice.switch_fog(edit self) {
   spec was = old @round
   claim @round.number == was.next().number and @round.has_fog != was.has_fog
-  claim @round.clues == was.clues and @clues == was.clues
+  claim @round.switched_on == was.switched_on and @in_sight == was.switched_on
   claim @guess is none and @is_by_eye and @tally == Tally {}
 
   self = Practice(Round { ..@round.next(), has_fog: not @round.has_fog })
@@ -195,14 +200,14 @@ pub fn Practice.switch_fog(edit self) {
 pub proof fn round_determines_the_wind(round: Round, day: Conditions) {
   require round.crossing() returns _
   require every clue: Clue {
-    if round.clues.has(clue) {
+    if round.switched_on.has(clue) {
       day.reading(clue) == round.crossing().conditions.reading(clue)
     }
   }
 
   claim day.wind == round.crossing().conditions.wind
 
-  clues_determine_the_wind(round.clues, day, round.crossing().conditions)
+  clues_determine_the_wind(round.switched_on, day, round.crossing().conditions)
 }
 
 // The fog never leaves a player to guess: what's in sight settles the answer that they're held to.
@@ -216,7 +221,7 @@ pub proof fn fog_leaves_the_answer_in_sight(practice: Practice, day: Conditions)
 
   claim if practice.outcome() is some(outcome) { outcome.answer == point_of(day.wind) }
 
-  clues_determine_the_wind(practice.clues, day, practice.crossing().conditions)
+  clues_determine_the_wind(practice.in_sight, day, practice.crossing().conditions)
 }
 
 // With fog or without, and whatever it has taken, a round has the same weather and the same prizes.

@@ -1,14 +1,15 @@
 import ./clues { Clue }
 import ./crossing { Passage }
 
-fn round_of(number: RoundNumber) -> Round { Round { number, clues: Clues.all() } }
+fn round_of(number: RoundNumber) -> Round { Round { number, switched_on: Clues.all() } }
 
 expect [1, 12, 999_998, 999_999].map(number => round_of(number).next().number)
   == [2, 13, 999_999, 1]
 
 test "a round's weather doesn't depend on its clues" (number: RoundNumber, wanted: List<Clue>) {
   clues = Clues.only(wanted + [:smoke]) else panic("the smoke is enough")
-  expect Round { number, clues }.crossing().conditions == round_of(number).crossing().conditions
+  expect Round { number, switched_on: clues }.crossing().conditions
+    == round_of(number).crossing().conditions
 }
 
 test "over a thousand rounds, every point comes up, and no crossing of a voyage gives them away" {
@@ -75,16 +76,20 @@ test "whatever a player does, the tally has just the rounds that were won by eye
 }
 
 fn in_fog(wanted: [Clue]) -> Practice {
-  Practice(Round { number: 12, clues: Clues.only(wanted) else panic("too few"), has_fog: true })
+  Practice(Round {
+    number: 12,
+    switched_on: Clues.only(wanted) else panic("too few"),
+    has_fog: true,
+  })
 }
 
 // The clue that goes at each of the fog's first six turns, or a dash if none does.
 fn taken_from(wanted: [Clue]) -> Text {
   var practice = in_fog(wanted), turns = List<Text>()
   for _ in 0..6 {
-    before = practice.clues.in_sight()
+    before = practice.in_sight.list()
     practice.thicken_fog()
-    gone = before.filter(clue => not practice.clues.has(clue)).map(clue => clue.name)
+    gone = before.filter(clue => not practice.in_sight.has(clue)).map(clue => clue.name)
     turns.push(if gone.is_empty() { "-" } else { gone.join("+") })
   }
 
@@ -110,11 +115,11 @@ test "a call stops the fog until the next round, and so does a clue that's laid 
   if each(true, false) { practice.call(:n) } else { practice.lay(Leg { clue: :flag }) }
   practice.take_back()
   practice.thicken_fog()
-  expect practice.clues.in_sight().size == 5 and practice.last_taken == Clue.smoke
+  expect practice.in_sight.list().size == 5 and practice.last_taken == Clue.smoke
 
   practice.call(:n)
   practice.next_round()
-  expect practice.clues.in_sight() == Clue.all and practice.last_taken is none
+  expect practice.in_sight.list() == Clue.all and practice.last_taken is none
   practice.thicken_fog()
   expect practice.last_taken == Clue.smoke
 }
@@ -132,5 +137,5 @@ test "a clue's switch goes by the other switches, and not by what the fog has le
   for _ in 0..3 { practice.thicken_fog() }
   clue = each(Clue.smoke, :flag)
   expect practice.switch(clue) and practice.round.has_fog
-  expect practice.clues.in_sight() == Clue.all.filter(other => other != clue)
+  expect practice.in_sight.list() == Clue.all.filter(other => other != clue)
 }

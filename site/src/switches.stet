@@ -45,7 +45,7 @@ pub view Switches(round: Round) {
     <div class="switches" role="group" aria-label="Clues to practice with">
       for clue in Clue.all {
         <label style.color={caption_of(clue).color}>
-          <Toggle switch={:clue(clue)} is_on={round.clues.has(clue)}/>
+          <Toggle switch={:clue(clue)} is_on={round.switched_on.has(clue)}/>
           {caption_of(clue).name}
         </label>
       }

@@ -96,7 +96,7 @@ pub fn speed_and_way(velocity: Arrow) -> Text {
 
 // The picture in words, for someone who can't see it. It tells no more than the clues do.
 pub fn describe(crossing: Crossing) -> Text {
-  sentences = Clue.all.filter(clue => crossing.clues.has(clue)).map(clue => {
+  sentences = crossing.clues.list().map(clue => {
     "{caption_of(clue).name}: {speed_and_way(crossing.conditions.reading(clue))}."
   })
 

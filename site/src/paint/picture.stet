@@ -32,7 +32,7 @@ pub fn paint_bay(pen: Pen, crossing: Crossing, scene: Scene) {
 
   // A frozen scene lies under the explanation, which has names of its own.
   if scene.motion != :frozen {
-    for clue in Clue.all.filter(clue => crossing.clues.has(clue)) {
+    for clue in crossing.clues.list() {
       pen.faded(opacity_of(clue, scene), () => paint_name(pen, scene, clue))
     }
   }
