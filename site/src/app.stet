@@ -39,7 +39,7 @@ view Page() {
           <PondHeading round={pond.round}/>
           <Switches round={pond.round}/>
         } else {
-          <VoyageHeading passage={game.crossing.passage}/>
+          <VoyageHeading passage={game.voyage.passage()}/>
         }
 
         if game.situation.outcome is some(outcome) {

@@ -30,8 +30,11 @@ fn Passage.threats(self) -> List<Clue> {
   }
 }
 
+// Where a puzzle is set.
+pub type Place = passage(Passage) | pond
+
 pub type Crossing {
-  pub readonly passage: Passage,
+  pub readonly place: Place,
   pub readonly conditions: Conditions,
   pub readonly clues: Clues,
   pub readonly has_fog: Bool = false,
@@ -48,7 +51,7 @@ pub type Crossing {
 
 // The same seed always gives the same crossings, and no two of them have the same answer.
 pub fn Crossing.new(seed: Int, passage: Passage) -> Crossing {
-  claim result.passage == passage
+  claim result.place == :passage(passage)
 
   var shuffler = random.new(seed)
   answer = shuffler.sample(Point.all, Passage.all.size)[Int(passage)]
@@ -57,18 +60,18 @@ pub fn Crossing.new(seed: Int, passage: Passage) -> Crossing {
   var clues = Clues.all()
   for clue in passage.threats() { _ = clues.remove(clue) }
 
-  Crossing { passage, conditions: weather.conditions_for(answer, edit rng), clues }
+  Crossing { place: :passage(passage), conditions: weather.conditions_for(answer, edit rng), clues }
 }
 
-// A round at the Practice Pond, which borrows the first passage's scenery. Its random numbers come
-// from a stream that the voyage of the same number doesn't use.
+// A round at the Practice Pond. Its random numbers come from a stream that the voyage of the same
+// number doesn't use.
 pub fn Crossing.at_pond(number: Int, clues: Clues, has_fog: Bool = false) -> Crossing {
-  claim result.clues == clues and result.has_fog == has_fog
+  claim result.place == :pond and result.clues == clues and result.has_fog == has_fog
 
   var rng = random.stream(number, Passage.all.size + 1)
   answer = Point.all[rng.below(Point.all.size)]
   conditions = weather.conditions_for(answer, edit rng)
-  Crossing { passage: :breakfast, conditions, clues, has_fog }
+  Crossing { place: :pond, conditions, clues, has_fog }
 }
 
 // The same weather, with other clues in sight.

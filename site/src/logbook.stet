@@ -19,9 +19,9 @@ table rank(ducks: Int) -> Str {
 data Entry { crossing: Text, call: Text, wind: Text, error: Int, ducks: Int }
 Entry is fields.Fields
 
-fn entry_for(outcome: Outcome) -> Entry {
+fn entry_for(passage: Passage, outcome: Outcome) -> Entry {
   Entry {
-    crossing: outcome.passage.title,
+    crossing: passage.title,
     call: outcome.guess.label,
     wind: outcome.answer.label,
     error: outcome.error(),
@@ -30,7 +30,8 @@ fn entry_for(outcome: Outcome) -> Entry {
 }
 
 pub view Logbook() {
-  live entries = game.outcomes.map(outcome => entry_for(outcome))
+  live entries =
+    List.filled_by(game.outcomes.size, i => entry_for(Passage.all[i], game.outcomes[i]))
   live columns = [
     data_table.column("crossing", "Crossing", sortable: false),
     data_table.column("call", "Call", sortable: false),

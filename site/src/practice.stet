@@ -85,8 +85,7 @@ pub fn Practice.outcome(self) -> Outcome? {
   }
 
   guess = try @guess
-  crossing = @round.crossing()
-  Outcome { passage: crossing.passage, guess, answer: crossing.answer() }
+  Outcome { guess, answer: @round.crossing().answer() }
 }
 
 // A call, or a clue that's laid, stops the fog for the rest of the round.

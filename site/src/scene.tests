@@ -82,7 +82,7 @@ fn ducks_for_copying(crossing: Crossing, streak: Streak) -> Int {
   sketch.press(1, streak.tail)
   sketch.move(1, streak.head)
   guess = sketch.point() else panic("it's too short to copy")
-  Outcome { passage: crossing.passage, guess, answer: crossing.answer() }.ducks()
+  Outcome { guess, answer: crossing.answer() }.ducks()
 }
 
 test "tracing the smoke wins three ducks, and any other clue at most one" (

@@ -18,13 +18,12 @@ pub data Situation {
 
 // The Deeps keeps its sum back until it's asked for, since that crossing is a riddle.
 pub fn Situation.at_sea(voyage: Voyage) -> Situation {
-  crossing = voyage.crossing()
   Situation {
-    crossing,
+    crossing: voyage.crossing(),
     phase: voyage.phase(),
     outcome: voyage.outcome(),
     way_on: if voyage.calls.size < crossing_count { "Sail on" } else { "Go ashore" },
-    hides_sum: crossing.passage == :deeps,
+    hides_sum: voyage.passage() == :deeps,
     has_prompt: voyage.calls.is_empty(),
   }
 }

@@ -47,11 +47,17 @@ pub fn Voyage.continues(self, earlier: Voyage) -> Bool {
     and @calls[..earlier.calls.size] == earlier.calls
 }
 
-// The crossing that's under way, or else the last one.
-pub fn Voyage.crossing(self) -> Crossing {
-  claim Int(result.passage) == min(@reached, 6) and result == Crossing(@seed, result.passage)
+// The passage that's under way, or else the last one.
+pub fn Voyage.passage(self) -> Passage {
+  claim Int(result) == min(@reached, 6)
 
-  Crossing(@seed, Passage.all[min(@reached, crossing_count - 1)])
+  Passage.all[min(@reached, crossing_count - 1)]
+}
+
+pub fn Voyage.crossing(self) -> Crossing {
+  claim result.place == :passage(@passage()) and result == Crossing(@seed, @passage())
+
+  Crossing(@seed, @passage())
 }
 
 // A crossing takes one call, which can't be changed once the answer has been seen.
@@ -70,8 +76,8 @@ pub fn Voyage.sail_on(edit self) {
   if @phase() == :explaining { @reached += 1 }
 }
 
-// How one crossing went.
-pub data Outcome { passage: Passage, guess: Point, answer: Point }
+// How one crossing or round went.
+pub data Outcome { guess: Point, answer: Point }
 
 pub fn Outcome.error(self) -> Int { points_apart(@guess, @answer) }
 
@@ -87,17 +93,16 @@ pub fn Outcome.ducks(self) -> Int {
   max(most_ducks - @error(), 0)
 }
 
+// One for each call so far, in the order of the passages.
 pub fn Voyage.outcomes(self) -> List<Outcome> {
   claim result.size == @calls.size
   claim every i, outcome in result {
-    Int(outcome.passage) == i
-      and outcome.guess == @calls[i]
-      and outcome.answer == point_of(Crossing(@seed, outcome.passage).conditions.wind)
+    outcome.guess == @calls[i]
+      and outcome.answer == point_of(Crossing(@seed, Passage.all[i]).conditions.wind)
   }
 
   List.filled_by(@calls.size, i => {
-    passage = Passage.all[i]
-    Outcome { passage, guess: @calls[i], answer: Crossing(@seed, passage).answer() }
+    Outcome { guess: @calls[i], answer: Crossing(@seed, Passage.all[i]).answer() }
   })
 }
 
@@ -105,14 +110,11 @@ pub fn Voyage.outcomes(self) -> List<Outcome> {
 pub fn Voyage.outcome(self) -> Outcome? {
   claim (result is not none) == (@phase() == :explaining)
   claim if result is some(outcome) {
-    outcome.passage == @crossing().passage
-      and outcome.guess == @calls.last()
-      and outcome.answer == point_of(@crossing().conditions.wind)
+    outcome.guess == @calls.last() and outcome.answer == point_of(@crossing().conditions.wind)
   }
 
   guess = try @calls.get(@reached)
-  crossing = @crossing()
-  Outcome { passage: crossing.passage, guess, answer: crossing.answer() }
+  Outcome { guess, answer: @crossing().answer() }
 }
 
 pub fn Voyage.ducks(self) -> Int {
@@ -158,13 +160,12 @@ pub proof fn call_is_scored_by_the_clues(
 
   shown = before.crossing()
   clues_determine_the_wind(shown.clues, day, shown.conditions)
-  prove after.outcomes()
-    == before.outcomes() + [Outcome { passage: shown.passage, guess, answer: wind }]
+  prove after.outcomes() == before.outcomes() + [Outcome { guess, answer: wind }]
 }
 
 // Copying a clue, other than the smoke, never wins more than one duck.
 pub proof fn copying_does_not_pay(crossing: Crossing, clue: Clue, guess: Point) {
   require clue != :smoke and point_of(crossing.conditions.reading(clue)) == guess
 
-  claim Outcome { passage: crossing.passage, guess, answer: crossing.answer() }.ducks() <= 1
+  claim Outcome { guess, answer: crossing.answer() }.ducks() <= 1
 }

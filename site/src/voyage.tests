@@ -2,9 +2,7 @@ import ./arrow { Arrow }
 
 expect Passage.all.size == crossing_count
 
-fn ducks_for(guess: Point, answer: Point) -> Int {
-  Outcome { passage: :breakfast, guess, answer }.ducks()
-}
+fn ducks_for(guess: Point, answer: Point) -> Int { Outcome { guess, answer }.ducks() }
 
 expect ducks_for(:n, :n) == 3
 expect ducks_for(:nnw, :n) == 2

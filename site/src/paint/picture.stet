@@ -1,6 +1,6 @@
 // Puts a whole frame together.
 import ../clues { Clue }
-import ../crossing { Crossing }
+import ../crossing { Crossing, Passage, Place }
 import ../scene { Scene }
 import ./streaks { paint_clue, paint_name, paint_stray_foam, paint_stray_ripples }
 import ./compass_rose { paint_north }
@@ -45,9 +45,10 @@ pub fn paint_bay(pen: Pen, crossing: Crossing, scene: Scene) {
 }
 
 fn paint_scenery(pen: Pen, crossing: Crossing, scene: Scene) {
-  light = if crossing.has_fog { foggy_light } else { light_on(crossing.passage) }
+  passage = scenery_for(crossing.place)
+  light = if crossing.has_fog { foggy_light } else { light_on(passage) }
   paint_sea(pen, light, scene.seconds)
-  paint_sights_below(pen, crossing.passage, scene.seconds)
+  paint_sights_below(pen, passage, scene.seconds)
   if crossing.has_fog { paint_mist(pen, scene.seconds) }
   if crossing.clues.has(:foam) { paint_stray_foam(pen, scene) }
   if crossing.clues.has(:ripples) { paint_stray_ripples(pen, scene) }
@@ -55,12 +56,20 @@ fn paint_scenery(pen: Pen, crossing: Crossing, scene: Scene) {
   paint_island(pen, scene.island(), scene.seconds)
   pen.wash(light.tint)
   if crossing.has_fog { paint_fog_bank(pen) }
-  paint_sights_above(pen, crossing.passage, scene.seconds)
+  paint_sights_above(pen, passage, scene.seconds)
   paint_north(pen)
   pen.faded(scene.tub_opacity(), () => {
     paint_tub(pen, scene.tub(), scene.heading().angle(), scene.seconds)
     paint_kite(pen, scene)
   })
+}
+
+// The passage whose light and sights a place has. The pond has none of its own.
+fn scenery_for(place: Place) -> Passage {
+  match place {
+    :passage(passage) => passage
+    :pond => :breakfast
+  }
 }
 
 // The clues that travel with the tub come and go with it.
