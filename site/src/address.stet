@@ -4,6 +4,7 @@ import router
 import ./clues { Clues }
 import ./game
 import ./links
+import ./numbering { PuzzleNumber, last_number, number_in }
 import ./practice { Round }
 import ./saving
 import ./voyage { Seed, Voyage }
@@ -39,7 +40,7 @@ fn follow_voyage_link() {
 fn follow_practice_link(number: Str) {
   linked = links.round_in(number, router.query("clues"), fog: router.query("fog"))
   round = linked
-    else Round { number: links.number_in(number) else random_number(), switched_on: Clues.all() }
+    else Round { number: number_in(number) else random_number(), switched_on: Clues.all() }
   game.open_round(round)
   if linked is none {
     @stand_in = "a round with all six clues"
@@ -51,9 +52,9 @@ fn follow_practice_link(number: Str) {
 pub fn show_round(round: Round) { router.replace(links.address_of(round)) }
 
 // An address such as ?voyage=42 names a voyage, so that friends can sail the same winds.
-fn linked_seed() -> Seed? { Seed.of(try (try router.query("voyage")).to_int()) }
+fn linked_seed() -> Seed? { number_in(try router.query("voyage")) }
 
-fn random_number() -> Seed { 1 + Random.below(999_999) }
+fn random_number() -> PuzzleNumber { 1 + Random.below(last_number) }
 fn random_seed() -> Seed { saving.history.unsailed_seed(random_number()) }
 
 pub fn start_voyage() { router.push("?voyage={random_seed()}") }

@@ -1,5 +1,6 @@
 // What the browser remembers between visits.
 import json { Json }
+import ./numbering { number_after }
 import ./voyage { Seed, Voyage, crossing_count }
 
 const most_voyages = 20
@@ -51,7 +52,7 @@ pub fn History.unsailed_seed(self, drawn: Seed) -> Seed {
   claim if @find(drawn) is none { result == drawn }
 
   var seed = drawn
-  while @find(seed) is not none { seed = seed % 999_999 + 1 }
+  while @find(seed) is not none { seed = number_after(seed) }
 
   seed
 }

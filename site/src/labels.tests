@@ -3,6 +3,7 @@ import ./clues { Clues, Conditions }
 import ./crossing { Crossing, Passage }
 import ./helpers { distance_to, every_chain }
 import ./laying
+import ./numbering { PuzzleNumber }
 import ./scene { Scene }
 import ./triangle { Triangle }
 import ./voyage { Seed }
@@ -49,9 +50,12 @@ test "in any window and font, every name is on the canvas, and none covers anoth
   expect_clear(labels, screen, 296.0)
 }
 
-test "so are the smoke's and the wind's, when they share an arrow" (seed: Seed, screen: Screen) {
+test "so are the smoke's and the wind's, when they share an arrow" (
+  number: PuzzleNumber,
+  screen: Screen,
+) {
   clues = Clues.only([:smoke]) else panic("the smoke is enough")
-  expect_clear(labels_of(Crossing.at_pond(seed, clues), screen.size, 0.7), screen, 296.0)
+  expect_clear(labels_of(Crossing.at_pond(number, clues), screen.size, 0.7), screen, 296.0)
 }
 
 test "so is every name of every chain" {

@@ -1,11 +1,11 @@
 import ./clues { Clues }
 import ./crossing { Crossing }
 import ./helpers { every_chain }
-import ./practice { RoundNumber }
+import ./numbering { PuzzleNumber }
 import ./scene { Scene }
 
 test "every chain lies head to tail, to the bay's scale, and wholly on the canvas" (
-  number: RoundNumber,
+  number: PuzzleNumber,
 ) {
   scene = Scene(Crossing.at_pond(number, Clues.all()), 0.0)
   for laid in every_chain() {

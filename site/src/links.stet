@@ -1,6 +1,7 @@
 // How an address names a round, as in ?practice=12&clues=flag,foam,spray&fog=1.
 import ./clues { Clue, Clues }
-import ./practice { Round, RoundNumber }
+import ./numbering { number_in }
+import ./practice { Round }
 
 pub fn address_of(round: Round) -> Href {
   names = round.switched_on.list().map(clue => clue.name)
@@ -10,8 +11,6 @@ pub fn address_of(round: Round) -> Href {
   // An Href in quotes would escape the commas.
   safe_href("?practice={round.number}{clues}{fog}") else panic("a query is a safe link")
 }
-
-pub fn number_in(text: Str) -> RoundNumber? { RoundNumber.of(try text.to_int()) }
 
 // The round that a link's three parameters name, unless the link is no good.
 pub fn round_in(number: Str, names: Str?, fog: Str? = none) -> Round? {

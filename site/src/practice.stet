@@ -3,13 +3,12 @@ import ./chain { Chain }
 import ./clues { Clue, Clues, Conditions, Leg, Route, clues_determine_the_wind }
 import ./compass { Point, point_of }
 import ./crossing { Crossing }
+import ./numbering { PuzzleNumber, number_after }
 import ./voyage { Outcome, Phase, most_ducks }
 import ./words { what_it_makes }
 
-pub type RoundNumber = Int where 1 <= it <= 999_999
-
 // All that an address says about a round.
-pub data Round { number: RoundNumber, switched_on: Clues, has_fog: Bool = false }
+pub data Round { number: PuzzleNumber, switched_on: Clues, has_fog: Bool = false }
 
 // The round as it begins, before the fog has taken anything.
 pub fn Round.crossing(self) -> Crossing {
@@ -20,7 +19,7 @@ fn Round.next(self) -> Round {
   claim result.number == if @number == 999_999 { 1 } else { @number + 1 }
   claim result.switched_on == @switched_on and result.has_fog == @has_fog
 
-  Round { ..copy self, number: @number % 999_999 + 1 }
+  Round { ..copy self, number: number_after(@number) }
 }
 
 // The ducks that were won by eye, and the most that could have been.

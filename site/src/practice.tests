@@ -1,12 +1,12 @@
 import ./clues { Clue }
 import ./crossing { Passage }
 
-fn round_of(number: RoundNumber) -> Round { Round { number, switched_on: Clues.all() } }
+fn round_of(number: PuzzleNumber) -> Round { Round { number, switched_on: Clues.all() } }
 
 expect [1, 12, 999_998, 999_999].map(number => round_of(number).next().number)
   == [2, 13, 999_999, 1]
 
-test "a round's weather doesn't depend on its clues" (number: RoundNumber, wanted: List<Clue>) {
+test "a round's weather doesn't depend on its clues" (number: PuzzleNumber, wanted: List<Clue>) {
   clues = Clues.only(wanted + [:smoke]) else panic("the smoke is enough")
   expect Round { number, switched_on: clues }.crossing().conditions
     == round_of(number).crossing().conditions
@@ -47,7 +47,7 @@ type Step = call(Point) | next | switch(Clue) | lay(Leg) | take_back | switch_fo
 
 // `counted` has the ducks of each round that was called without a clue being laid in it.
 test "whatever a player does, the tally has just the rounds that were won by eye" (
-  number: RoundNumber,
+  number: PuzzleNumber,
   steps: List<Step>,
 ) {
   var practice = Practice(round_of(number)), counted = List<Int>(), has_laid = false

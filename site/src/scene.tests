@@ -2,6 +2,7 @@ import ./clues { Clues, Velocity }
 import ./compass { point_of, turn_between }
 import ./crossing { Passage }
 import ./helpers { distance_to }
+import ./numbering { PuzzleNumber }
 import ./sketch { Sketch }
 import ./voyage { Outcome, Seed }
 
@@ -302,7 +303,7 @@ test "the smoke, the foam and the ripples stay a knot clear of every clue's whol
 }
 
 test "in fog, nothing moves when the smoke goes, and where things lie says nothing about the wind" (
-  number: Seed,
+  number: PuzzleNumber,
   wind: Velocity,
 ) {
   crossing = Crossing.at_pond(number, Clues.all(), has_fog: true)

@@ -3,11 +3,13 @@ import json { Json }
 import ./clues { Clue, Conditions, clues_determine_the_wind }
 import ./compass { Point, point_of, points_apart, turn_between }
 import ./crossing { Crossing, Passage }
+import ./numbering { PuzzleNumber }
 
 pub const crossing_count = 7
 pub const most_ducks = 3
 
-pub type Seed = Int where 1 <= it <= 999_999
+// A voyage's number.
+pub type Seed = PuzzleNumber
 
 // `calls` has the player's guess for each crossing so far. `reached` counts the crossings that
 // they've left behind, so there's one more call than that while an answer is being explained.
