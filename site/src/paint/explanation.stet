@@ -1,17 +1,16 @@
 // The triangle of arrows, on a compass that compares the player's call with the answer.
 import browser
 import ../compass { Point, degrees_per_point, turn_between }
-import ../labels { Label, places_for }
 import ../triangle { Triangle }
 import ../vector { Streak, Vector, angle_of }
 import ../voyage { Outcome }
 import ../words { caption_of, guess_color, wind_color }
 import ./compass_rose { direction_of, paint_wedge }
-import ./pen { Pen }
+import ./names { Name, place_names }
+import ./pen { Pen, ink }
 
 const inner_rim = 296.0
 const outer_rim = 346.0
-const ink = "#08182a"
 
 pub fn paint_explanation(pen: Pen, triangle: Triangle, outcome: Outcome) {
   pen.faded(triangle.darkness(), () => pen.wash(ink))
@@ -76,17 +75,17 @@ fn paint_arrows(pen: Pen, triangle: Triangle) {
   pen.arrow(triangle.wind(), wind_color, 9.0)
 }
 
-data Name { text: Text, color: Literal, arrow: Streak, opacity: F64 }
-
 // Every arrow has a name, which fades in as the arrow arrives, and then stays.
 fn names_of(triangle: Triangle) -> List<Name> {
+  finished = triangle.finished()
   var names = List<Name>()
   for i, leg in triangle.route.legs() {
-    color = caption_of(leg.clue).color
+    arrow = finished.leg(i)
     names.push(Name {
       text: words.name_of(leg),
-      color,
-      arrow: triangle.leg(i),
+      color: caption_of(leg.clue).color,
+      arrow,
+      shift: triangle.leg(i).middle() - arrow.middle(),
       opacity: triangle.flight(i),
     })
   }
@@ -100,33 +99,26 @@ fn names_of(triangle: Triangle) -> List<Name> {
     })
   }
 
-  names + [
-    Name { text: "Wind", color: wind_color, arrow: triangle.wind(), opacity: triangle.closing() },
-  ]
+  wind = finished.wind()
+  shift = triangle.wind().middle() - wind.middle()
+  names
+    + [Name { text: "Wind", color: wind_color, arrow: wind, shift, opacity: triangle.closing() }]
 }
 
-// The names are laid out for the finished picture, so that none jumps as its arrow moves.
 fn paint_names(pen: Pen, triangle: Triangle) {
-  labels = names_of(triangle.finished())
-    .map(name => Label { arrow: name.arrow, half: pen.half_tag(name.text) })
-  places = places_for(labels, pen.corner, inner_rim)
-  names = names_of(triangle)
-  shifts = List.filled_by(names.size, i => names[i].arrow.middle() - labels[i].arrow.middle())
+  names = place_names(pen, names_of(triangle), inner_rim)
 
   // Among five arrows, a name may have to stand on the far side of another, so each gets a leader.
   // Among fewer, only a name that has strayed does.
+  is_crowded = triangle.route.shortcut() is not none
   pen.faded(0.6 * triangle.closing(), () => {
-    for i, name in names {
-      if triangle.route.shortcut() is none and not labels[i].has_strayed(places[i], labels) {
-        continue
-      }
-
-      leader = labels[i].leader(places[i])
-      pen.line([leader.tail + shifts[i], leader.head + shifts[i]], name.color, pen.pixel)
+    for placed in names {
+      if is_crowded or placed.has_strayed { placed.paint_leader(pen, placed.name.color, pen.pixel) }
     }
   })
 
-  for i, name in names {
-    pen.faded(name.opacity, () => pen.tag(name.text, places[i] + shifts[i], name.color))
+  for placed in names {
+    name = placed.name
+    pen.faded(name.opacity, () => pen.tag(name.text, placed.middle, name.color))
   }
 }

@@ -7,6 +7,8 @@ import ../vector { Streak, Vector }
 // pixels, both in the picture's units.
 pub data Pen { context: CanvasRenderingContext2D, corner: Vector, pixel: F64 }
 
+pub const ink = "#08182a"
+
 // A number from 0 to 1 that looks random, but is the same in every frame.
 pub fn scatter(index: Int, salt: Int) -> F64 {
   ((F64(index) * 12.9898 + F64(salt) * 78.233).sin() * 43758.5453).floor_mod(1.0)
@@ -126,14 +128,17 @@ pub fn Pen.half_tag(self, text: Str) -> Vector {
   xy(@context.measure_text(text).width / 2.0 + size * 0.65, size * 0.82)
 }
 
+pub fn Pen.lozenge(self, text: Str, middle: Vector, half: Vector, color: Str, text_color: Str) {
+  @slab(middle, half.x * 2.0, half.y * 2.0, half.y, color)
+  @write(text, middle, @text_size(), text_color)
+}
+
 // A name on a dark lozenge. It stands clear of `at` in the direction `outward`, and stays on the
 // canvas.
 pub fn Pen.tag(self, text: Str, at: Vector, color: Str, outward: Vector = Vector {}) {
   half = @half_tag(text)
   wanted = at + xy(outward.x * (half.x + 14.0), outward.y * (half.y + 14.0))
-  middle = wanted.within(@corner - half)
-  @slab(middle, half.x * 2.0, half.y * 2.0, half.y, "rgb(8 26 44 / 0.78)")
-  @write(text, middle, @text_size(), color)
+  @lozenge(text, wanted.within(@corner - half), half, "rgb(8 26 44 / 0.78)", color)
 }
 
 pub fn xy(x: F64, y: F64) -> Vector { Vector { x, y } }
