@@ -41,18 +41,6 @@ pub fn Chain.total(self, day: Conditions) -> Arrow {
   }
 }
 
-// Where each arrow begins, and then where the last one ends.
-pub fn Chain.corners(self, day: Conditions) -> List<Arrow> {
-  claim result.size == @legs.size + 1
-  claim result.first() == Arrow {} and result.last() == @total(day)
-  claim every i, leg in @legs { result[i + 1] == result[i].plus(leg.arrow(day)) }
-
-  var corners: List<Arrow> = [Arrow {}]
-  for i, leg in @legs { corners.push(corners[i].plus(leg.arrow(day))) }
-
-  corners
-}
-
 // The smoke shows the wind itself, so a chain that makes the one makes the other.
 pub const wind = Leg { clue: :smoke }
 
@@ -135,10 +123,4 @@ proof fn one_day_tells(chain: Chain, leg: Leg, day: Conditions) {
   legs_are_their_shares(chain.legs, day)
   leg_is_its_shares(leg, telling_day)
   leg_is_its_shares(leg, day)
-}
-
-pub proof fn makes_the_wind_just_when_it_always_does(chain: Chain) {
-  claim (chain.makes() == wind) == every day: Conditions { chain.total(day) == day.wind }
-
-  prove every day: Conditions { wind.arrow(day) == day.wind }
 }

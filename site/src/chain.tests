@@ -1,4 +1,4 @@
-import ./clues { Clues }
+import ./clues { Clues, corners_of }
 import ./crossing { Crossing }
 import ./helpers { every_chain }
 import ./words { what_it_makes }
@@ -43,7 +43,8 @@ test "a chain makes a clue just when it ends where that clue does in each of twe
   chains = every_chain()
   for laid in chains {
     for leg in chains.filter(other => other.legs.size == 1).map(single => single.legs[0]) {
-      expect (laid.makes() == leg) == days.all(day => laid.corners(day).last() == leg.arrow(day))
+      expect (laid.makes() == leg)
+        == days.all(day => corners_of(laid.legs, day).last() == leg.arrow(day))
     }
   }
 }

@@ -64,6 +64,19 @@ pub fn Leg.arrow(self, conditions: Conditions) -> Arrow {
   if @is_reversed { Arrow {}.minus(reading) } else { reading }
 }
 
+// Where each leg's arrow begins when they're laid head to tail, and then where the last one ends.
+pub fn corners_of(legs: [Leg], day: Conditions) -> List<Arrow> {
+  claim result.size == legs.size + 1 and result.first() == Arrow {}
+  claim every i, leg in legs { result[i + 1] == result[i].plus(leg.arrow(day)) }
+  claim result[legs.size].east == legs.sum(leg => leg.arrow(day).east)
+  claim result[legs.size].north == legs.sum(leg => leg.arrow(day).north)
+
+  var corners: List<Arrow> = [Arrow {}]
+  for i, leg in legs { corners.push(corners[i].plus(leg.arrow(day))) }
+
+  corners
+}
+
 // The five ways from the land to the air. Those that make the simplest triangles come first.
 pub type Route = track_flag | foam_ripples | track_spray_ripples | foam_spray_flag | smoke_alone
 
@@ -90,16 +103,13 @@ pub fn Route.shortcut(self) -> Clue? {
   }
 }
 
-// The corners that a route's arrows pass through when they're laid head to tail.
+// A route's corners end at the wind.
 pub fn Route.corners(self, conditions: Conditions) -> List<Arrow> {
   claim result.size == @legs().size + 1
   claim result.first() == Arrow {} and result.last() == conditions.wind
   claim every i, leg in @legs() { result[i + 1] == result[i].plus(leg.arrow(conditions)) }
 
-  var corners: List<Arrow> = [Arrow {}]
-  for i, leg in @legs() { corners.push(corners[i].plus(leg.arrow(conditions))) }
-
-  corners
+  corners_of(@legs(), conditions)
 }
 
 fn Route.survives(self, lost: [Clue]) -> Bool { @legs().all(leg => not lost.has(leg.clue)) }

@@ -1,6 +1,6 @@
 // A visit to the Practice Pond: the round that's under way, and how it stands.
 import ./chain { Chain }
-import ./clues { Clue, Clues, Conditions, Leg, Route, clues_determine_the_wind }
+import ./clues { Clue, Clues, Conditions, Leg, Route, clues_determine_the_wind, corners_of }
 import ./compass { Point, point_of }
 import ./crossing { Crossing }
 import ./numbering { PuzzleNumber, number_after }
@@ -242,7 +242,7 @@ pub proof fn chain_ends_at_the_wind(practice: Practice) {
   require what_it_makes(practice.chain) == "the wind"
 
   claim if practice.round.crossing() returns shown
-      and practice.chain.corners(shown.conditions) returns corners {
+      and corners_of(practice.chain.legs, shown.conditions) returns corners {
     corners.last() == shown.conditions.wind
   }
 }
