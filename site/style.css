@@ -1,5 +1,6 @@
 @import "stet/look";
 
+/* The ducks' yellow, which the rules below know as --primary. */
 @palette { color: #ffd23f; gray: cool }
 
 :root {
@@ -90,7 +91,7 @@
   margin: 0 auto;
   padding: 0.4rem 1rem;
   border-radius: 2rem;
-  background: #ffd23f;
+  background: var(--primary);
   color: #0c2033;
   font-weight: 600;
   pointer-events: none;
@@ -100,13 +101,12 @@
 .prompt.high { inset: 1rem 0 auto }
 
 .panel {
-  --panel-gap: 0.875rem;
   grid-area: panel;
   padding: 1.25rem 1.5rem;
   overflow-y: auto;
   display: flex;
   flex-direction: column;
-  gap: var(--panel-gap);
+  gap: 0.875rem;
 }
 
 .panel > * { margin-block: 0 }
@@ -124,7 +124,7 @@
 .stages .progress { margin-inline-end: auto }
 .stages span { width: 1.125rem; height: 0.375rem; border-radius: 1rem; background: var(--border) }
 .stages .past { background: var(--muted-foreground) }
-.stages .present { background: #ffd23f }
+.stages .present { background: var(--primary) }
 
 .pond-heading { display: flex; flex-wrap: wrap; align-items: center; justify-content: space-between; gap: 0.5rem }
 
@@ -144,9 +144,8 @@
 
 .switches { display: grid; grid-template-columns: repeat(auto-fit, minmax(5.75rem, 1fr)); gap: 0 0.25rem }
 .switches label, .fog { gap: 0.375rem; padding-block: 0.375rem; font-size: 0.8125rem; font-weight: 600 }
-.needed { margin: 0; color: #ffd23f; font-size: 0.875rem; line-height: 1.3 }
-
-.fog { align-self: start; margin-top: calc(-1 * var(--panel-gap)) }
+.needed { margin: 0; color: var(--primary); font-size: 0.875rem; line-height: 1.3 }
+.fog { width: fit-content }
 
 .recipe {
   padding: 0.625rem 0.75rem;
@@ -185,9 +184,9 @@
 .clues small { color: var(--muted-foreground); font-size: 0.8125rem }
 
 /* At the pond, a clue's meaning goes under its name, to leave room for laying it. */
-.clues li:has(.small) .plain { grid-template-columns: 1fr; gap: 0; padding-block: 0.1875rem }
-.clues li:has(.small) { padding-inline-end: 0.5rem }
-.clues li:has(.small) small { font-size: 0.75rem; line-height: 1.3 }
+.clues .layable { padding-inline-end: 0.5rem }
+.clues .layable .plain { grid-template-columns: 1fr; gap: 0; padding-block: 0.1875rem }
+.clues .layable small { font-size: 0.75rem; line-height: 1.3 }
 .clues .small, .chain button { flex: none; min-width: 2.75rem; height: 2.25rem; background: var(--secondary) }
 
 .clue-name {
@@ -206,7 +205,7 @@
 
 .award h3 {
   margin: 0;
-  color: #ffd23f;
+  color: var(--primary);
   font-size: 1.125rem;
 }
 
@@ -243,7 +242,7 @@
 
 /* The fog mustn't move a control. So its news has a line from the start, and words that it changes
    lie over an unseen copy of the longest that they can be. */
-.fog-news { min-height: 1lh; margin: -0.25rem 0; color: #ffd23f; font-size: 0.875rem; line-height: 1.3 }
+.fog-news { min-height: 1lh; margin: -0.25rem 0; color: var(--primary); font-size: 0.875rem; line-height: 1.3 }
 [data-room-for] { display: grid }
 [data-room-for] > *, [data-room-for]::after { grid-area: 1 / 1 }
 [data-room-for]::after { content: attr(data-room-for); visibility: hidden }
@@ -255,7 +254,7 @@
 .chain b { color: white }
 
 .readout { margin: 0; color: var(--muted-foreground); font-size: 0.9375rem }
-.readout b { color: #ffd23f }
+.readout b { color: var(--primary) }
 
 .buttons { display: flex; gap: 0.5rem }
 .buttons button { min-width: 2.875rem; height: 2.875rem; font-size: 1rem }
@@ -297,7 +296,7 @@
   .helm { position: sticky; bottom: 0; padding-block: 0.625rem }
 
   /* There's little room under the bay, so a round's verdict comes before its heading and switches. */
-  .panel:has(.verdict) > :is(.pond-heading, .clue-switches, .fog) { order: 1 }
+  .panel:has(.verdict) > :is(.pond-heading, .switchboard) { order: 1 }
 
   /* A control that gets the focus is brought out from under the two, and so is a refusal. The
      buttons are at their tallest in fog, under a long chain. The margins have to leave room in the
@@ -334,7 +333,7 @@
 }
 
 @media (max-width: 32rem), (max-height: 32rem) {
-  .panel { padding-top: 0.75rem; --panel-gap: 0.625rem }
+  .panel { padding-top: 0.75rem; gap: 0.625rem }
   .panel h2 { font-size: 1.625rem }
   .story { font-size: 0.9375rem; line-height: 1.4 }
 }

@@ -36,7 +36,7 @@ pub view PondHeading(round: Round) {
 // loses the keyboard's focus.
 pub view PondClues(practice: Practice) {
   for clue in practice.round.switched_on.list() {
-    <li>
+    <li class="layable">
       <ClueButton clue={clue} stays_focusable={true}/>
       <LayButtons clue={clue} can_lay={practice.can_lay(clue)}/>
     </li>

@@ -41,7 +41,7 @@ fn flip(switch: Switch) {
 }
 
 pub view Switches(round: Round) {
-  <div class="clue-switches">
+  <div class="switchboard">
     <div class="switches" role="group" aria-label="Clues to practice with">
       for clue in Clue.all {
         <label style.color={caption_of(clue).color}>
@@ -55,8 +55,8 @@ pub view Switches(round: Round) {
         "That clue is needed: without the {clue.name}, the rest wouldn’t give the wind."
       }
     </p>
+    <label class="fog"><Toggle switch={:fog} is_on={round.has_fog}/>"Fog"</label>
   </div>
-  <label class="fog"><Toggle switch={:fog} is_on={round.has_fog}/>"Fog"</label>
 }
 
 view Toggle(switch: Switch, is_on: Bool) {
