@@ -21,6 +21,35 @@
   --muted-foreground: #a9bfd0;
 }
 
+/* The sizes that make up the helm and a clue's button, and the tallest that those two can be. */
+.game {
+  --line-usual: 1.43; /* This is the look's own line height. */
+  --line-tight: 1.3;
+  --note-size: 0.875rem;
+  --note-line: calc(var(--note-size) * var(--line-tight));
+  --news-overlap: 0.25rem;
+  --readout-size: 0.9375rem;
+  --helm-button: 2.875rem;
+  --helm-gap: 0.625rem;
+  --meaning-size: 0.75rem;
+  --clue-padding: 0.1875rem;
+
+  /* A stacked helm in fog: its border and gaps, the news, a chain of four lines, the readout and
+     the buttons. */
+  --tallest-helm: calc(
+    1px + 5 * var(--helm-gap)
+    + var(--note-line) - 2 * var(--news-overlap)
+    + 4 * var(--note-line)
+    + var(--readout-size) * var(--line-usual)
+    + var(--helm-button)
+  );
+
+  /* A clue's button at the pond: its name in a touch screen's 1rem, over a meaning of two lines. */
+  --tallest-control: calc(
+    2 * var(--clue-padding) + 1rem * var(--line-usual) + 2 * var(--meaning-size) * var(--line-tight)
+  );
+}
+
 /* On a wide screen the bay fills the window, with a column of words beside it. */
 .game {
   display: grid;
@@ -144,7 +173,7 @@
 
 .switches { display: grid; grid-template-columns: repeat(auto-fit, minmax(5.75rem, 1fr)); gap: 0 0.25rem }
 .switches label, .fog { gap: 0.375rem; padding-block: 0.375rem; font-size: 0.8125rem; font-weight: 600 }
-.needed { margin: 0; color: var(--primary); font-size: 0.875rem; line-height: 1.3 }
+.needed { margin: 0; color: var(--primary); font-size: var(--note-size); line-height: var(--line-tight) }
 .fog { width: fit-content }
 
 .recipe {
@@ -185,8 +214,8 @@
 
 /* At the pond, a clue's meaning goes under its name, to leave room for laying it. */
 .clues .layable { padding-inline-end: 0.5rem }
-.clues .layable .plain { grid-template-columns: 1fr; gap: 0; padding-block: 0.1875rem }
-.clues .layable small { font-size: 0.75rem; line-height: 1.3 }
+.clues .layable .plain { grid-template-columns: 1fr; gap: 0; padding-block: var(--clue-padding) }
+.clues .layable small { font-size: var(--meaning-size); line-height: var(--line-tight) }
 .clues .small, .chain button { flex: none; min-width: 2.75rem; height: 2.25rem; background: var(--secondary) }
 
 .clue-name {
@@ -232,7 +261,7 @@
 .helm {
   grid-area: helm;
   display: grid;
-  gap: 0.625rem;
+  gap: var(--helm-gap);
   padding: 0.875rem 1.5rem 1.25rem;
   border-top: 1px solid var(--border);
   background: var(--background);
@@ -242,7 +271,13 @@
 
 /* The fog mustn't move a control. So its news has a line from the start, and words that it changes
    lie over an unseen copy of the longest that they can be. */
-.fog-news { min-height: 1lh; margin: -0.25rem 0; color: var(--primary); font-size: 0.875rem; line-height: 1.3 }
+.fog-news {
+  min-height: 1lh;
+  margin: calc(-1 * var(--news-overlap)) 0;
+  color: var(--primary);
+  font-size: var(--note-size);
+  line-height: var(--line-tight);
+}
 [data-room-for] { display: grid }
 [data-room-for] > *, [data-room-for]::after { grid-area: 1 / 1 }
 [data-room-for]::after { content: attr(data-room-for); visibility: hidden }
@@ -250,17 +285,26 @@
 .recipe::after { font-weight: 600 }
 
 .chain { display: flex; align-items: center; justify-content: space-between; gap: 0.5rem }
-.chain p { margin: 0; color: var(--muted-foreground); font-size: 0.875rem; line-height: 1.3 }
+.chain p {
+  margin: 0;
+  color: var(--muted-foreground);
+  font-size: var(--note-size);
+  line-height: var(--line-tight);
+}
 .chain b { color: white }
 
-.readout { margin: 0; color: var(--muted-foreground); font-size: 0.9375rem }
+.readout { margin: 0; color: var(--muted-foreground); font-size: var(--readout-size) }
 .readout b { color: var(--primary) }
 
 .buttons { display: flex; gap: 0.5rem }
-.buttons button { min-width: 2.875rem; height: 2.875rem; font-size: 1rem }
+.buttons button { min-width: var(--helm-button); height: var(--helm-button); font-size: 1rem }
 .buttons button:not(.primary) { background: var(--secondary) }
 .buttons button:not(.primary):hover { background: var(--accent) }
 .buttons .primary { flex: 1; font-weight: 700 }
+
+@media (prefers-reduced-motion: reduce) {
+  .replay { display: none }
+}
 
 .help { width: min(34rem, 100vw - 1.5rem); font-size: 0.9375rem }
 .help h2 { font-family: var(--font-heading); font-size: 1.5rem; outline: none }
@@ -277,12 +321,21 @@
 .prizes { display: flex; justify-content: space-around; padding: 0; list-style: none }
 .prizes li { display: grid; justify-items: center; gap: 0.25rem; margin: 0 }
 
-@media (max-width: 52rem) {
-  .masthead, .panel, .helm { padding-inline: 1rem }
-}
+/* Windows. The rules above are for a large one, and three separate questions adapt them. A window
+   gets each row that it fits, and a row with a + only adds to the question above it.
 
-/* On a phone the words scroll between the bay and the buttons, which both stay in sight. */
-@media (max-width: 52rem) and (orientation: portrait), (max-width: 35rem) {
+   Question   Width         Height       What changes
+   Stacked?   to 35rem      any          The bay goes above the words, and so it does in an upright
+                                         window up to 52rem wide
+    + zoomed  to 35rem      to 28rem     The helm scrolls with the words, and there's no prompt
+   Small?     to 52rem  or  to 32rem     The prompt keeps to the very edge
+    + narrow  to 52rem      any          The side margins shrink
+    + tight   to 32rem  or  to 32rem     The panel's gaps, heading and story shrink
+   Short?     any           to 40rem     The chain takes the readout's place
+    + touch   any           to 16rem     The masthead loses its padding, on a touch screen */
+
+/* Stacked. The words scroll between the bay and the helm, which both stay in sight. */
+@media (max-width: 35rem), (max-width: 52rem) and (orientation: portrait) {
   .game {
     --bay-height: min(100vw, 56dvh);
     display: flex;
@@ -293,51 +346,54 @@
 
   .stage { position: sticky; top: 0; z-index: 1; height: var(--bay-height) }
   .panel { flex: 1 }
-  .helm { position: sticky; bottom: 0; padding-block: 0.625rem }
+  .helm { position: sticky; bottom: 0; padding-block: var(--helm-gap) }
 
   /* There's little room under the bay, so a round's verdict comes before its heading and switches. */
   .panel:has(.verdict) > :is(.pond-heading, .switchboard) { order: 1 }
 
   /* A control that gets the focus is brought out from under the two, and so is a refusal. The
-     buttons are at their tallest in fog, under a long chain. The margins have to leave room in the
-     window for the tallest control, or the browser won't scroll. */
+     margins have to leave room in the window for the tallest control, or the browser won't scroll. */
   .panel :is(button, input, .needed) {
-    scroll-margin-top: calc(var(--bay-height) + 0.375rem);
-    scroll-margin-bottom: min(13rem, 100dvh - var(--bay-height) - 4.125rem);
+    --clearance: 0.375rem;
+    --above: calc(var(--bay-height) + var(--clearance));
+    --below: round(var(--tallest-helm) + var(--clearance), 0.25rem);
+    scroll-margin-top: var(--above);
+    scroll-margin-bottom: min(var(--below), 100dvh - var(--above) - round(var(--tallest-control), 0.25rem));
+  }
+
+  /* Zoomed. The helm would leave the words no room, and the prompt would cover a clue. */
+  @media (max-width: 35rem) and (max-height: 28rem) {
+    .helm { position: static }
+    .prompt { display: none }
   }
 }
 
-/* In a window that's short too, as when it's zoomed, the buttons would leave the words no room, and
-   the prompt would cover a clue. */
-@media (max-width: 35rem) and (max-height: 28rem) {
-  .helm { position: static }
-  .prompt { display: none }
+/* Small. The prompt would cover a clue anywhere else. */
+@media (max-width: 52rem), (max-height: 32rem) {
+  .prompt { bottom: 0; padding-block: 0.125rem; border-radius: 0.5rem 0.5rem 0 0; font-size: 0.75rem }
+  .prompt.high { top: 0; border-radius: 0 0 0.5rem 0.5rem }
+
+  /* Narrow. */
+  @media (max-width: 52rem) {
+    .masthead, .panel, .helm { padding-inline: 1rem }
+  }
+
+  /* Tight. */
+  @media (max-width: 32rem), (max-height: 32rem) {
+    .panel { padding-top: 0.75rem; gap: 0.625rem }
+    .panel h2 { font-size: 1.625rem }
+    .story { font-size: 0.9375rem; line-height: 1.4 }
+  }
 }
 
-/* In a short window the chain takes the place of the readout, which the arrow's own name repeats. */
+/* Short. The readout can go, since the arrow's own name repeats it. */
 @media (max-height: 40rem) {
   .helm:has(.chain) { gap: 0.375rem; padding-block: 0.5rem }
   .chain p { font-size: 0.75rem }
   .chain + .readout { position: absolute; width: 1px; height: 1px; overflow: hidden; clip-path: inset(50%) }
-}
 
-/* In the shortest, a touch screen's taller masthead would leave less room than one clue's button. */
-@media (max-height: 16rem) and (pointer: coarse) {
-  .masthead { padding-block: 0 }
-}
-
-/* On a small screen the prompt keeps to the very edge, so that it doesn't cover a clue. */
-@media (max-width: 52rem), (max-height: 32rem) {
-  .prompt { bottom: 0; padding-block: 0.125rem; border-radius: 0.5rem 0.5rem 0 0; font-size: 0.75rem }
-  .prompt.high { top: 0; border-radius: 0 0 0.5rem 0.5rem }
-}
-
-@media (max-width: 32rem), (max-height: 32rem) {
-  .panel { padding-top: 0.75rem; gap: 0.625rem }
-  .panel h2 { font-size: 1.625rem }
-  .story { font-size: 0.9375rem; line-height: 1.4 }
-}
-
-@media (prefers-reduced-motion: reduce) {
-  .replay { display: none }
+  /* Touch. Its taller masthead would leave less room than one clue's button. */
+  @media (max-height: 16rem) and (pointer: coarse) {
+    .masthead { padding-block: 0 }
+  }
 }
