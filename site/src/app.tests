@@ -1,8 +1,8 @@
-import test_tabs { BrowserTab, css, wait }
+import test_tabs { css, wait }
 import ./clues { Clue }
 import ./crossing { Crossing, Passage }
-import ./helpers { call_wind, sail, open_game, streak, wait_for_paint }
-import ./pictures { Picture, distance_between, picture_in }
+import ./helpers { open_game, sail, streak, wait_for_paint }
+import ./pictures { Picture, picture_in }
 import ./scene { Scene }
 import ./vector { Streak, Vector, angle_of }
 import ./words { caption_of }
@@ -139,75 +139,4 @@ test "on the sixth crossing, the kite is painted well away from the wind" {
     kite = Streak.from(bow, Vector.polar(angle_of(bearing), 110.0))
     expect picture.has_streak(kite, "#7d5bc7") == is_there
   }
-}
-
-test "on a phone, the bay stays in sight while the list of clues is scrolled to" {
-  tab = open_game()
-  tab.resize(360, 700)
-  tab.scroll_by(css(".story"), 0.0, 900.0)
-  wait(1s)
-  bay = tab.bounding_box(css("canvas"))
-  last_clue = tab.bounding_box(css(".clues li:last-child"))
-  expect bay.y == 0.0 and bay.height == 360.0
-  expect bay.height < last_clue.y < tab.bounding_box(css(".helm")).y - last_clue.height
-}
-
-test "in a laptop's window at 300% zoom, there's still a bay to look at" {
-  tab = open_game()
-  tab.resize(427, 240)
-  expect tab.bounding_box(css("canvas")).width >= 120.0
-}
-
-test "on a narrow phone, the logbook shows a crossing's third duck" {
-  set_time_limit(120s)
-  tab = open_game()
-  sail(tab, List.filled(7, 22.0))
-  tab.resize(320, 568)
-  duck = tab.bounding_box(css("tbody tr:first-child .duck:last-child"))
-  expect duck.x + duck.width <= 320.0
-}
-
-fn is_prompt_among_the_clues(tab: BrowserTab) -> Bool {
-  if not tab.is_visible(css(".prompt")) { return false }
-  (bay, prompt) = (tab.bounding_box(css("canvas")), tab.bounding_box(css(".prompt")))
-  from_middle = (prompt.y + prompt.height / 2.0 - bay.y - bay.height / 2.0).abs()
-  (from_middle - prompt.height / 2.0) * 720.0 / min(bay.width, bay.height) <= 285.0
-}
-
-test "in any window from 320 by 240 up, the bay and the words have room, and nothing is cut off" {
-  set_time_limit(120s)
-  stage = each(0..4)
-  tab = open_game()
-  if stage > 0 { sail(tab, List.filled(6, 22.0)) }
-  if stage > 1 { call_wind(tab, 22.0) }
-  if stage > 2 { tab.click("Go ashore") }
-
-  expect cramped_windows(tab) == []
-}
-
-test "the pond fits those windows too, with its longest chain or its explanation" {
-  set_time_limit(120s)
-  tab = open_game("/?practice=999999")
-  for name in ["ripples", "spray", "track"] { tab.click("Lay the {name} reversed") }
-  if each(true, false) { call_wind(tab, 0.0) }
-  expect cramped_windows(tab) == []
-}
-
-// The widths and heights lie on both sides of each of the style sheet's changes.
-fn cramped_windows(tab: BrowserTab) -> List<Text> {
-  var faults = List<Text>()
-  for width in [320, 400, 512, 560, 561, 640, 832, 833, 1400] {
-    for height in [240, 320, 480, 560, 840] {
-      tab.resize(width, height)
-      bay = tab.bounding_box(css("canvas"))
-      if min(bay.width, bay.height) < 0.4 * F64(min(width, height))
-          or is_prompt_among_the_clues(tab)
-          or tab.bounding_box(css(".panel")).height < 60.0
-          or tab.overflows_horizontally(css("html, .masthead, .panel, .helm, :has(> table)")) {
-        faults.push("{width} by {height}")
-      }
-    }
-  }
-
-  faults
 }

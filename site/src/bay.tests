@@ -8,11 +8,11 @@ import ./crossing { Crossing, Passage }
 import ./helpers {
   desktop, distance_to, every_chain, history_with, narrow_phone, phone, phone_on_its_side, point_to,
 }
+import ./laying
 import ./pictures { Likeness, NameStyle, Picture, grown, is_like, watch }
 import ./scene { Scene }
 import ./triangle { Triangle }
 import ./vector { Streak }
-import ./laying
 
 with test_tabs
 
@@ -167,28 +167,6 @@ test "a flag or a track that lies over the tub stands out from it" {
   picture = watch("/?voyage={seed}", desktop)
   streak = Scene(Crossing(seed, :breakfast), 0.0).streak(clue)
   expect List.filled_by(9, i => F64(i + 1) / 10.0).all(share => is_edged(picture, streak, share))
-}
-
-// The prompt lies over the canvas, so reading pixels can't tell what it hides. Voyage 58's ripples
-// come close to the bottom edge, and voyage 213's to the top.
-test "the prompt keeps to a strip that the clues don't use" {
-  set_time_limit(120s)
-  seed = each(58, 213)
-  picture = watch("/?voyage={seed}", desktop)
-  scene = Scene(Crossing(seed, :breakfast), 0.0)
-  for (width, height) in [desktop, (1120, 520), phone, (320, 568), (568, 320)] {
-    picture.tab.resize(width, height)
-    (bay, prompt) =
-      (picture.tab.bounding_box(css("canvas")), picture.tab.bounding_box(css(".prompt")))
-    scale = min(bay.width, bay.height) / 720.0
-    top = (prompt.y - bay.y - bay.height / 2.0) / scale
-    bottom = top + prompt.height / scale
-    expect top > 285.0 or bottom < -285.0
-    for clue in Clue.all {
-      streak = scene.streak(clue)
-      for end in [streak.tail, streak.head] { expect end.y < top - 14.0 or end.y > bottom + 14.0 }
-    }
-  }
 }
 
 // The arrows of a crossing's finished explanation, each with its color.

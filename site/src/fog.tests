@@ -2,9 +2,7 @@
 import test_tabs { BrowserTab, css, role, wait }
 import ./clues { Clue, Clues }
 import ./crossing { Crossing }
-import ./helpers {
-  call_wind, clues_shown, draw_arrow, heading, open_game, point_to, switch_for, tally_in,
-}
+import ./helpers { call_wind, clues_shown, heading, open_game, point_to, switch_for, tally_in }
 import ./pictures { Picture, distance_between, picture_in }
 import ./scene { Scene }
 import ./vector { Vector }
@@ -273,19 +271,6 @@ test "the fog doesn't follow the player back to the voyage" {
   tab.forward()
   wait(4.9s)
   expect tab.is_checked(switch_for("Fog")) and clues_shown(tab) == Clue.all
-}
-
-test "in any window the news is in view, and its coming doesn't move the button that calls" {
-  set_time_limit(120s)
-  (width, height) = each((1120, 720), (320, 568), (800, 390))
-  tab = open_game("/?practice=12&fog=1")
-  tab.resize(width, height)
-  button = tab.bounding_box("Call the wind")
-  wait(6s)
-  news = tab.bounding_box(css(".helm .fog-news"))
-  expect news.height > 10.0 and 0.0 < news.y < button.y < F64(height) - button.height
-  expect not news.overlaps(tab.bounding_box(css("canvas")))
-  expect tab.bounding_box("Call the wind") == button
 }
 
 test "nothing that's pressed at random breaks a foggy round" {

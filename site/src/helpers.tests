@@ -129,3 +129,12 @@ pub fn every_chain() -> List<Chain> {
 
   chains[1..]
 }
+
+pub type VoyageScreen = first_crossing | last_crossing | last_explanation | logbook
+
+// Plays a voyage from its start, until it shows this screen.
+pub fn sail_to(tab: BrowserTab, screen: VoyageScreen) {
+  if screen != :first_crossing { sail(tab, List.filled(6, 22.0)) }
+  if screen is :last_explanation | :logbook { call_wind(tab, 22.0) }
+  if screen == :logbook { tab.click("Go ashore") }
+}

@@ -10,10 +10,10 @@ import math { tau }
 import test_tabs { BrowserTab, css, role, wait }
 import ./clues { Clue }
 import ./helpers {
-  call_wind, clues_shown, draw_arrow, heading, open_game, point_to, position, sail, streak,
-  switch_for, tally_in, wait_for_paint,
+  VoyageScreen, call_wind, clues_shown, draw_arrow, heading, open_game, point_to, position, sail,
+  sail_to, streak, switch_for, tally_in, wait_for_paint,
 }
-import ./pictures { Picture, distance_between, picture_in }
+import ./pictures { Picture, picture_in }
 import ./vector { Streak, Vector }
 import ./words { caption_of }
 
@@ -62,11 +62,9 @@ test "Enter calls an arrow that was dragged, whatever had the focus before" {
 // The voyage that was sailed last is another, so that it can't be mistaken for the one that's left.
 test "from any screen of a voyage, both ways back return to it, even after a reload" {
   set_time_limit(120s)
-  stage = each(0..3)
+  screen = each(VoyageScreen.first_crossing, :last_explanation, :logbook)
   tab = open_game()
-  if stage > 0 { sail(tab, List.filled(6, 22.0)) }
-  if stage > 0 { call_wind(tab, 22.0) }
-  if stage > 1 { tab.click("Go ashore") }
+  sail_to(tab, screen)
   other = open_game("/?voyage=7")
   call_wind(other, 0.0)
   other.close()
@@ -80,7 +78,7 @@ test "from any screen of a voyage, both ways back return to it, even after a rel
     draw_arrow(tab, 90.0)
     if is_by_button { tab.click("Back to the voyage") } else { tab.back() }
     expect position(tab) == before and tab.stored(:local, "history") == saved
-    expect stage > 0 or tab.is_disabled("Call the wind")
+    expect screen != :first_crossing or tab.is_disabled("Call the wind")
   }
 }
 
@@ -186,20 +184,6 @@ test "a switch works by keyboard during an explanation, and keeps the focus" {
   expect tab.address() == "/?voyage=42"
 }
 
-test "in a short window, the verdict and each new round begin at the top of the words" {
-  tab = open_game(each("/?practice=12", "/?voyage=42"))
-  tab.resize(800, 320)
-  top = tab.bounding_box(css("h2")).y
-  for button in ["Call the wind", css(".helm .primary")] {
-    tab.press("right")
-    tab.scroll_by(css(".panel"), 0.0, 900.0)
-    wait(1s)
-    expect tab.bounding_box(css("h2")).y < top
-    tab.click(button)
-    expect tab.bounding_box(css("h2")).y == top
-  }
-}
-
 test "the sum is hidden in each round until it's asked for" {
   tab = open_game("/?practice=12&clues=flag,track,foam")
   for is_by_switch in [true, false, true] {
@@ -250,19 +234,6 @@ test "a voyage has no laying" {
   tab.click("Lay the flag")
   tab.click("Back to the voyage")
   expect not tab.is_visible("Lay the flag") and not tab.is_visible("Take back")
-}
-
-test "on a phone, the bay, the button in use and the chain's words stay in view while laying" {
-  tab = open_game("/?practice=12")
-  tab.resize(390, 800)
-  for name in ["spray reversed", "smoke reversed", "ripples reversed"] {
-    tab.press_in("Lay the {name}", "enter")
-    wait(1s)
-    (bay, helm) = (tab.bounding_box(css("canvas")), tab.bounding_box(css(".helm")))
-    button = tab.bounding_box("Lay the {name}")
-    expect bay.y >= 0.0 and bay.height == 390.0 and helm.y + helm.height < 801.0
-    expect bay.y + bay.height <= button.y <= helm.y - button.height
-  }
 }
 
 // Round 12's foam, reversed spray and flag, worked out by hand at 14 units to the knot.

@@ -1,8 +1,172 @@
-// What stays still, and what's in view, in windows of many sizes.
+// What fits, what stays still and what's in view, in windows of many sizes.
 import test_tabs { BoundingBox, BrowserTab, css, wait }
-import ./helpers { draw_arrow, heading, open_game, sail, switch_for }
+import ./clues { Clue }
+import ./crossing { Crossing }
+import ./helpers {
+  VoyageScreen, desktop, draw_arrow, heading, narrow_phone, open_game, phone, phone_on_its_side,
+  sail, sail_to, switch_for,
+}
+import ./scene { Scene }
 
 with test_tabs
+
+const style_sheet: Str = embed "../style.css"
+
+// The widths or the heights at which the style sheet changes the page, in pixels.
+fn edges_of(side: Str) -> List<Int> {
+  queries = style_sheet.split_text("(max-{side}: ").list()[1..]
+  rems = queries.map(query => query.cut_text("rem)").0.to_int() else panic("an edge is whole rems"))
+  Set.of(rems.map(rem => rem * 16)).keys().sorted()
+}
+
+// Each edge and the pixel past it, and some sizes between.
+fn sizes_of(side: Str, others: [Int]) -> List<Int> {
+  edges_of(side).flat_map(edge => [edge, edge + 1]) + others
+}
+
+// The slower tests can't try every pair of those sizes, so they take these.
+const sample_windows = [
+  (320, 240), (427, 240), (560, 448), (320, 449), (360, 640), (360, 641), (390, 844), (561, 240),
+  (640, 360), (700, 500), (832, 900), (833, 240), (1280, 720),
+]
+
+test "the sample has a window below, between and beyond the style sheet's edges" {
+  side = each("width", "height")
+  edges = edges_of(side)
+  sizes = sample_windows.map(((width, height)) => if side == "width" { width } else { height })
+  expect not edges.is_empty()
+  expect Set.of(sizes.map(size => edges.count(edge => edge < size))).size == edges.size + 1
+}
+
+const upright_phones = [
+  (360, 640), (360, 641), (375, 667), (393, 727), (430, 932), (600, 640), (768, 1024),
+]
+
+type RoundScreen = nothing_laid | long_chain | explanation
+
+// Plays a round until it shows this screen. An explanation follows the chain.
+fn play_to(tab: BrowserTab, screen: RoundScreen, clues: [Str]) {
+  if screen == :nothing_laid { return }
+  for name in clues { tab.click("Lay the {name} reversed") }
+  if screen == :explanation {
+    for key in ["right", "enter"] { tab.press(key) }
+  }
+}
+
+fn is_prompt_among_the_clues(tab: BrowserTab) -> Bool {
+  if not tab.is_visible(css(".prompt")) { return false }
+  (bay, prompt) = (tab.bounding_box(css("canvas")), tab.bounding_box(css(".prompt")))
+  from_middle = (prompt.y + prompt.height / 2.0 - bay.y - bay.height / 2.0).abs()
+  (from_middle - prompt.height / 2.0) * 720.0 / min(bay.width, bay.height) <= 285.0
+}
+
+fn cramped_windows(tab: BrowserTab) -> List<Text> {
+  var faults = List<Text>()
+  for width in sizes_of("width", [320, 400, 640, 1400]) {
+    for height in sizes_of("height", [240, 320, 480, 560, 840]) {
+      tab.resize(width, height)
+      bay = tab.bounding_box(css("canvas"))
+      if min(bay.width, bay.height) < 0.4 * F64(min(width, height))
+          or is_prompt_among_the_clues(tab)
+          or tab.bounding_box(css(".panel")).height < 60.0
+          or tab.overflows_horizontally(css("html, .masthead, .panel, .helm, :has(> table)")) {
+        faults.push("{width} by {height}")
+      }
+    }
+  }
+
+  faults
+}
+
+test "in any window from 320 by 240 up, each screen of a voyage has room, and nothing is cut off" {
+  set_time_limit(120s)
+  screen = each(VoyageScreen.all)
+  tab = open_game()
+  sail_to(tab, screen)
+  expect cramped_windows(tab) == []
+}
+
+test "in any window from 320 by 240 up, a round has room for its longest chain or its explanation" {
+  set_time_limit(120s)
+  screen = each(RoundScreen.long_chain, :explanation)
+  tab = open_game("/?practice=999999")
+  play_to(tab, screen, ["ripples", "spray", "track"])
+  expect cramped_windows(tab) == []
+}
+
+test "in a laptop's window at 300% zoom, there's still a bay to look at" {
+  tab = open_game()
+  tab.resize(427, 240)
+  expect tab.bounding_box(css("canvas")).width >= 120.0
+}
+
+test "on a narrow phone, the logbook shows a crossing's third duck" {
+  set_time_limit(120s)
+  tab = open_game()
+  sail(tab, List.filled(7, 22.0))
+  tab.resize(320, 568)
+  duck = tab.bounding_box(css("tbody tr:first-child .duck:last-child"))
+  expect duck.x + duck.width <= 320.0
+}
+
+test "on a phone, the bay stays in sight while the list of clues is scrolled to" {
+  tab = open_game()
+  tab.resize(360, 700)
+  tab.scroll_by(css(".story"), 0.0, 900.0)
+  wait(1s)
+  bay = tab.bounding_box(css("canvas"))
+  last_clue = tab.bounding_box(css(".clues li:last-child"))
+  expect bay.y == 0.0 and bay.height == 360.0
+  expect bay.height < last_clue.y < tab.bounding_box(css(".helm")).y - last_clue.height
+}
+
+test "on a phone, the bay, the button in use and the chain's words stay in view while laying" {
+  tab = open_game("/?practice=12")
+  tab.resize(390, 800)
+  for name in ["spray reversed", "smoke reversed", "ripples reversed"] {
+    tab.press_in("Lay the {name}", "enter")
+    wait(1s)
+    (bay, helm) = (tab.bounding_box(css("canvas")), tab.bounding_box(css(".helm")))
+    button = tab.bounding_box("Lay the {name}")
+    expect bay.y >= 0.0 and bay.height == 390.0 and helm.y + helm.height < 801.0
+    expect bay.y + bay.height <= button.y <= helm.y - button.height
+  }
+}
+
+test "in a short window, the verdict and each new round begin at the top of the words" {
+  tab = open_game(each("/?practice=12", "/?voyage=42"))
+  tab.resize(800, 320)
+  top = tab.bounding_box(css("h2")).y
+  for button in ["Call the wind", css(".helm .primary")] {
+    tab.press("right")
+    tab.scroll_by(css(".panel"), 0.0, 900.0)
+    wait(1s)
+    expect tab.bounding_box(css("h2")).y < top
+    tab.click(button)
+    expect tab.bounding_box(css("h2")).y == top
+  }
+}
+
+// The prompt lies over the canvas, so reading pixels can't tell what it hides. Voyage 58's ripples
+// come close to the bottom edge, and voyage 213's to the top.
+test "the prompt keeps to a strip that the clues don't use" {
+  set_time_limit(120s)
+  seed = each(58, 213)
+  tab = open_game("/?voyage={seed}")
+  scene = Scene(Crossing(seed, :breakfast), 0.0)
+  for (width, height) in [desktop, (1120, 520), phone, narrow_phone, (568, 320)] {
+    tab.resize(width, height)
+    (bay, prompt) = (tab.bounding_box(css("canvas")), tab.bounding_box(css(".prompt")))
+    scale = min(bay.width, bay.height) / 720.0
+    top = (prompt.y - bay.y - bay.height / 2.0) / scale
+    bottom = top + prompt.height / scale
+    expect top > 285.0 or bottom < -285.0
+    for clue in Clue.all {
+      streak = scene.streak(clue)
+      for end in [streak.tail, streak.head] { expect end.y < top - 14.0 or end.y > bottom + 14.0 }
+    }
+  }
+}
 
 fn middle_of(box: BoundingBox) -> F64 { box.y + box.height / 2.0 }
 
@@ -26,7 +190,7 @@ test "on a phone that's on its side, a tap that was aimed before the fog came st
   expect tab.texts(css(".chain p")) == ["Foam makes the foam."]
 }
 
-test "nor does the fog move a control in three other windows, with the sum hidden or showing" {
+test "the fog moves no control in three small windows, with the sum hidden or showing" {
   set_time_limit(120s)
   (width, height) = each((360, 640), (700, 500), (320, 240))
   tab = open_game("/?practice=12&fog=1", window: (width, height), frame_rate: 1)
@@ -39,14 +203,8 @@ test "nor does the fog move a control in three other windows, with the sum hidde
   }
 }
 
-// These lie on both sides of the style sheet's changes. A touch screen has larger text and buttons.
-const windows = [
-  (320, 240), (427, 240), (560, 448), (320, 449), (360, 640), (360, 641), (390, 844), (561, 240),
-  (640, 360), (700, 500), (832, 900), (833, 240), (1280, 720),
-]
-
 fn controls_in_each_window(tab: BrowserTab) -> List<List<BoundingBox>> {
-  windows.map(((width, height)) => {
+  sample_windows.map(((width, height)) => {
     tab.resize(width, height)
     controls_in(tab)
   })
@@ -64,12 +222,25 @@ test "in any window, every control stays where it was, whatever the fog takes" {
     wait(5s)
     expect tab.has_text(css(".helm"), "The fog has taken")
     now = controls_in_each_window(tab)
-    for i, (width, height) in windows {
+    for i, (width, height) in sample_windows {
       if now[i] != places[i] { faults.push("{width} by {height}") }
     }
   }
 
   expect faults == []
+}
+
+test "in any window the news is in view, and its coming doesn't move the button that calls" {
+  set_time_limit(120s)
+  (width, height) = each(desktop, narrow_phone, phone_on_its_side)
+  tab = open_game("/?practice=12&fog=1")
+  tab.resize(width, height)
+  button = tab.bounding_box("Call the wind")
+  wait(6s)
+  news = tab.bounding_box(css(".helm .fog-news"))
+  expect news.height > 10.0 and 0.0 < news.y < button.y < F64(height) - button.height
+  expect not news.overlaps(tab.bounding_box(css("canvas")))
+  expect tab.bounding_box("Call the wind") == button
 }
 
 // A scroll stops on a whole pixel, so a box may be part of one over an edge.
@@ -110,10 +281,6 @@ test "on a phone, a call shows the triangle and the verdict, and the switches ca
   tab.click(switch_for("Smoke"))
   expect heading(tab) == "Round 13"
 }
-
-const upright_phones = [
-  (360, 640), (360, 641), (375, 667), (393, 727), (430, 932), (600, 640), (768, 1024),
-]
 
 // A long number pushes the pond's way back onto a line of its own.
 test "on any upright phone, a call brings its verdict into view, however far the page had scrolled" {
@@ -172,15 +339,8 @@ test "on a phone, a switch that's refused is in view, and so is the reason" {
 test "on any phone, either way up, a refusal is in view at any stage of a round" {
   set_time_limit(120s)
   tab = open_game("/?practice=888888&clues=ripples,track,spray&fog=1", has_touch: each(false, true))
-  stage = each(0..3)
-  if stage > 0 {
-    for name in ["ripples", "spray", "track"] { tab.click("Lay the {name} reversed") }
-  }
-
-  if stage > 1 {
-    for key in ["right", "enter"] { tab.press(key) }
-  }
-
+  screen = each(RoundScreen.all)
+  play_to(tab, screen, ["ripples", "spray", "track"])
   var faults = List<Text>()
   for i, (width, height) in upright_phones
       + upright_phones.map(((width, height)) => (height, width)) {
@@ -213,28 +373,33 @@ test "in a zoomed window, each control is clear of the bay while it has the focu
   }
 }
 
-// The screens are a round with a long chain, its explanation, a crossing and the logbook.
-test "in any window, on any screen, a control that Tab or Shift+Tab reaches is in view" {
+test "in any window, a round's control that Tab or Shift+Tab reaches is in view" {
   set_time_limit(480s)
-  (stage, has_touch) = each((0, true), (1, false), (2, true), (3, false))
-  tab = open_game(
-    if stage < 2 { "/?practice=888888&fog=1" } else { "/?voyage=42" },
-    has_touch: has_touch,
-  )
-  if stage < 2 {
-    for name in ["ripples", "spray", "smoke"] { tab.click("Lay the {name} reversed") }
-  }
+  (screen, has_touch) = each((RoundScreen.long_chain, true), (RoundScreen.explanation, false))
+  tab = open_game("/?practice=888888&fog=1", has_touch: has_touch)
+  play_to(tab, screen, ["ripples", "spray", "smoke"])
+  if screen == :long_chain { draw_arrow(tab, 0.0) }
+  expect windows_that_hide_the_focus(tab) == []
+}
 
-  if stage == 3 { sail(tab, List.filled(7, 0.0)) } else { draw_arrow(tab, 0.0) }
-  if stage == 1 { tab.click("Call the wind") }
+test "in any window, a voyage's control that Tab or Shift+Tab reaches is in view" {
+  set_time_limit(480s)
+  (screen, has_touch) = each((VoyageScreen.first_crossing, true), (VoyageScreen.logbook, false))
+  tab = open_game(has_touch: has_touch)
+  sail_to(tab, screen)
+  if screen == :first_crossing { draw_arrow(tab, 0.0) }
+  expect windows_that_hide_the_focus(tab) == []
+}
+
+fn windows_that_hide_the_focus(tab: BrowserTab) -> List<Text> {
   tab.set_frame_rate(1)
   var faults = List<Text>()
-  for (width, height) in windows {
+  for (width, height) in sample_windows {
     tab.resize(width, height)
     if not is_focus_always_in_view(tab, height) { faults.push("{width} by {height}") }
   }
 
-  expect faults == []
+  faults
 }
 
 // Goes from the first control to the last, and back. The logbook itself is a stop on the way, and
