@@ -140,3 +140,20 @@ test "on the sixth crossing, the kite is painted well away from the wind" {
     expect picture.has_streak(kite, "#7d5bc7") == is_there
   }
 }
+
+test "nothing that's pressed at random breaks the page" {
+  set_time_limit(120s)
+  open_game().run_random_steps(60)
+}
+
+test "nothing that's pressed at random breaks the pond" {
+  set_time_limit(120s)
+  open_game("/?practice=12").run_random_steps(60)
+}
+
+test "nothing that's pressed at random breaks a foggy round" {
+  set_time_limit(120s)
+  tab = open_game("/?practice=999999&fog=1")
+  wait(9s)
+  tab.run_random_steps(40)
+}

@@ -3,31 +3,17 @@ import random
 import test_tabs { BoundingBox, BrowserTab, css, wait }
 import ./chain { Chain }
 import ./clues { Clue, Clues, Leg }
-import ./compass { Point }
 import ./crossing { Crossing, Passage }
 import ./helpers {
-  desktop, distance_to, every_chain, history_with, narrow_phone, phone, phone_on_its_side, point_to,
+  desktop, distance_to, every_chain, narrow_phone, phone, phone_on_its_side, point_to, saved_at,
 }
 import ./laying
-import ./pictures { Likeness, NameStyle, Picture, grown, is_like, watch }
+import ./pictures { Likeness, NameStyle, Picture, colors_of, grown, is_like, watch }
 import ./scene { Scene }
 import ./triangle { Triangle }
 import ./vector { Streak }
 
 with test_tabs
-
-// A history that puts a voyage at this passage, with the call that was made there, if there is one.
-fn sailed_to(seed: Int, passage: Passage, call: Point? = none) -> Text {
-  var calls = List.filled(Int(passage), Point.n)
-  if call is some(point) { calls.push(point) }
-  history_with(seed, calls, Int(passage))
-}
-
-// The flag is striped, and each of the others has one color.
-fn colors_of(clue: Clue) -> List<Text> {
-  color = "{words.caption_of(clue).color}"
-  if clue == :flag { [color, "#fff1e6"] } else { [color] }
-}
 
 // Whether the clue's color shows on its line or just beside it, this far from `from` toward `to`.
 fn shows(picture: Picture, clue: Clue, from: Vector, to: Vector, distance: Int) -> Bool {
@@ -61,7 +47,7 @@ fn overshoots(picture: Picture, clue: Clue, streak: Streak) -> Bool {
 
 // Names each clue that isn't painted as it should be.
 fn faults(seed: Int, passage: Passage, window: (Int, Int), seconds: Int) -> List<Text> {
-  picture = watch("/?voyage={seed}", window, seconds: seconds, saved: sailed_to(seed, passage))
+  picture = watch("/?voyage={seed}", window, seconds: seconds, saved: saved_at(seed, passage))
   faults_in(picture, Crossing(seed, passage), F64(seconds))
 }
 
@@ -123,7 +109,7 @@ test "however the bay is stopped, even as the tub fades, its clues show from end
   // Opening the picture takes a tenth of a second more, and the tub may start again within that.
   seconds = 9.1
   seed = seed_that_fades(passage, seconds)
-  picture = watch("/?voyage={seed}", desktop, seconds: 9, saved: sailed_to(seed, passage))
+  picture = watch("/?voyage={seed}", desktop, seconds: 9, saved: saved_at(seed, passage))
   if is_dragged {
     picture.tab.point_at(css("canvas"), 10.0, 360.0)
     picture.tab.pointer_down()
@@ -190,7 +176,7 @@ fn explained_arrows(crossing: Crossing) -> List<(Streak, Text)> {
 fn names_in(seed: Int, passage: Passage, window: (Int, Int)) -> List<BoundingBox> {
   crossing = Crossing(seed, passage)
   picture =
-    watch("/?voyage={seed}", window, saved: sailed_to(seed, passage, call: crossing.answer()))
+    watch("/?voyage={seed}", window, saved: saved_at(seed, passage, call: crossing.answer()))
   arrows = explained_arrows(crossing)
   for (arrow, color) in arrows {
     places = List.filled_by(30, i => arrow.at(0.3 + F64(i) / 67.0))
@@ -314,7 +300,7 @@ test "so is each name of an explanation, by each route to the wind" {
   (seed, passage) = each((17, Passage.breakfast), (4, :gull), (5, :clear), (6, :night))
   crossing = Crossing(seed, passage)
   picture =
-    watch("/?voyage={seed}", narrow_phone, saved: sailed_to(seed, passage, call: crossing.answer()))
+    watch("/?voyage={seed}", narrow_phone, saved: saved_at(seed, passage, call: crossing.answer()))
   arrows = explained_arrows(crossing)
   names = picture.find_names(arrows, :lettered).map(box => box else panic("an arrow has no name"))
   for i in 0..names.size { expect is_tied(picture, names, arrows, i, :lettered) }
@@ -330,7 +316,7 @@ fn clues_named(picture: Picture, crossing: Crossing) -> List<Clue> {
 
 test "The Deeps' picture names just the clues that are left, and its list says why the rest went" {
   set_time_limit(120s)
-  picture = watch("/?voyage=42", desktop, saved: sailed_to(42, :deeps))
+  picture = watch("/?voyage=42", desktop, saved: saved_at(42, :deeps))
   expect clues_named(picture, Crossing(42, :deeps)) == [:ripples, :foam, :spray]
   expect picture.tab.texts(css(".clues :disabled small"))
     == ["The fire has gone out", "A gull has made off with it", "The plug can’t reach the bottom"]

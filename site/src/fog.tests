@@ -37,15 +37,6 @@ fn wait_a_minute(tab: BrowserTab) {
   tab.set_frame_rate(10)
 }
 
-test "a link that's no good opens without fog" {
-  query = each("fog=yes", "clues=smoke,kite&fog=1", "clues=smoke&fog=0", "fog")
-  tab = open_game("/?practice=12&{query}")
-  wait(6s)
-  expect heading(tab) == "Round 12" and clues_shown(tab) == Clue.all
-  expect tab.address() == "/?practice=12" and not tab.is_checked(switch_for("Fog"))
-  expect tab.texts(role(:alert)) == ["That link was no good, so here’s a round with all six clues."]
-}
-
 test "a voyage has no fog, and nor has the practice that it opens" {
   tab = open_game("/?voyage=42&fog=1")
   wait(6s)
@@ -271,11 +262,4 @@ test "the fog doesn't follow the player back to the voyage" {
   tab.forward()
   wait(4.9s)
   expect tab.is_checked(switch_for("Fog")) and clues_shown(tab) == Clue.all
-}
-
-test "nothing that's pressed at random breaks a foggy round" {
-  set_time_limit(120s)
-  tab = open_game("/?practice=999999&fog=1")
-  wait(9s)
-  tab.run_random_steps(40)
 }

@@ -1,107 +1,100 @@
-// A voyage that's under way can always be come back to.
-import random
-import test_tabs { BrowserTab, css, open_tab, role }
-import ./helpers { Position, heading, open_game, position }
+// Going from stage to stage, and between a voyage and the pond. The game has a call_wind of its
+// own, so the helper goes by its full name.
+import test_tabs { css, wait }
+import ./clues { Clue }
+import ./helpers {
+  VoyageScreen, clues_shown, draw_arrow, heading, open_game, position, sail, sail_to,
+}
 
 with test_tabs
 
-fn call_north(tab: BrowserTab) {
-  tab.click("Turn clockwise")
-  tab.click("Call the wind")
-}
-
-fn start_another(tab: BrowserTab) {
-  tab.click("How to play")
-  tab.click("Start a new voyage")
-}
-
-test "a voyage begun at the bare address outlasts a friend's link in another tab" {
-  mine = open_tab("/")
-  call_north(mine)
-  before = position(mine)
-  call_north(open_tab("/?voyage=7"))
-  mine.reload()
-  expect position(mine) == before
-}
-
-test "a reload before the first call keeps the puzzle" {
-  tab = open_tab(each("/", "/?voyage=duck"))
-  before = position(tab)
-  tab.reload()
-  expect position(tab) == before
-}
-
-test "a bad voyage link takes up the voyage that was sailed last, and says that it was no good" {
-  tab = open_tab("/?voyage=42")
-  call_north(tab)
-  (address, is_bad) = each(("/?voyage=1000000", true), ("/?voyage=", true), ("/", false))
-  tab.visit(address)
-  expect tab.address() == "/?voyage=42"
-  expect tab.is_visible("That link was no good, so here’s another voyage.") == is_bad
+test "drawing while the answer shows changes nothing, and the next crossing starts clean" {
+  tab = open_game()
+  tab.click(css(".clues b", text: "Smoke"))
+  helpers.call_wind(tab, 20.0)
+  draw_arrow(tab, 180.0)
+  expect tab.is_visible("Dead on!")
   tab.click("Sail on")
-  expect tab.count(role(:alert)) == 0
+  expect tab.texts(css("h2")) == ["Cold Chimney"] and tab.is_disabled("Call the wind")
+  expect tab.count(css(".clues [aria-pressed=true]")) == 0
 }
 
-test "Back returns to the voyage that a new one interrupted" {
-  tab = open_tab(each("/", "/?voyage=42"))
-  call_north(tab)
-  before = position(tab)
-  start_another(tab)
-  expect position(tab).shown != before.shown
-  tab.back()
-  expect position(tab) == before
+test "the score adds up as the voyage goes on" {
+  tab = open_game()
+  sail(tab, [22.0, 90.0, 270.0])
+  expect tab.texts(css(".score")) == ["6 won"]
 }
 
-type Step = play | reload | start_new | follow_link | play_in_another_tab | back
-
-// A run takes seconds, so there are only a few, and each has every kind of step twice. `left` has
-// each voyage that this tab has gone away from, as it stood then.
-test "whatever a player does, a reload keeps their place, and Back retraces their voyages" {
+// The voyage that was sailed last is another, so that it can't be mistaken for the one that's left.
+test "from any screen of a voyage, both ways back return to it, even after a reload" {
   set_time_limit(120s)
-  run = each(0..6)
-  var steps = Step.all[..] + Step.all, rng = random.new(run)
-  rng.shuffle(edit steps)
-  tab = open_tab(["/", "/?voyage=42"][run % 2])
-  var left = List<Position>()
-  for i, step in steps {
-    before = position(tab)
-    link = "/?voyage={i + 1}"
-    match step {
-      :play => if tab.is_visible("Sail on") { tab.click("Sail on") } else { call_north(tab) }
-      :reload => tab.reload()
-      :start_new => start_another(tab)
-      :follow_link => tab.visit(link)
-      :play_in_another_tab => call_north(open_tab(link))
-      :back => if not left.is_empty() { tab.back() }
-    }
-
-    match step {
-      :play => expect position(tab).shown != before.shown
-      :reload | :play_in_another_tab => expect position(tab) == before
-      :start_new | :follow_link => left.push(before)
-      :back => expect position(tab) == (left.pop() else before)
-    }
-  }
-
-  for earlier in reverse left {
-    tab.back()
-    expect position(tab) == earlier
+  screen = each(VoyageScreen.first_crossing, :last_explanation, :logbook)
+  tab = open_game()
+  sail_to(tab, screen)
+  other = open_game("/?voyage=7")
+  helpers.call_wind(other, 0.0)
+  other.close()
+  (before, saved) = (position(tab), tab.stored(:local, "history"))
+  for (is_reloaded, is_by_button) in [(false, true), (false, false), (true, true), (true, false)] {
+    wait(1s)
+    tab.click("Practice")
+    expect heading(tab).starts_with("Round ") and clues_shown(tab) == Clue.all
+    sail(tab, [0.0])
+    if is_reloaded { tab.reload() }
+    draw_arrow(tab, 90.0)
+    if is_by_button { tab.click("Back to the voyage") } else { tab.back() }
+    expect position(tab) == before and tab.stored(:local, "history") == saved
+    expect screen != :first_crossing or tab.is_disabled("Call the wind")
   }
 }
 
-// A page's random numbers are the same in every test. The run from voyage 42 shows which is first.
-test "a new voyage isn't an old one whose number happens to come up again" {
-  seed = each(42, 363_131)
-  tab = open_tab("/?voyage={seed}")
-  call_north(tab)
-  start_another(tab)
-  expect (tab.address() == "/?voyage=363131") == (seed == 42)
-  expect tab.is_visible("Call the wind") and tab.texts(css(".score")) == ["0 won"]
+test "after a practice link, the way back takes up the voyage that was sailed last, or a new one" {
+  tab = open_game("/?voyage=7")
+  tab.visit("/?practice=12")
+  has_sailed = each(true, false)
+  if has_sailed { sail(open_game(), [22.0]) }
+  tab.click("Back to the voyage")
+  expect heading(tab) == if has_sailed { "Cold Chimney" } else { "Breakfast Bay" }
+  expect tab.address().starts_with("/?voyage=") and tab.address() != "/?voyage=7"
+  expect (tab.address() == "/?voyage=42") == has_sailed
 }
 
-test "an address that names a voyage and a round opens the round, and saves nothing" {
-  tab = open_game("/?voyage=42&practice=12")
-  expect heading(tab) == "Round 12" and tab.count(role(:alert)) == 0
-  call_north(tab)
-  expect tab.is_visible("Next round") and tab.stored_keys(:local) == []
+test "another tab can sail on meanwhile, without disturbing the round" {
+  (tab, other) = (open_game(), open_game())
+  draw_arrow(tab, 180.0)
+  tab.click("Practice")
+  draw_arrow(tab, 90.0)
+  sail(other, [22.0])
+  wait(1s)
+  expect heading(tab).starts_with("Round ") and tab.is_enabled("Call the wind")
+  tab.click("Back to the voyage")
+  expect heading(tab) == "Cold Chimney" and tab.is_disabled("Call the wind")
+}
+
+test "one Back undoes 25 rounds, and the logbook opens a round with a crossing's clues" {
+  set_time_limit(120s)
+  tab = open_game("/?voyage=777")
+  helpers.call_wind(tab, 22.0)
+  saved = tab.stored(:local, "history")
+  tab.click("Practice")
+  sail(tab, List.filled(25, 0.0))
+  tab.back()
+  expect heading(tab) == "Breakfast Bay" and tab.name_of(css(".verdict .ducks")) == "1 duck"
+  expect tab.stored_keys(:local) == ["history"] and tab.stored(:local, "history") == saved
+
+  tab.click("Sail on")
+  sail(tab, List.filled(6, 22.0))
+  tab.click("Practice Clearwater Race")
+  expect clues_shown(tab) == [:ripples, :track, :spray]
+  expect tab.address().ends_with("&clues=ripples,track,spray")
+}
+
+test "a double click on the way back doesn't go back twice" {
+  tab = open_game("/?voyage=7")
+  tab.visit("/?voyage=42")
+  tab.double_click("Practice")
+  wait(1s)
+  tab.double_click("Back to the voyage")
+  wait(1s)
+  expect tab.address() == "/?voyage=42"
 }

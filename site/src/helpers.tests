@@ -9,10 +9,19 @@
 //     5          73, 30    ENE    54, -91    77, -54
 //     6          -68, 28   WNW    52, 97     9, 57
 //     7          77, -32   ESE    51, 70     44, 20
+//
+// At the pond, most play rounds 12 to 15.
+//
+//     round   wind           current    tub
+//     12      48, 48   NE    -76, 94    -7, 46
+//     13      28, 68   NNE   122, -28   75, 4
+//     14      0, 68    N     -132, 35   -88, -2
+//     15      -23, 55  NNW   -88, -63   -86, 6
 import test_tabs { BrowserTab, css, open_blank_tab, role, wait }
 import ./chain { Chain }
 import ./clues { Clue, Leg }
 import ./compass { Point }
+import ./crossing { Passage }
 import ./vector { Streak, Vector }
 import ./words { caption_of }
 
@@ -54,6 +63,13 @@ pub fn history_with(seed: Int, calls: [Point], reached: Int, best: Int = 0) -> T
 expect history_with(42, [:n, :ssw], 1, best: 19)
   == `{"voyages":[{"seed":42,"calls":["n","ssw"],"reached":1}],"best":19}`
 
+// A history that puts a voyage at this passage, with the call that was made there, if there is one.
+pub fn saved_at(seed: Int, passage: Passage, call: Point? = none) -> Text {
+  var calls = List.filled(Int(passage), Point.n)
+  if call is some(point) { calls.push(point) }
+  history_with(seed, calls, Int(passage))
+}
+
 // All that tells one voyage, round or stage from another.
 pub data Position { address: Text, shown: List<Text> }
 
@@ -72,6 +88,8 @@ pub fn clues_shown(tab: BrowserTab) -> List<Clue> {
 }
 
 pub fn switch_for(name: Str) -> Text { role(:switch, name) }
+
+pub fn readout(tab: BrowserTab) -> Text { tab.texts(css(".readout")).join("") }
 
 pub fn tally_in(tab: BrowserTab) -> Text { tab.texts(css(".score")).join("") }
 

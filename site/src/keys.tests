@@ -1,4 +1,4 @@
-import test_tabs { css, role, wait }
+import test_tabs { css, wait }
 import ./helpers { call_wind, draw_arrow, heading, open_game, sail, switch_for, tally_in }
 
 with test_tabs
@@ -136,37 +136,6 @@ test "Enter on a switch doesn't call the wind" {
   expect tab.is_enabled("Call the wind")
 }
 
-test "the help keeps the game's keys to itself, and Escape closes it" {
-  tab = open_game()
-  tab.press("?")
-  expect tab.is_visible("How to read the wind")
-  tab.press("right")
-  tab.press("escape")
-  expect not tab.is_visible("How to read the wind") and tab.is_disabled("Call the wind")
-}
-
-test "a new voyage can be started from the help" {
-  tab = open_game()
-  sail(tab, [22.0])
-  draw_arrow(tab, 90.0)
-  tab.click("How to play")
-  tab.click("Start a new voyage")
-  expect tab.count(role(:dialog)) == 0 and tab.texts(css(".score")) == ["0 won"]
-  expect tab.texts(css("h2")) == ["Breakfast Bay"] and tab.is_disabled("Call the wind")
-}
-
-test "a button that has only an icon explains itself" {
-  tab = open_game()
-  tab.hover("Turn clockwise")
-  wait(1s)
-  expect tab.has_text(role(:tooltip), "Turn clockwise")
-}
-
-test "nothing that's pressed at random breaks the page" {
-  set_time_limit(120s)
-  open_game().run_random_steps(60)
-}
-
 test "Enter goes on from a round's explanation while its heading has the focus" {
   tab = open_game("/?practice=12")
   call_wind(tab, 45.0)
@@ -175,4 +144,21 @@ test "Enter goes on from a round's explanation while its heading has the focus" 
   tab.press("enter")
   expect heading(tab) == "Round 13" and tab.address() == "/?practice=13"
   expect tally_in(tab) == "3 of 3 by eye"
+}
+
+test "a round can be played with the keys alone, and two quick Enters don't skip its explanation" {
+  tab = open_game("/?practice=14")
+  for key in ["right", "enter", "enter"] { tab.press(key) }
+  expect heading(tab) == "Round 14" and tab.is_visible("Dead on!")
+  wait(1s)
+  tab.press("enter")
+  expect heading(tab) == "Round 15" and tab.stored_keys(:local) == []
+}
+
+test "Enter calls an arrow that was dragged, whatever had the focus before" {
+  tab = open_game("/?practice=14")
+  for button in each(List<Text>(), ["Show the sum"], ["Lay the smoke"]) { tab.click(button) }
+  draw_arrow(tab, 0.0)
+  tab.press("enter")
+  expect tab.is_visible("Dead on!")
 }

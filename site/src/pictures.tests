@@ -33,6 +33,12 @@ pub fn is_like(seen: TestColor, hex: Str, likeness: Likeness) -> Bool {
   distance_between(seen, hex) < likeness.tolerance
 }
 
+// The flag is striped, and each of the others has one color.
+pub fn colors_of(clue: Clue) -> List<Text> {
+  color = "{caption_of(clue).color}"
+  if clue == :flag { [color, "#fff1e6"] } else { [color] }
+}
+
 test "no arrow's color is close to another's, so a pixel of one isn't taken for the other" {
   colors = Clue.all.map(clue => caption_of(clue).color) + [guess_color, wind_color]
   for color in colors {

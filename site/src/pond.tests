@@ -1,21 +1,12 @@
-// Most of these play rounds 12 to 15, whose velocities are these, in tenths of a knot east and
-// north.
-//
-//     round   wind           current    tub
-//     12      48, 48   NE    -76, 94    -7, 46
-//     13      28, 68   NNE   122, -28   75, 4
-//     14      0, 68    N     -132, 35   -88, -2
-//     15      -23, 55  NNW   -88, -63   -86, 6
+// Rounds, the chain in words, and the tally.
 import math { tau }
 import test_tabs { BrowserTab, css, role, wait }
-import ./clues { Clue }
 import ./helpers {
-  VoyageScreen, call_wind, clues_shown, draw_arrow, heading, open_game, point_to, position, sail,
-  sail_to, streak, switch_for, tally_in, wait_for_paint,
+  call_wind, clues_shown, heading, open_game, point_to, sail, streak, switch_for, tally_in,
+  wait_for_paint,
 }
 import ./pictures { Picture, picture_in }
 import ./vector { Streak, Vector }
-import ./words { caption_of }
 
 with test_tabs
 
@@ -40,148 +31,6 @@ test "the next round keeps the clues, and 1 follows 999,999" {
   tab.click("Next round")
   expect heading(tab) == "Round 1" and clues_shown(tab) == [:smoke]
   expect tab.address() == "/?practice=1&clues=smoke" and tab.is_disabled("Call the wind")
-}
-
-test "a round can be played with the keys alone, and two quick Enters don't skip its explanation" {
-  tab = open_game("/?practice=14")
-  for key in ["right", "enter", "enter"] { tab.press(key) }
-  expect heading(tab) == "Round 14" and tab.is_visible("Dead on!")
-  wait(1s)
-  tab.press("enter")
-  expect heading(tab) == "Round 15" and tab.stored_keys(:local) == []
-}
-
-test "Enter calls an arrow that was dragged, whatever had the focus before" {
-  tab = open_game("/?practice=14")
-  for button in each(List<Text>(), ["Show the sum"], ["Lay the smoke"]) { tab.click(button) }
-  draw_arrow(tab, 0.0)
-  tab.press("enter")
-  expect tab.is_visible("Dead on!")
-}
-
-// The voyage that was sailed last is another, so that it can't be mistaken for the one that's left.
-test "from any screen of a voyage, both ways back return to it, even after a reload" {
-  set_time_limit(120s)
-  screen = each(VoyageScreen.first_crossing, :last_explanation, :logbook)
-  tab = open_game()
-  sail_to(tab, screen)
-  other = open_game("/?voyage=7")
-  call_wind(other, 0.0)
-  other.close()
-  (before, saved) = (position(tab), tab.stored(:local, "history"))
-  for (is_reloaded, is_by_button) in [(false, true), (false, false), (true, true), (true, false)] {
-    wait(1s)
-    tab.click("Practice")
-    expect heading(tab).starts_with("Round ") and clues_shown(tab) == Clue.all
-    sail(tab, [0.0])
-    if is_reloaded { tab.reload() }
-    draw_arrow(tab, 90.0)
-    if is_by_button { tab.click("Back to the voyage") } else { tab.back() }
-    expect position(tab) == before and tab.stored(:local, "history") == saved
-    expect screen != :first_crossing or tab.is_disabled("Call the wind")
-  }
-}
-
-test "an arrow that was left on a crossing waits there, and doesn't come to the pond" {
-  tab = open_game()
-  draw_arrow(tab, 90.0)
-  tab.click("Practice")
-  expect tab.is_disabled("Call the wind")
-  draw_arrow(tab, 180.0)
-  tab.click("Back to the voyage")
-  expect tab.texts(css(".readout b")) == ["east"]
-}
-
-test "after a practice link, the way back takes up the voyage that was sailed last, or a new one" {
-  tab = open_game("/?voyage=7")
-  tab.visit("/?practice=12")
-  has_sailed = each(true, false)
-  if has_sailed { sail(open_game(), [22.0]) }
-  tab.click("Back to the voyage")
-  expect heading(tab) == if has_sailed { "Cold Chimney" } else { "Breakfast Bay" }
-  expect tab.address().starts_with("/?voyage=") and tab.address() != "/?voyage=7"
-  expect (tab.address() == "/?voyage=42") == has_sailed
-}
-
-test "another tab can sail on meanwhile, without disturbing the round" {
-  (tab, other) = (open_game(), open_game())
-  draw_arrow(tab, 180.0)
-  tab.click("Practice")
-  draw_arrow(tab, 90.0)
-  sail(other, [22.0])
-  wait(1s)
-  expect heading(tab).starts_with("Round ") and tab.is_enabled("Call the wind")
-  tab.click("Back to the voyage")
-  expect heading(tab) == "Cold Chimney" and tab.is_disabled("Call the wind")
-}
-
-test "one Back undoes 25 rounds, and the logbook opens a round with a crossing's clues" {
-  set_time_limit(120s)
-  tab = open_game("/?voyage=777")
-  call_wind(tab, 22.0)
-  saved = tab.stored(:local, "history")
-  tab.click("Practice")
-  sail(tab, List.filled(25, 0.0))
-  tab.back()
-  expect heading(tab) == "Breakfast Bay" and tab.name_of(css(".verdict .ducks")) == "1 duck"
-  expect tab.stored_keys(:local) == ["history"] and tab.stored(:local, "history") == saved
-
-  tab.click("Sail on")
-  sail(tab, List.filled(6, 22.0))
-  tab.click("Practice Clearwater Race")
-  expect clues_shown(tab) == [:ripples, :track, :spray]
-  expect tab.address().ends_with("&clues=ripples,track,spray")
-}
-
-test "a bad practice link opens a round with all six clues, says so, and is put right" {
-  query =
-    each("12&clues=flag,ripples,spray", "12&clues=", "12&clues=smoke,kite", "0", "&clues=smoke")
-  tab = open_game("/?practice={query}")
-  round = heading(tab)
-  expect clues_shown(tab) == Clue.all and (round == "Round 12") == query.starts_with("12")
-  expect tab.texts(role(:alert)) == ["That link was no good, so here’s a round with all six clues."]
-  expect tab.address() == "/?practice={round.replace("Round ", "")}"
-  if each(true, false) { tab.reload() } else { call_wind(tab, 0.0) }
-  expect heading(tab) == round and tab.count(role(:alert)) == 0
-}
-
-test "each switch moves on a round, and a clue that's needed can't be switched off" {
-  tab = open_game("/?practice=12")
-  for name in ["Smoke", "Track", "Ripples"] { tab.click(switch_for(name)) }
-  expect heading(tab) == "Round 15" and tab.address() == "/?practice=15&clues=flag,foam,spray"
-  expect tab.texts(css(".clues b")) == ["Flag", "Foam", "Spray"]
-  before = position(tab)
-  tab.reload()
-  expect position(tab) == before and clues_shown(tab) == [:flag, :foam, :spray]
-  expect Clue.all.filter(clue => tab.is_checked(switch_for(caption_of(clue).name)))
-    == clues_shown(tab)
-
-  draw_arrow(tab, 90.0)
-  for name in ["Flag", "Foam", "Spray"] {
-    tab.click(switch_for(name))
-    expect tab.texts(css(".needed"))
-      == ["That clue is needed: without the {name.lower_ascii()}, the rest wouldn’t give the wind."]
-
-    expect position(tab) == before and tab.is_checked(switch_for(name))
-    expect tab.texts(css(".readout b")) == ["east"]
-  }
-
-  tab.click(switch_for("Smoke"))
-  expect heading(tab) == "Round 16" and clues_shown(tab) == [:smoke, :flag, :foam, :spray]
-  expect tab.is_disabled("Call the wind") and not tab.has_text(css(".panel"), "needed")
-}
-
-test "a switch works by keyboard during an explanation, and keeps the focus" {
-  tab = open_game()
-  tab.click("Practice")
-  call_wind(tab, 0.0)
-  expect tab.is_focused("Next round")
-  wait(1s)
-  tab.press_in(switch_for("Foam"), "space")
-  expect tab.is_visible("Call the wind") and not clues_shown(tab).has(:foam)
-  expect tab.is_focused(switch_for("Foam"))
-  tab.back()
-  expect tab.address() == "/?voyage=42"
 }
 
 test "the sum is hidden in each round until it's asked for" {
@@ -300,29 +149,6 @@ test "leaving or reloading clears the tally, and a switch that's refused doesn't
   }
 
   expect tally_in(tab) == "No tally yet"
-}
-
-test "the help describes the pond, and can start a new voyage from it" {
-  tab = open_game("/?practice=12")
-  tab.press("?")
-  expect tab.is_visible("The Practice Pond")
-  tab.click("Start a new voyage")
-  expect heading(tab) == "Breakfast Bay" and tab.address().starts_with("/?voyage=")
-}
-
-test "a double click on the way back doesn't go back twice" {
-  tab = open_game("/?voyage=7")
-  tab.visit("/?voyage=42")
-  tab.double_click("Practice")
-  wait(1s)
-  tab.double_click("Back to the voyage")
-  wait(1s)
-  expect tab.address() == "/?voyage=42"
-}
-
-test "nothing that's pressed at random breaks the pond" {
-  set_time_limit(120s)
-  open_game("/?practice=12").run_random_steps(60)
 }
 
 // The dot is 12 across and has a dark rim, so this finds its middle to within two pixels.

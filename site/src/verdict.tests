@@ -1,6 +1,6 @@
 import test_tabs { css, wait }
 import ./helpers { call_wind, open_game, sail, streak, wait_for_paint }
-import ./pictures { Picture, distance_between, picture_in }
+import ./pictures { picture_in }
 import ./vector { Vector }
 
 with test_tabs
@@ -97,4 +97,18 @@ test "an explanation has a Replay button, unless the player prefers stillness" {
   tab = open_game(is_still: is_still)
   call_wind(tab, 180.0)
   expect tab.is_visible("Sail on") and tab.is_visible("Replay") == not is_still
+}
+
+test "the verdict gives the wind, the error the short way round, and the ducks" {
+  (bearing, ending, ducks) = each(
+    (30.0, "just as you called it.", "3 ducks"),
+    (35.0, "and you called north-east, 1 point clockwise of it.", "2 ducks"),
+    (340.0, "and you called north-north-west, 2 points anticlockwise of it.", "1 duck"),
+    (200.0, "and you called south-south-west, the very opposite.", "0 ducks"),
+  )
+  tab = open_game()
+  call_wind(tab, bearing)
+  expect tab.texts(css(".verdict .story")) == ["The wind blew toward north-north-east, {ending}"]
+  expect tab.name_of(css(".verdict .ducks")) == ducks
+  expect "{tab.count(css(".verdict .duck:not(.missed)"))}" == ducks.first_bytes(1)
 }
