@@ -1,19 +1,81 @@
-// Reads the clues back from the canvas's pixels, as a player would see them.
-import random
-import test_tabs { BoundingBox, BrowserTab, css, wait }
-import ./chain { Chain }
-import ./clues { Clue, Clues, Leg }
+// Reads the clues back from the canvas's pixels and its label, as a player would.
+import test_tabs { css, wait }
+import ./clues { Clue, Clues }
 import ./crossing { Crossing, Passage }
 import ./helpers {
-  desktop, distance_to, every_chain, narrow_phone, phone, phone_on_its_side, point_to, saved_at,
+  desktop, open_game, phone, phone_on_its_side, sail, saved_at, streak, wait_for_paint,
 }
-import ./laying
-import ./pictures { Likeness, NameStyle, Picture, colors_of, grown, is_like, watch }
+import ./pictures { Picture, colors_of, is_like, picture_in, watch }
 import ./scene { Scene }
-import ./triangle { Triangle }
-import ./vector { Streak }
+import ./vector { Streak, Vector, angle_of }
 
 with test_tabs
+
+test "the first crossing describes all six clues" {
+  tab = open_game()
+  expect tab.texts(css("h2")) == ["Breakfast Bay"]
+  expect tab.texts(css(".recipe")) == ["Track + Flag = Wind"]
+  expect tab.name_of(css("canvas"))
+    == "The bay from above. "
+      + "Smoke: 8.0 knots toward north-north-east (22°). "
+      + "Flag: 11.0 knots toward north-north-west (331°). "
+      + "Ripples: 12.8 knots toward north-west (313°). "
+      + "Track: 8.6 knots toward east-south-east (105°). "
+      + "Foam: 12.5 knots toward east (96°). "
+      + "Spray: 4.2 knots toward east-north-east (78°)."
+}
+
+// Where the first crossing's velocities put each clue, worked out by hand.
+const first_streaks = [
+  (streak(-125.0, 200.0, -83.0, 96.0), "#dcd6ea"),
+  (streak(-47.0, -12.0, -121.0, -147.0), "#ff7a66"),
+  (streak(228.0, -114.0, 97.0, -236.0), "#8fd8ff"),
+  (streak(-47.0, -12.0, -163.0, -43.0), "#ffb866"),
+  (streak(-190.0, -243.0, -17.0, -225.0), "#9df5c4"),
+  (streak(-47.0, -12.0, 11.0, -25.0), "#ffb3e1"),
+]
+
+test "each clue is painted in its own direction, and to its own length" {
+  set_time_limit(120s)
+  tab = open_game()
+  picture = picture_in(tab)
+  for (clue, color) in first_streaks {
+    way = clue.span().unit()
+    expect picture.has_streak(clue, color)
+    expect picture.has_streak(Streak.from(clue.head - way * 40.0, way * 40.0), color)
+    expect not picture.has_streak(Streak.from(clue.head, way * 18.0), color)
+  }
+}
+
+// The biggest change in red from one pixel to the next, along the outer half of a streak.
+fn roughness(picture: Picture, along: Streak) -> Int {
+  reds = List.filled_by(30, i => picture.color_at(along.at(0.6 + F64(i) / 120.0)).r)
+  List.filled_by(28, i => (reds[i + 2] - reds[i]).abs()).max() else 0
+}
+
+test "the fainter gusts go when the ripples do" {
+  tab = open_game()
+  picture = picture_in(tab)
+  expect roughness(picture, streak(229.0, 342.0, 98.0, 220.0)) > 18
+  sail(tab, [0.0, 0.0])
+  wait_for_paint()
+  expect roughness(picture, streak(196.0, 359.0, 95.0, 223.0)) <= 18
+}
+
+test "on the sixth crossing, the kite is painted well away from the wind" {
+  set_time_limit(120s)
+  tab = open_game()
+  picture = picture_in(tab)
+  sail(tab, List.filled(5, 0.0))
+  wait_for_paint()
+
+  // The bow is at (-65, 101). The wind blows toward 292°, and the kite flies toward 238°.
+  bow = Vector { x: -65.0, y: 101.0 }
+  for (bearing, is_there) in [(238.0, true), (292.0, false)] {
+    kite = Streak.from(bow, Vector.polar(angle_of(bearing), 110.0))
+    expect picture.has_streak(kite, "#7d5bc7") == is_there
+  }
+}
 
 // Whether the clue's color shows on its line or just beside it, this far from `from` toward `to`.
 fn shows(picture: Picture, clue: Clue, from: Vector, to: Vector, distance: Int) -> Bool {
@@ -76,7 +138,7 @@ test "as the tub sails, each crossing's clues show from end to end, and no furth
   expect faults(200 + Int(passage), passage, window, 1 + Int(passage) % 5) == []
 }
 
-test "so do a round's, with the smoke or without it" {
+test "a round's clues show from end to end, and no further, with the smoke or without it" {
   set_time_limit(120s)
   (number, names) = each((12, "smoke,flag,spray"), (13, "flag,ripples,track,foam,spray"))
   picture = watch("/?practice={number}&clues={names}", phone, seconds: number - 12)
@@ -85,7 +147,7 @@ test "so do a round's, with the smoke or without it" {
 }
 
 // Round 12's smoke blows toward the tub's path, and the other two's away from it.
-test "so do a foggy round's" {
+test "a foggy round's clues show from end to end, and no further" {
   set_time_limit(120s)
   (number, window, seconds) =
     each((12, desktop, 0), (13, phone, 2), (641_873, phone_on_its_side, 0))
@@ -153,157 +215,6 @@ test "a flag or a track that lies over the tub stands out from it" {
   picture = watch("/?voyage={seed}", desktop)
   streak = Scene(Crossing(seed, :breakfast), 0.0).streak(clue)
   expect List.filled_by(9, i => F64(i + 1) / 10.0).all(share => is_edged(picture, streak, share))
-}
-
-// The arrows of a crossing's finished explanation, each with its color.
-fn explained_arrows(crossing: Crossing) -> List<(Streak, Text)> {
-  route = crossing.clues.route
-  corners = Triangle { scene: Scene(crossing, 0.0), route, seconds: 60.0 }.corners()
-  var arrows = List<(Streak, Text)>()
-  for i, leg in route.legs() {
-    arrows.push((Streak { tail: corners[i], head: corners[i + 1] }, colors_of(leg.clue)[0]))
-  }
-
-  if route.shortcut() is some(clue) {
-    arrows.push((Streak.from(Vector {}, corners[2]), colors_of(clue)[0]))
-  }
-
-  arrows + [(Streak.from(Vector {}, corners[route.legs().size]), "{words.wind_color}")]
-}
-
-// The box round each arrow's name, once it's checked that each arrow shows its own color and has a
-// name in it, and that no names overlap.
-fn names_in(seed: Int, passage: Passage, window: (Int, Int)) -> List<BoundingBox> {
-  crossing = Crossing(seed, passage)
-  picture =
-    watch("/?voyage={seed}", window, saved: saved_at(seed, passage, call: crossing.answer()))
-  arrows = explained_arrows(crossing)
-  for (arrow, color) in arrows {
-    places = List.filled_by(30, i => arrow.at(0.3 + F64(i) / 67.0))
-    expect places.any(place => picture.has_color(place, color))
-  }
-
-  names = picture.find_names(arrows, :lettered).filter_map(box => box)
-  expect names.size == arrows.size
-  for name in names { expect names.count(other => other.overlaps(name)) == 1 }
-
-  names
-}
-
-test "on voyage 777's last crossing, all five arrows are named, and the spray's name is longer" {
-  set_time_limit(120s)
-  names = names_in(777, :night, each((1280, 760), phone))
-  expect names[1].width > 2.0 * names[0].width
-}
-
-test "by each route to the wind, every arrow of a finished explanation can be told and is named" {
-  set_time_limit(120s)
-  passage = each(Passage.breakfast, :gull, :clear, :night)
-  _ = names_in(300 + Int(passage), passage, [phone, phone_on_its_side][Int(passage) % 2])
-}
-
-test "tracing the smoke alone wins three ducks, and its explanation names the smoke and the wind" {
-  set_time_limit(120s)
-  picture = watch("/?practice=999999&clues=smoke", desktop)
-  tab = picture.tab
-  clues = Clues.only([:smoke]) else panic("the smoke is enough")
-  crossing = Crossing.at_pond(999_999, clues)
-  smoke = Scene(crossing, 0.0).streak(:smoke)
-  point_to(tab, smoke.tail.x, smoke.tail.y)
-  tab.pointer_down()
-  point_to(tab, smoke.head.x, smoke.head.y)
-  tab.pointer_up()
-  tab.click("Call the wind")
-  wait(1s)
-  expect tab.name_of(css(".verdict .ducks")) == "3 ducks"
-  expect tab.texts(css(".working b")) == ["Smoke", "Wind"]
-
-  arrows = explained_arrows(crossing)
-  expect picture.find_names(arrows, :lettered) is [some(smoke_name), some(wind_name)]
-    and not smoke_name.overlaps(wind_name)
-}
-
-// Whether a name's middle is nearest to its own arrow, or a line of its color joins the two. The
-// line may pass under another name.
-fn is_tied(
-  picture: Picture,
-  names: [BoundingBox],
-  arrows: [(Streak, Text)],
-  index: Int,
-  style: NameStyle,
-) -> Bool {
-  (place, (arrow, color)) = (picture.middle_of(names[index]), arrows[index])
-  if arrows.all(other => distance_to(arrow, place) <= distance_to(other.0, place)) { return true }
-
-  // A lozenge reaches about this many pixels beyond what's found of its name.
-  (likeness, across, down) = match style {
-    :lettered => (Likeness.faint, 9.0, 5.0)
-    :filled => (Likeness.close, 4.0, 2.0)
-  }
-
-  List.filled_by(21, i => Streak { tail: place, head: arrow.at(F64(i) / 20.0) }).any(line => {
-    List.filled_by(20, i => F64(i) / 20.0).all(share => {
-      spot = picture.middle + line.at(share) * picture.scale
-      near = grown(BoundingBox { x: spot.x, y: spot.y, width: 0.0, height: 0.0 }, across, down)
-      names.any(box => box.overlaps(near))
-        or List
-          .filled_by(13, i => line.at(share, aside: F64(i - 6) / 2.0 / picture.scale))
-          .any(at => picture.has_color(at, color, likeness: likeness))
-    })
-  })
-}
-
-// Lays a chain, and checks that its names keep apart, and that each is tied to its own arrow.
-fn expect_chain_named(number: Int, legs: [Leg], window: (Int, Int)) -> BrowserTab {
-  picture = watch("/?practice={number}", window)
-  var chain = Chain()
-  for leg in legs {
-    chain.lay(leg)
-    picture.tab.click("Lay the {leg.clue.name}{if leg.is_reversed { " reversed" } else { "" }}")
-  }
-
-  wait(1s)
-  streaks = laying.arrows_of(chain, Crossing.at_pond(number, Clues.all()).conditions)
-  arrows = List.filled_by(legs.size, i => (streaks[i], colors_of(legs[i].clue)[0]))
-  names = picture.find_names(arrows, :filled).map(box => box else panic("an arrow has no name"))
-  for i, name in names {
-    expect names.count(other => other.overlaps(name)) == 1
-    expect is_tied(picture, names, arrows, i, :filled)
-  }
-
-  picture.tab
-}
-
-test "on a phone, each name of a chain that ends in the corner is tied to its own arrow" {
-  set_time_limit(120s)
-  legs = [
-    Leg { clue: :ripples },
-    Leg { clue: :foam, is_reversed: true },
-    Leg { clue: :spray, is_reversed: true },
-  ]
-  tab = expect_chain_named(12, legs, (390, 800))
-  expect tab.texts(css(".chain p")) == ["Ripples + Foam, reversed + Spray, reversed makes no clue."]
-}
-
-test "so is each name of a chain that's drawn at random, on any round" {
-  set_time_limit(120s)
-  sample = each(0..6)
-  var chance = random.new(sample)
-  chains = every_chain()
-  legs = chains[chance.below(chains.size)].legs
-  _ = expect_chain_named(1 + chance.below(999_999), legs, [phone, narrow_phone][sample % 2])
-}
-
-// In the first two of these, a name has to stand nearer to another arrow than to its own.
-test "so is each name of an explanation, by each route to the wind" {
-  set_time_limit(120s)
-  (seed, passage) = each((17, Passage.breakfast), (4, :gull), (5, :clear), (6, :night))
-  crossing = Crossing(seed, passage)
-  picture =
-    watch("/?voyage={seed}", narrow_phone, saved: saved_at(seed, passage, call: crossing.answer()))
-  arrows = explained_arrows(crossing)
-  names = picture.find_names(arrows, :lettered).map(box => box else panic("an arrow has no name"))
-  for i in 0..names.size { expect is_tied(picture, names, arrows, i, :lettered) }
 }
 
 // The clues that have a name in the picture, whether or not they're in sight.

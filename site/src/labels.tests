@@ -50,7 +50,7 @@ test "in any window and font, every name is on the canvas, and none covers anoth
   expect_clear(labels, screen, 296.0)
 }
 
-test "so are the smoke's and the wind's, when they share an arrow" (
+test "the smoke's name and the wind's keep apart on the canvas, though they share an arrow" (
   number: PuzzleNumber,
   screen: Screen,
 ) {
@@ -58,7 +58,7 @@ test "so are the smoke's and the wind's, when they share an arrow" (
   expect_clear(labels_of(Crossing.at_pond(number, clues), screen.size, 0.7), screen, 296.0)
 }
 
-test "so is every name of every chain" {
+test "in any window and font, every name of every chain is on the canvas, and none covers another" {
   set_time_limit(120s)
   (screen, letter) = (Screen.all[each(0..5)], each(0.5, 0.7))
   day = Crossing.at_pond(12 + Int(screen), Clues.all()).conditions
